@@ -1,0 +1,5 @@
+# nbsplit
+
+Makes learner and instructor editions of Jupyter notebooks. So far it only reformats one:
+
+    nbsplit lesson.ipynb

@@ -1,0 +1,82 @@
+// Reads and writes Jupyter's notebook format, version 4. Whatever this module has no name for is
+// passed on as it came.
+import json { Tree }
+
+pub type CellType = code | markdown | raw
+
+pub data Cell {
+  cell_type: CellType,
+  tags: List<Text>,
+  lines: List<Text>,  // The source, without line endings. An empty source is one empty line.
+  members: Tree,      // Every member but the source.
+}
+
+pub data Notebook {
+  cells: List<Cell>,
+  members: Tree,  // Every member but the cells.
+}
+
+// The most that the JSON reader allows. Its default could refuse an output that holds a deep tree.
+const max_depth = 10_000
+
+pub fn parse(bytes: [u8]) -> Notebook {
+  document = json.parse_with(bytes, json.Options { max_depth })
+  version = document.at("nbformat")
+  if (version.opt_int() else 4) != 4 { fail version.error("must be 4") }
+
+  Notebook {
+    cells: document.at("cells").list(f: parse_cell),
+    members: members_except(document.root(), "cells"),
+  }
+}
+
+fn parse_cell(cell: json.Node) -> Cell {
+  Cell {
+    // Jupyter also shows a cell of an unknown type as raw text.
+    cell_type: CellType.from_name(cell.at("cell_type").text()) else :raw,
+    tags: cell.at("metadata").at("tags").opt_list(f: tag => tag.text()) else [],
+    lines: parse_source(cell.at("source")),
+    members: members_except(cell, "source"),
+  }
+}
+
+// A source is one string, or a list of pieces that needn't end where its lines do.
+fn parse_source(source: json.Node) -> List<Text> {
+  text = if source.value() is :list(_) {
+    source.list(f: piece => piece.text()).join("")
+  } else {
+    source.text()
+  }
+
+  text.replace("\r\n", "\n").replace("\r", "\n").split('\n').map(line => copy line)
+}
+
+fn members_except(object: json.Node, name: Str) -> Tree {
+  var members = json.from_members([])
+  for member in object.entries() {
+    if member.name != name { set(edit members, member.name, member.value.tree()) }
+  }
+
+  members
+}
+
+fn set(edit object: Tree, name: Str, take value: Tree) {
+  if not object.put(name, value) { panic("a notebook and its cells are objects") }
+}
+
+// Lays the notebook out as Jupyter does, with sorted keys and one space for each level.
+pub fn Notebook.format(take self) -> Text {
+  Notebook { cells, members } = take self
+  var tree = members, cell_trees = List<Tree>()
+  for cell in take cells { cell_trees.push(cell.into_tree()) }
+  set(edit tree, "cells", :list(cell_trees))
+  tree.sort()
+  json.pretty(tree.json(), " ") + "\n"
+}
+
+fn Cell.into_tree(take self) -> Tree {
+  text = @lines.join("\n")
+  var tree = take @members
+  set(edit tree, "source", :list(text.split_inclusive('\n').map(line => Tree.text(line))))
+  tree
+}

@@ -1,0 +1,64 @@
+fn reformat(text: Str) -> Text { parse(text).format() }
+
+fn lines_of(source: Str) -> List<Text> {
+  parse(`{"cells":[{"cell_type":"code","source":` + source + "}]}").cells[0].lines
+}
+
+test "a notebook is laid out as Jupyter lays it out" {
+  given =
+    `{"nbformat":4,"metadata":{},"cells":[{"source":"\u00e9\nb\n","id":"x","cell_type":"raw"}]}`
+  expected = """
+    \{
+     "cells": [
+      \{
+       "cell_type": "raw",
+       "id": "x",
+       "source": [
+        "é\\n",
+        "b\\n"
+       ]
+      }
+     ],
+     "metadata": \{},
+     "nbformat": 4
+    }
+
+    """
+  expect reformat(given) == expected
+}
+
+test "lines don't depend on how the source was stored" {
+  source = each(`"a\nb"`, `["a\n","b"]`, `["a","\nb",""]`, `["a\r","\nb"]`, `"a\rb"`)
+  expect lines_of(source) == ["a", "b"]
+}
+
+expect lines_of("[]") == [""]
+
+test "unknown members and exact numbers are passed on" {
+  text =
+    reformat(`{"cells":[{"cell_type":"sql","source":"","n":123456789012345678901.50}],"x":1e3}`)
+  expect text.contains(`"cell_type": "sql"`) and text.contains(`"source": []`)
+  expect text.contains(`"n": 123456789012345678901.50`) and text.contains(`"x": 1e3`)
+}
+
+test "formatting again changes nothing" (source: Text) {
+  once = reformat(`{"cells":[{"cell_type":"code","source":` + json.quote(source) + "}]}")
+  expect reformat(once) == once
+}
+
+test "what isn't a notebook is refused" {
+  text = each(
+    "",
+    "[]",
+    `{}`,
+    `{"nbformat":3,"cells":[]}`,
+    `{"cells":[],"cells":[]}`,
+    `{"cells":[1]}`,
+    `{"cells":[{"source":""}]}`,
+    `{"cells":[{"cell_type":"code"}]}`,
+    `{"cells":[{"cell_type":"code","source":[1]}]}`,
+    `{"cells":[{"cell_type":"code","source":"","metadata":["solution"]}]}`,
+    `{"cells":[{"cell_type":"code","source":"","metadata":{"tags":"solution"}}]}`,
+  )
+  expect parse(text) fails json.Error { .. }
+}
