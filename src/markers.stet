@@ -1,0 +1,81 @@
+// Recognizes the tags and the marker comments that an instructor writes.
+import unicode
+
+pub type Kind = solution | hint | optional
+
+pub type Marker = begin(Kind) | end(Kind)
+
+// A line that was probably meant as a marker. Taking it for text could publish a solution.
+pub data Malformed { meant: Marker }
+
+// Every style is accepted in every cell, since a magic or a code fence can change the language.
+const comment_signs: List<Text> = ["#", "//", "/*", "--", "%", ";", "<!--", "(*", "!", "==="]
+
+pub fn Kind.marker_word(self) -> Text { @name.upper_ascii() }
+
+pub fn Marker.spelling(self) -> Text {
+  match self {
+    :begin(kind) => "BEGIN {kind.marker_word()}"
+    :end(kind) => "END {kind.marker_word()}"
+  }
+}
+
+// Reads a tag, or the second word of a marker, in any case and with or without a final s.
+pub fn kind_named(word: Str) -> Kind? { Kind.from_name(word.trim().lower_ascii().trim_suffix("s")) }
+
+// A marker is a comment on a line of its own, with no words but the marker's two.
+pub fn parse(line: Str) -> Marker? {
+  lower = line.lower_ascii()
+  if not Kind.all.any(kind => lower.contains(kind.name)) { return none }
+
+  words = split_words(line)
+  for at in 1..words.size {
+    first = words[at - 1]
+    second = words[at]
+    marker = marker_named(first.text, second.text) else continue
+    if words.size == 2 and starts_with_comment(line) { return marker }
+    if is_meant_as_marker(first, second) { fail Malformed { meant: marker } }
+  }
+
+  none
+}
+
+// A run of letters and digits, with the spaces and signs on each side of it.
+data Word { before: Str, text: Str, after: Str }
+
+fn split_words(line: Str) -> List<Word> {
+  var words = List<Word>()
+  start = unicode.split_prefix_where(line, c => not is_word_char(c))
+  var before = start.0, rest = start.1
+  while not rest.is_empty() {
+    (text, tail) = unicode.split_prefix_where(rest, is_word_char)
+    (after, next) = unicode.split_prefix_where(tail, c => not is_word_char(c))
+    words.push(Word { before, text, after })
+    before = after
+    rest = next
+  }
+
+  words
+}
+
+fn is_word_char(c: Char) -> Bool { unicode.is_letter(c) or unicode.is_digit(c) }
+
+fn marker_named(first: Str, second: Str) -> Marker? {
+  if first.equals_no_case_ascii("begin") { return :begin(try kind_named(second)) }
+  if first.equals_no_case_ascii("end") { return :end(try kind_named(second)) }
+  none
+}
+
+fn starts_with_comment(line: Str) -> Bool {
+  comment_signs.any(sign => unicode.trim(line).starts_with(sign))
+}
+
+// Decides about a marker's two words in a line that isn't a marker. In lower case they're often
+// plain English, as in "# end optional arguments", so only a solution's are held against the line.
+fn is_meant_as_marker(first: Word, second: Word) -> Bool {
+  is_quoted =
+    ["`", "\""].any(quote => first.before.contains(quote) and second.after.contains(quote))
+  is_in_capitals = [first.text, second.text].all(text => text == text.upper_ascii())
+  starts_comment = comment_signs.any(sign => first.before.contains(sign))
+  not is_quoted and (is_in_capitals or (starts_comment and kind_named(second.text) == :solution))
+}
