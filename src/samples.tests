@@ -1,0 +1,39 @@
+// Builds notebooks for tests.
+import json { Tree }
+import ./lesson { Lesson }
+import ./notebook
+
+pub data Sample { cell_type: Text, source: Text, tags: List<Text> = [] }
+
+pub fn code(source: Str, tags: List<Text> = []) -> Sample {
+  Sample { cell_type: "code", source, tags }
+}
+
+pub fn prose(source: Str, tags: List<Text> = []) -> Sample {
+  Sample { cell_type: "markdown", source, tags }
+}
+
+// The cells have the ids c1, c2 and so on, and each code cell has an output such as "output of c1".
+pub fn notebook_json(cells: [Sample], metadata: Str = `{}`) -> Text {
+  written = List.filled_by(cells.size, at => cell_json(cells[at], "c{at + 1}")).join(",")
+  `{"nbformat":4,"nbformat_minor":5,"metadata":` + metadata + `,"cells":[` + written + "]}"
+}
+
+fn cell_json(cell: Sample, id: Str) -> Text {
+  var writer = json.object()
+    .put("id", id)
+    .put("cell_type", cell.cell_type)
+    .put("source", cell.source)
+    .object("metadata", json.object().put("tags", cell.tags))
+  if cell.cell_type == "code" {
+    output =
+      json.from_members([("output_type", :text("stream")), ("text", :text("output of {id}"))])
+    writer = writer.put("execution_count", 7).put("outputs", Tree.list([output]))
+  }
+
+  writer.finish()
+}
+
+pub fn lesson_of(cells: [Sample], metadata: Str = `{}`) -> Lesson {
+  Lesson(notebook.parse(notebook_json(cells, metadata)))
+}
