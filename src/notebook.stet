@@ -64,6 +64,17 @@ fn set(edit object: Tree, name: Str, take value: Tree) {
   if not object.put(name, value) { panic("a notebook and its cells are objects") }
 }
 
+pub fn Cell.clear_outputs(edit self) {
+  if @cell_type == :code {
+    set(edit @members, "outputs", :list([]))
+    set(edit @members, "execution_count", :null)
+  } else {
+    // The format gives such a cell no outputs, but one that used to be code may have kept them.
+    _ = @members.remove("outputs")
+    _ = @members.remove("execution_count")
+  }
+}
+
 // Lays the notebook out as Jupyter does, with sorted keys and one space for each level.
 pub fn Notebook.format(take self) -> Text {
   Notebook { cells, members } = take self

@@ -1,0 +1,53 @@
+import ./samples { Sample, code, lesson_of, prose }
+
+const learner = Audience.learner([])
+
+// Each cell of the edition, as its id and its source.
+fn outline(cells: [Sample], audience: Audience) -> List<Text> {
+  build(lesson_of(cells), audience).notebook.cells
+    .map(cell => { "{cell.members.at("id").text()}: {cell.lines.join("\n")}" })
+}
+
+fn formatted(cells: [Sample], audience: Audience) -> Text {
+  build(lesson_of(cells), audience).notebook.format()
+}
+
+test "a solution is removed, with all that's nested in it" {
+  cells = [
+    prose("a\n<!-- BEGIN SOLUTION -->\nsecret"),
+    prose("<!-- BEGIN SOLUTION -->\nsecret\n<!-- END SOLUTION -->\nsecret", ["hint"]),
+    prose("secret\n<!-- END SOLUTION -->\nb"),
+    prose("secret", ["solution"]),
+  ]
+  expect outline(cells, learner) == ["c1: a", "c3: b"]
+}
+
+test "hints and optional sections stay unless they're left out" {
+  cells = [code("a\n# BEGIN HINT\nhint\n# END HINT"), prose("extra", ["optional"])]
+  expect outline(cells, learner) == ["c1: a\nhint", "c2: extra"]
+  expect outline(cells, :learner([:hint])) == ["c1: a", "c2: extra"]
+  expect outline(cells, :learner([:optional, :hint])) == ["c1: a"]
+}
+
+test "a cell that's emptied is removed, but one that was empty stays" {
+  cells = [prose("\n<!-- BEGIN HINT -->\n "), code(""), prose("<!-- END HINT -->")]
+  expect outline(cells, learner) == ["c2: "]
+}
+
+test "the instructor gets everything" {
+  cells = [code("# BEGIN SOLUTION\nsecret\n# END SOLUTION"), prose("b", ["solution"])]
+  expect formatted(cells, :instructor) == notebook.parse(samples.notebook_json(cells)).format()
+}
+
+test "learners only get the outputs of whole cells that ask to keep them" {
+  cells = [
+    code("a"),
+    code("b", ["keep-output"]),
+    code("c\n# BEGIN SOLUTION\n# END SOLUTION", ["keep-output"]),
+    code("d\n# BEGIN HINT\nhint\n# END HINT", ["keep-output"]),
+  ]
+  text = formatted(cells, :learner([:hint]))
+  expect text.count("output of") == 1 and text.contains("output of c2")
+  expect text.count(`"outputs": []`) == 3 and text.count(`"execution_count": null`) == 3
+  expect formatted(cells, learner).contains("output of c4")
+}

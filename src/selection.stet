@@ -1,0 +1,97 @@
+// Decides which cells, lines and outputs an audience gets.
+import ./lesson { LabeledCell, Line }
+import ./markers { Kind }
+
+pub type Audience = instructor | learner(without: List<Kind>)
+
+// What becomes of a line.
+pub type Fate = shown | hidden
+
+// A cell that remains. `index` is its position in the lesson, and each of its lines has a fate.
+pub data Selected { index: Size, fates: List<Fate>, keeps_outputs: Bool }
+
+const keep_output_tag = "keep-output"
+
+pub fn select(cells: [LabeledCell], audience: Audience) -> List<Selected> {
+  claim every cell in result {
+    cell.index < cells.size and follows_rules(cell, cells[cell.index], audience)
+  }
+
+  // Learners get no line of a solution, and no output from a cell that has one.
+  claim if audience is :learner(_) {
+    every cell in result { hides_solutions(cell, cells[cell.index]) }
+  }
+
+  // The cells stay in order, and none is repeated.
+  claim every at in 1..result.size { result[at - 1].index < result[at].index }
+
+  // A cell is only removed if something in it is hidden, and nothing but white space is left.
+  claim every index in 0..cells.size {
+    may_remove(cells[index], audience) or any cell in result { cell.index == index }
+  }
+
+  var selected = List<Selected>()
+  for index, cell in cells {
+    fates = cell.lines.map(line => if audience.sees(line) { Fate.shown } else { Fate.hidden })
+    if not is_emptied(cell, audience) {
+      selected.push(Selected { index, fates, keeps_outputs: audience.sees_outputs(cell) })
+    }
+  }
+
+  selected
+}
+
+fn Audience.sees(self, line: Line) -> Bool {
+  match self {
+    :instructor => true
+    :learner(_) => not line.is_marker and not @withholds(line)
+  }
+}
+
+fn Audience.withholds(self, line: Line) -> Bool {
+  self is :learner(without) and line.kinds.any(kind => kind == :solution or without.has(kind))
+}
+
+// Even a cell with no solution can give one away, as in a traceback, so it has to ask.
+fn Audience.sees_outputs(self, cell: LabeledCell) -> Bool {
+  match self {
+    :instructor => true
+    :learner(_) => asks_to_keep_outputs(cell) and not cell.lines.any(line => @withholds(line))
+  }
+}
+
+fn asks_to_keep_outputs(cell: LabeledCell) -> Bool { cell.original.tags.has(keep_output_tag) }
+
+fn is_emptied(cell: LabeledCell, audience: Audience) -> Bool {
+  cell.lines.any(line => not audience.sees(line))
+    and cell.lines.all(line => not audience.sees(line) or line.text.is_blank())
+}
+
+// The claims' own wording of the rules, which shares nothing with the code above.
+
+spec fn is_for(audience: Audience, line: Line) -> Bool {
+  :learner(without) = audience else return true
+  not line.is_marker
+    and not line.kinds.has(:solution)
+    and every kind in without { not line.kinds.has(kind) }
+}
+
+spec fn follows_rules(cell: Selected, source: LabeledCell, audience: Audience) -> Bool {
+  cell.fates.size == source.lines.size
+    and (audience is :learner(_) or cell.keeps_outputs)
+    and every at in 0..source.lines.size {
+      (cell.fates[at] == :shown) == is_for(audience, source.lines[at])
+    }
+}
+
+spec fn hides_solutions(cell: Selected, source: LabeledCell) -> Bool {
+  cell.fates.size == source.lines.size and every at in 0..source.lines.size {
+    if source.lines[at].kinds.has(:solution) { cell.fates[at] != :shown and not cell.keeps_outputs }
+  }
+}
+
+spec fn may_remove(source: LabeledCell, audience: Audience) -> Bool {
+  (any line in source.lines { not is_for(audience, line) }) and every line in source.lines {
+    if is_for(audience, line) { line.text.is_blank() }
+  }
+}
