@@ -1,5 +1,5 @@
 # nbsplit
 
-Makes learner and instructor editions of Jupyter notebooks. So far it only reformats one:
+Makes learner and instructor editions of Jupyter notebooks.
 
     nbsplit lesson.ipynb
