@@ -1,4 +1,5 @@
 // Builds the notebook that an audience gets.
+import ./blanks
 import ./lesson { LabeledCell, Lesson }
 import ./notebook { Cell, Notebook }
 import ./selection { Audience, Selected }
@@ -7,15 +8,18 @@ pub data Edition { notebook: Notebook }
 
 pub fn build(source: Lesson, audience: Audience) -> Edition {
   selected = selection.select(source.cells, audience)
-  cells = selected.map(choice => build_cell(source.cells[choice.index], choice))
+  language = notebook.language(source.members)
+  cells = selected.map(choice => build_cell(source.cells[choice.index], choice, language))
   Edition { notebook: Notebook { cells, members: source.members } }
 }
 
-fn build_cell(source: LabeledCell, choice: Selected) -> Cell {
+fn build_cell(source: LabeledCell, choice: Selected, language: Str?) -> Cell {
+  style = blanks.cell_style(source.lines, language)
   var lines = List<Text>()
   for at, fate in choice.fates {
     match fate {
       :shown => lines.push(source.lines[at].text)
+      :blank => lines.push(blanks.blank(source.lines[at..], style))
       :hidden => {}
     }
   }

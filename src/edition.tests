@@ -51,3 +51,46 @@ test "learners only get the outputs of whole cells that ask to keep them" {
   expect text.count(`"outputs": []`) == 3 and text.count(`"execution_count": null`) == 3
   expect formatted(cells, learner).contains("output of c4")
 }
+
+fn learner_code(source: Str, metadata: Str = `{}`) -> Text {
+  build(lesson_of([code(source)], metadata), learner).notebook.cells[0].lines.join("\n")
+}
+
+test "a blank is indented like the code that it replaces" {
+  expect learner_code("def f():\n# BEGIN SOLUTION\n\n# why\n\treturn 1\n# END SOLUTION\nf()")
+    == "def f():\n\t...  # YOUR CODE HERE\nf()"
+  expect learner_code("if a:\n  # BEGIN SOLUTION\n  # END SOLUTION\nb")
+    == "if a:\n  ...  # YOUR CODE HERE\nb"
+}
+
+test "adjacent solutions get a blank each, and nested ones share one" {
+  inner = "  # BEGIN SOLUTION\n  # END SOLUTION"
+  expect learner_code("{inner}\n# BEGIN SOLUTION\nx\n{inner}\n# END SOLUTION")
+    == "  ...  # YOUR CODE HERE\n...  # YOUR CODE HERE"
+}
+
+test "a solution that spans cells gets one blank, in its first code cell" {
+  cells = [
+    prose("task\n<!-- BEGIN SOLUTION -->"),
+    code("secret"),
+    code("secret"),
+    code("secret\n# END SOLUTION\ncheck()"),
+    code("secret", ["solution"]),
+  ]
+  expect outline(cells, learner)
+    == ["c1: task", "c2: ...  # YOUR CODE HERE", "c4: check()", "c5: ...  # YOUR CODE HERE"]
+}
+
+test "a solution in a section that's left out gets no blank" {
+  cells = [code("# BEGIN SOLUTION\nsecret\n# END SOLUTION", ["optional"]), code("a")]
+  expect outline(cells, :learner([:optional])) == ["c2: a"]
+}
+
+test "a blank is a comment in the cell's language" {
+  solution = "// BEGIN SOLUTION\n// END SOLUTION"
+  expect learner_code(solution, `{"kernelspec":{"language":"C++17"}}`) == "// YOUR CODE HERE"
+  expect learner_code(solution, `{"language_info":{"name":"octave"}}`) == "% YOUR CODE HERE"
+  expect learner_code(solution, `{"language_info":{"name":"new"}}`) == "# YOUR CODE HERE"
+  expect learner_code("%%sql db\n{solution}") == "%%sql db\n-- YOUR CODE HERE"
+  expect learner_code("%%time\n{solution}") == "%%time\n...  # YOUR CODE HERE"
+}

@@ -64,6 +64,12 @@ fn set(edit object: Tree, name: Str, take value: Tree) {
   if not object.put(name, value) { panic("a notebook and its cells are objects") }
 }
 
+pub fn language(notebook_members: Tree) -> Str? {
+  metadata = notebook_members.at("metadata")
+  metadata.at("kernelspec").at("language").as_text()
+    else metadata.at("language_info").at("name").as_text()
+}
+
 pub fn Cell.clear_outputs(edit self) {
   if @cell_type == :code {
     set(edit @members, "outputs", :list([]))

@@ -4,8 +4,8 @@ import ./markers { Kind }
 
 pub type Audience = instructor | learner(without: List<Kind>)
 
-// What becomes of a line.
-pub type Fate = shown | hidden
+// What becomes of a line. A blank takes the place of a hidden line.
+pub type Fate = shown | hidden | blank
 
 // A cell that remains. `index` is its position in the lesson, and each of its lines has a fate.
 pub data Selected { index: Size, fates: List<Fate>, keeps_outputs: Bool }
@@ -30,15 +30,41 @@ pub fn select(cells: [LabeledCell], audience: Audience) -> List<Selected> {
     may_remove(cells[index], audience) or any cell in result { cell.index == index }
   }
 
-  var selected = List<Selected>()
+  var selected = List<Selected>(), owes_blank = false
   for index, cell in cells {
-    fates = cell.lines.map(line => if audience.sees(line) { Fate.shown } else { Fate.hidden })
-    if not is_emptied(cell, audience) {
+    fates = decide_fates(cell, audience, edit owes_blank)
+    if fates.has(:blank) or not is_emptied(cell, audience) {
       selected.push(Selected { index, fates, keeps_outputs: audience.sees_outputs(cell) })
     }
   }
 
   selected
+}
+
+// Each solution gets one blank, in its first code cell. It may have begun in an earlier cell, so
+// `owes_blank` says whether the latest solution is still waiting for its blank.
+fn decide_fates(cell: LabeledCell, audience: Audience, edit owes_blank: Bool) -> List<Fate> {
+  var fates = List<Fate>()
+  for line in cell.lines {
+    if line.starts_solution { owes_blank = true }
+    if audience.sees(line) {
+      fates.push(:shown)
+    } else if owes_blank and cell.original.cell_type == :code and audience.has_to_write(line) {
+      fates.push(:blank)
+      owes_blank = false
+    } else {
+      fates.push(:hidden)
+    }
+  }
+
+  fates
+}
+
+// A solution in a section that's left out isn't an exercise any more.
+fn Audience.has_to_write(self, line: Line) -> Bool {
+  self is :learner(without)
+    and line.kinds.has(:solution)
+    and not line.kinds.any(kind => without.has(kind))
 }
 
 fn Audience.sees(self, line: Line) -> Bool {

@@ -1,0 +1,63 @@
+// Words the line that stands in for a solution, in the language of its cell.
+import ./lesson { Line }
+
+// Python's blank is a statement, so that a function whose whole body is a solution still parses.
+pub table Style | comment: Str | blank: Str {
+  python        | "#"          | "...  # YOUR CODE HERE"
+  hash          | "#"          | "# YOUR CODE HERE"
+  slashes       | "//"         | "// YOUR CODE HERE"
+  dashes        | "--"         | "-- YOUR CODE HERE"
+  percent       | "%"          | "% YOUR CODE HERE"
+  semicolons    | ";"          | ";; YOUR CODE HERE"
+  exclamation   | "!"          | "! YOUR CODE HERE"
+  parentheses   | "(*"         | "(* YOUR CODE HERE *)"
+  markup        | "<!--"       | "<!-- YOUR CODE HERE -->"
+}
+
+// A name may end in a version, as python3 and C++17 do.
+fn style_of(language: Str) -> Style? {
+  match language.lower_ascii().trim_end_chars(version_chars) {
+    "python" | "ipython" => :python
+    "bash" | "sh" | "r" | "julia" | "ruby" | "perl" => :hash
+    "c" | "c++" | "cpp" | "c#" | "csharp" | "f#" | "fsharp" | "go" | "rust" | "swift" => :slashes
+    "java" | "groovy" | "kotlin" | "scala" | "javascript" | "js" | "typescript" => :slashes
+    "sql" | "haskell" | "lua" => :dashes
+    "matlab" | "octave" | "prolog" | "erlang" | "latex" => :percent
+    "clojure" | "scheme" | "racket" | "lisp" | "common-lisp" => :semicolons
+    "fortran" => :exclamation
+    "ocaml" | "wolfram language" => :parentheses
+    "html" => :markup
+    else => none
+  }
+}
+
+const version_chars = ascii_set("0123456789.")
+
+// A cell magic such as %%sql overrides the notebook's language.
+pub fn cell_style(lines: [Line], notebook_language: Str?) -> Style {
+  magic_style(lines) else style_of(notebook_language else "python") else :hash
+}
+
+fn magic_style(lines: [Line]) -> Style? {
+  magic = try (try lines.first()).text.strip_prefix("%%")
+  style_of(magic.cut(' ').0)
+}
+
+// `lines` runs from the solution's first line in this cell to the cell's end. The blank is indented
+// like the solution's code, since a marker or a comment needn't be.
+pub fn blank(lines: [Line], style: Style) -> Text {
+  require lines.size > 0
+
+  var size = 1
+  while size < lines.size and continues_solution(lines[size]) { size += 1 }
+  first_code = lines[..size].first_where(line => is_code(line, style))
+  indentation((first_code else lines[0]).text) + style.blank
+}
+
+fn continues_solution(line: Line) -> Bool { line.kinds.has(:solution) and not line.starts_solution }
+
+fn is_code(line: Line, style: Style) -> Bool {
+  not (line.is_marker or line.text.is_blank() or line.text.trim_start().starts_with(style.comment))
+}
+
+fn indentation(text: Str) -> Str { text[..text.size - text.trim_start().size] }
