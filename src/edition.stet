@@ -10,7 +10,15 @@ pub fn build(source: Lesson, audience: Audience) -> Edition {
   selected = selection.select(source.cells, audience)
   language = notebook.language(source.members)
   cells = selected.map(choice => build_cell(source.cells[choice.index], choice, language))
-  Edition { notebook: Notebook { cells, members: source.members } }
+  var built = Notebook { cells, members: source.members }
+  if audience is :learner(_) { remove_leftovers(edit built) }
+  Edition { notebook: built }
+}
+
+// A solution can leave traces outside its cell's source and outputs.
+fn remove_leftovers(edit built: Notebook) {
+  built.clear_widgets()
+  for edit cell in built.cells { cell.remove_unused_attachments() }
 }
 
 fn build_cell(source: LabeledCell, choice: Selected, language: Str?) -> Cell {

@@ -1,3 +1,4 @@
+import json
 import ./samples { Sample, code, lesson_of, prose }
 
 const learner = Audience.learner([])
@@ -93,4 +94,26 @@ test "a blank is a comment in the cell's language" {
   expect learner_code(solution, `{"language_info":{"name":"new"}}`) == "# YOUR CODE HERE"
   expect learner_code("%%sql db\n{solution}") == "%%sql db\n-- YOUR CODE HERE"
   expect learner_code("%%time\n{solution}") == "%%time\n...  # YOUR CODE HERE"
+}
+
+test "learners don't get a solution's pictures or the state of widgets" {
+  source = json.quote(
+    "![](attachment:plot2) ![](attachment:a%20b)\n# BEGIN SOLUTION\n![](attachment:plot)\n# END SOLUTION"
+  )
+  attachments =
+    `{"plot":{"image/png":"secret"},"plot2":{"image/png":"one"},"a b":{"image/png":"two"}}`
+  given = Lesson(
+    notebook.parse(
+      `{"metadata":{"widgets":{"state":"secret"},"title":"three"},"cells":[{"cell_type":"markdown",`
+        + `"outputs":["secret"],"source":`
+        + source
+        + `,"attachments":`
+        + attachments
+        + "}]}"
+    )
+  )
+
+  text = build(given, learner).notebook.format()
+  expect not text.contains("secret") and ["one", "two", "three"].all(kept => text.contains(kept))
+  expect build(given, :instructor).notebook.format().count("secret") == 3
 }

@@ -81,6 +81,30 @@ pub fn Cell.clear_outputs(edit self) {
   }
 }
 
+// Removes the pasted pictures that the source doesn't refer to.
+pub fn Cell.remove_unused_attachments(edit self) {
+  some(:object(attachments)) = @members.remove("attachments") else return
+  source = @lines.join("\n")
+  decoded = source.percent_decode_lenient().utf8_lossy()
+  var used = json.from_members([])
+  for at, name in attachments.names {
+    if refers_to(source, name) or refers_to(decoded, name) {
+      set(edit used, name, attachments.values[at])
+    }
+  }
+
+  set(edit @members, "attachments", used)
+}
+
+fn refers_to(source: Str, attachment: Str) -> Bool {
+  source.split_text("attachment:{attachment}")[1..].any(rest => {
+    rest.get(0) is none | some(')' | '>' | '"' | '\'' | ' ' | '\t' | '\n')
+  })
+}
+
+// Jupyter keeps what widgets displayed in the notebook's metadata, and not with their cells.
+pub fn Notebook.clear_widgets(edit self) { _ = @members.remove_at(["metadata", "widgets"]) }
+
 // Lays the notebook out as Jupyter does, with sorted keys and one space for each level.
 pub fn Notebook.format(take self) -> Text {
   Notebook { cells, members } = take self
