@@ -2,6 +2,7 @@
 import cli
 import io
 import system
+import unicode
 import ./edition
 import ./lesson { Lesson }
 import ./markers
@@ -9,16 +10,21 @@ import ./notebook
 import ./selection { Audience }
 
 // Makes learner and instructor editions of Jupyter notebooks.
+// It prints the learner edition of one notebook, or with --out saves both editions of each.
 data Options {
-  notebook: cli.File,
-  reader: Reader = :learner,  // whose edition to make
-  without: List<Extra>,       // leave these out of the learner edition
+  notebooks: Notebooks,
+  readers: List<Reader>,  // make only this edition
+  without: List<Extra>,   // leave these out of the learner edition
+  out: cli.File?,         // save the editions in DIR/learner and DIR/instructor
 }
+  where out is not none or (notebooks.size == 1 and readers.size <= 1),
+    "--out is needed for more than one notebook or edition"
 
 Options is cli.Cli {
-  notebook as "NOTEBOOK", reader as "--for", without as "--without"
+  notebooks as "NOTEBOOK", readers as "--for", without as "--without", out as "-o --out DIR"
 }
 
+type Notebooks = List<cli.File> where it.size > 0
 type Reader = instructor | learner
 
 table Extra | kind: markers.Kind {
@@ -26,9 +32,11 @@ table Extra | kind: markers.Kind {
   optional  | :optional
 }
 
+// Whatever fails with one of these has already told the user why.
 table Failure | exit_code: u8 {
   refused     | 1
   unreadable  | 2
+  bad_usage   | 2
   unwritable  | 3
 }
 
@@ -39,9 +47,15 @@ fn Options.audience(self, reader: Reader) -> Audience {
   }
 }
 
+fn Options.readers_to_save(self) -> List<Reader> {
+  Reader.all.filter(reader => @readers.is_empty() or @readers.has(reader))
+}
+
 fn report(message: Str) { Log.line("nbsplit: {system.unquoted_line(message)}") }
 
 fn read_lesson(file: cli.File) -> Lesson {
+  claim if succeeds { Lesson.new returned _ }
+
   bytes = io.read(file.path()) catch e {
     report(e.unquoted())
     fail Failure.unreadable
@@ -58,19 +72,87 @@ fn read_lesson(file: cli.File) -> Lesson {
   }
 }
 
-fn print_edition(file: cli.File, audience: Audience) {
-  text = edition.build(read_lesson(file), audience).notebook.format()
+fn print_edition(options: Options) {
+  claim before io.with_stdout(_) { read_lesson returned _ }
+
+  audience = options.audience(options.readers.first() else :learner)
+  text = edition.build(read_lesson(options.notebooks[0]), audience).notebook.format()
   io.with_stdout(print => print(text)) catch e {
     report("the output is incomplete: {e}")
     fail Failure.unwritable
   }
 }
 
-fn main() -> u8 {
-  options = cli.read<Options>("nbsplit") catch e { return cli.report(e) }
-  print_edition(options.notebook, options.audience(options.reader)) catch failure {
-    return failure.exit_code
+// An edition keeps its notebook's name, so that links from one notebook to another still work.
+fn file_name(file: cli.File) -> Str { file.text().cut_last('/').1 else file.text() }
+
+fn destination(out: Path, reader: Reader, file: cli.File) -> Path {
+  "{out}/{reader.name}/{file_name(file)}"
+}
+
+// A file that can't be looked at has none. Reading or saving it will report why.
+fn identity(path: Path) -> (Int, Int)? {
+  stat = try (io.stat(path) catch _ { none })
+  (stat.device, stat.inode)
+}
+
+fn refuse_overwrites(options: Options, out: Path) {
+  inputs = Set.of(options.notebooks.filter_map(file => identity(file.path())))
+  var names = Set<Text>()
+  for file in options.notebooks {
+    name = unicode.fold_simple(file_name(file))  // Many disks ignore case.
+    if names.has(name) {
+      report("two notebooks are named {file_name(file)}, so their editions would collide")
+      fail Failure.bad_usage
+    }
+
+    names.add(name)
+    for reader in options.readers_to_save() {
+      if identity(destination(out, reader, file)) is some(target) and inputs.has(target) {
+        report(
+          "the {reader.name} edition of {file.text()} would overwrite a notebook that was given"
+        )
+        fail Failure.bad_usage
+      }
+    }
+  }
+}
+
+fn save_editions(options: Options, out: Path, file: cli.File) {
+  claim before io.save(_, _, _) { read_lesson returned _ }
+
+  source = read_lesson(file)
+  for reader in options.readers_to_save() {
+    text = edition.build(source, options.audience(reader)).notebook.format()
+    {
+      io.make_folders("{out}/{reader.name}")
+      io.save(destination(out, reader, file), text)
+    } catch e {
+      report(e.unquoted())
+      fail Failure.unwritable
+    }
+  }
+}
+
+// One notebook's failure doesn't hold up the others. Returns the highest exit code.
+fn save_all(options: Options, out: Path) -> u8 {
+  refuse_overwrites(options, out) catch failure { return failure.exit_code }
+
+  var exit_code: u8 = 0
+  for file in options.notebooks {
+    save_editions(options, out, file) catch failure {
+      exit_code = max(exit_code, failure.exit_code)
+    }
   }
 
+  exit_code
+}
+
+fn main() -> u8 {
+  claim never uses io.save except [save_editions]
+
+  options = cli.read<Options>("nbsplit") catch e { return cli.report(e) }
+  if options.out is some(folder) { return save_all(options, folder.path()) }
+  print_edition(options) catch failure { return failure.exit_code }
   0
 }

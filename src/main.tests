@@ -1,5 +1,8 @@
 // These tests run the real main on a simulated machine.
-import server/scenarios { CommandResult, run_command, start_command, write_file }
+import server/scenarios {
+  CommandResult, check_all_or_nothing, check_concurrent, read_file, run_command, start_command,
+  write_file,
+}
 import ./samples { code, notebook_json, prose }
 
 fn with_tool(scene: fn()) {
@@ -57,4 +60,72 @@ test "a reader that goes away ends the tool with 141" with scenarios {
     process.close_output()
     expect process.wait_for_exit(1m) == 141
   })
+}
+
+test "--out saves both editions, or just the one that's asked for" with scenarios {
+  with_tool(() => {
+    expect run_command("good.ipynb --out both") == CommandResult {}
+    for reader in ["learner", "instructor"] {
+      expect read_file("both/{reader}/good.ipynb")
+        == run_command("good.ipynb --for {reader}").stdout
+    }
+
+    expect run_command("good.ipynb --out one --for learner") == CommandResult {}
+    expect read_file("one/learner/good.ipynb") == read_file("both/learner/good.ipynb")
+    expect read_file("one/instructor/good.ipynb") is none
+  })
+}
+
+test "a bad notebook gets no edition, and the others still do" with scenarios {
+  with_tool(() => {
+    expect run_command("bad.ipynb good.ipynb --out o").exit_code == 1
+    for reader in ["learner", "instructor"] {
+      expect read_file("o/{reader}/bad.ipynb") is none
+      expect read_file("o/{reader}/good.ipynb") is not none
+    }
+
+    expect run_command("missing.ipynb bad.ipynb --out o").exit_code == 2
+  })
+}
+
+test "only one edition can be printed" with scenarios {
+  with_tool(() => {
+    result =
+      run_command(each("good.ipynb empty.ipynb", "good.ipynb --for learner --for instructor"))
+    expect result.exit_code == 2
+      and result.stdout == ""
+      and result.stderr.contains("--out is needed")
+  })
+}
+
+test "an edition never overwrites a given notebook, or another edition" with scenarios {
+  with_tool(() => {
+    expect run_command("good.ipynb --out o").exit_code == 0
+    write_file("o/learner/good.ipynb", `{"cells":[]}`)
+    result = run_command("o/learner/good.ipynb empty.ipynb --out ./o")
+    expect result.exit_code == 2 and result.stderr.contains("would overwrite")
+    expect read_file("o/learner/good.ipynb") == `{"cells":[]}`
+    expect read_file("o/learner/empty.ipynb") is none
+
+    clash = run_command("good.ipynb o/learner/good.ipynb --out p")
+    expect clash.exit_code == 2 and clash.stderr.contains("two notebooks are named good.ipynb")
+    expect read_file("p/learner/good.ipynb") is none
+  })
+}
+
+test "a folder that can't be made is reported" with scenarios {
+  with_tool(() => {
+    expect run_command("good.ipynb --out empty.ipynb").exit_code == 3
+  })
+}
+
+test "whatever fails, an edition is the old one or the new one" with scenarios {
+  with_tool(() => {
+    expect run_command("good.ipynb --out o").exit_code == 0
+    check_all_or_nothing("good.ipynb --out o --for learner --without hints")
+  })
+}
+
+test "two runs at once act as if one ran after the other" with scenarios {
+  with_tool(() => check_concurrent("good.ipynb --out o", "good.ipynb --out o --without hints"))
 }
