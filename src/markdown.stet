@@ -159,3 +159,18 @@ pub fn line_spans(bytes: [u8]) -> List<Span> {
 
   spans
 }
+
+// Returns the runs of lines that aren't blank.
+pub fn paragraphs(masked: [u8]) -> List<Span> {
+  var spans = List<Span>()
+  for line in line_spans(masked) {
+    if masked[line.start..line.end].trim().is_empty() { continue }
+    if edit spans.last() is some(last) and last.end + 1 == line.start {
+      last.end = line.end
+    } else {
+      spans.push(line)
+    }
+  }
+
+  spans
+}
