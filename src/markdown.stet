@@ -51,7 +51,7 @@ fn is_list_item(line: [u8]) -> Bool { bullet_size(line[line.skip(0, margin)..]) 
 
 fn starts_block(line: [u8]) -> Bool { is_list_item(line) or content(line).starts_with("#") }
 
-fn run_size(bytes: [u8], sign: u8) -> Size {
+pub fn run_size(bytes: [u8], sign: u8) -> Size {
   bytes.find_where(byte => byte != sign) else bytes.size
 }
 

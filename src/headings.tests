@@ -1,0 +1,35 @@
+fn titles(text: Str) -> List<Text> { find_headings(text).map(heading => heading.title) }
+
+test "both kinds of heading are found" {
+  expect find_headings("# One #\ntext\n\nTwo\n===\n> ## C#") == [
+    Heading { line: 0, title: "One" },
+    Heading { line: 3, title: "Two" },
+    Heading { line: 5, title: "C#" },
+  ]
+}
+
+test "what only looks like a heading isn't one" {
+  expect titles(each("#a", "####### a", "```\n# a\n```", "\n---", "- a\n---", "\\# a", "---\n---"))
+    == []
+}
+
+test "a title is what a reader sees" {
+  expect titles("# **Bold** `List<T>` [link](x) &amp; _more_<a id=b></a>")
+    == ["Bold List<T> link & more"]
+  expect titles("# *args, **kwargs and read_csv_file") == ["*args, **kwargs and read_csv_file"]
+}
+
+test "viewers name a heading differently" {
+  heading = Heading { line: 0, title: "1.2 Über read_csv (again)" }
+  expect heading.jupyter_name() == "1.2-Über-read_csv-(again)"
+  expect heading.slug() == "12-über-read_csv-again"
+}
+
+test "any text can be searched" (pieces: List<u8>) {
+  signs = [
+    "#", "# ", "\n", "=", "-", "> ", " ", "\t", "*", "_", "`", "<b>", "<!--", "[", "](x)", "\\",
+    "é",
+  ]
+  text = pieces.map(piece => signs[Int(piece) % signs.size]).join("")
+  expect titles(text).all(title => not title.contains("\u{fffd}"))
+}
