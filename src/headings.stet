@@ -94,7 +94,9 @@ pub fn Heading.jupyter_name(self) -> Text { @title.replace(" ", "-") }
 pub fn Heading.slug(self) -> Text {
   var slug = ""
   for c in unicode.lower(@jupyter_name()).chars {
-    if c is '-' | '_' or not unicode.is_punctuation_or_symbol(c) { slug.push_char(c) }
+    if c is '-' | '_' or not (c.is_space() or unicode.is_punctuation_or_symbol(c)) {
+      slug.push_char(c)
+    }
   }
 
   slug

@@ -70,6 +70,13 @@ pub fn language(notebook_members: Tree) -> Str? {
     else metadata.at("language_info").at("name").as_text()
 }
 
+pub fn Cell.source(self) -> Text { @lines.join("\n") }
+
+// Notebooks from before version 4.5 have no ids, except those that Colab puts in the metadata.
+pub fn Cell.id(self) -> Str? {
+  @members.at("id").as_text() else @members.at("metadata").at("id").as_text()
+}
+
 pub fn Cell.clear_outputs(edit self) {
   if @cell_type == :code {
     set(edit @members, "outputs", :list([]))
@@ -84,7 +91,7 @@ pub fn Cell.clear_outputs(edit self) {
 // Removes the pasted pictures that the source doesn't refer to.
 pub fn Cell.remove_unused_attachments(edit self) {
   some(:object(attachments)) = @members.remove("attachments") else return
-  source = @lines.join("\n")
+  source = @source()
   decoded = source.percent_decode_lenient().utf8_lossy()
   var used = json.from_members([])
   for at, name in attachments.names {
@@ -116,7 +123,7 @@ pub fn Notebook.format(take self) -> Text {
 }
 
 fn Cell.into_tree(take self) -> Tree {
-  text = @lines.join("\n")
+  text = @source()
   var tree = take @members
   set(edit tree, "source", :list(text.split_inclusive('\n').map(line => Tree.text(line))))
   tree
