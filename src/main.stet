@@ -72,11 +72,17 @@ fn read_lesson(file: cli.File) -> Lesson {
   }
 }
 
+fn make_edition(options: Options, reader: Reader, file: cli.File, source: Lesson) -> Text {
+  built = edition.build(source, options.audience(reader))
+  for link in built.reports { report("{file.text()} ({reader.name} edition): {link}") }
+  built.notebook.format()
+}
+
 fn print_edition(options: Options) {
   claim before io.with_stdout(_) { read_lesson returned _ }
 
-  audience = options.audience(options.readers.first() else :learner)
-  text = edition.build(read_lesson(options.notebooks[0]), audience).notebook.format()
+  file = options.notebooks[0]
+  text = make_edition(options, options.readers.first() else :learner, file, read_lesson(file))
   io.with_stdout(print => print(text)) catch e {
     report("the output is incomplete: {e}")
     fail Failure.unwritable
@@ -123,7 +129,7 @@ fn save_editions(options: Options, out: Path, file: cli.File) {
 
   source = read_lesson(file)
   for reader in options.readers_to_save() {
-    text = edition.build(source, options.audience(reader)).notebook.format()
+    text = make_edition(options, reader, file, source)
     {
       io.make_folders("{out}/{reader.name}")
       io.save(destination(out, reader, file), text)

@@ -42,6 +42,17 @@ test "nothing is printed for a notebook with a bad marker" with scenarios {
   })
 }
 
+test "a link to a removed section is reported, and the edition is still made" with scenarios {
+  with_tool(() => {
+    write_file("x", notebook_json([prose("[a](#Key)"), prose("# Key", ["solution"])]))
+    result = run_command("x")
+    expect result.exit_code == 0 and not result.stdout.contains("Key")
+    expect result.stderr
+      == "nbsplit: x (learner edition): cell 1, line 1: the link to #Key leads to a removed section, so it's now plain text\n"
+    expect run_command("x --for instructor").stderr == ""
+  })
+}
+
 test "a file that's missing or isn't a notebook is reported" with scenarios {
   with_tool(() => {
     expect run_command("x")

@@ -106,7 +106,7 @@ fn block_opened_by(inner: [u8]) -> Block {
 fn mask_inline(edit bytes: [u8]) {
   var at = 0
   while at < bytes.size {
-    if bytes[at] == '\\' and bytes.get(at + 1) is some(next) and is_punctuation(next) {
+    if starts_with_escape(bytes[at..]) {
       bytes[at] = unseen
       bytes[at + 1] = literal
       at += 2
@@ -122,7 +122,21 @@ fn mask_inline(edit bytes: [u8]) {
   }
 }
 
-pub fn is_punctuation(byte: u8) -> Bool { byte is '!'..='/' | ':'..='@' | '['..='`' | '{'..='~' }
+// Drops the backslash from escapes such as \(.
+pub fn unescape(text: Str) -> Text {
+  var plain = List<u8>(), at = 0
+  while at < text.size {
+    if starts_with_escape(text.bytes[at..]) { at += 1 }
+    plain.push(text[at])
+    at += 1
+  }
+
+  plain.utf8_lossy()
+}
+
+fn starts_with_escape(bytes: [u8]) -> Bool { bytes is ['\\', next, ..] and is_punctuation(next) }
+
+fn is_punctuation(byte: u8) -> Bool { byte is '!'..='/' | ':'..='@' | '['..='`' | '{'..='~' }
 
 // Returns how many bytes the span takes up, or just its backticks if nothing closes it.
 fn mask_code_span(edit bytes: [u8]) -> Size {

@@ -48,6 +48,10 @@ fn parse_source(source: json.Node) -> List<Text> {
     source.text()
   }
 
+  split_lines(text)
+}
+
+fn split_lines(text: Str) -> List<Text> {
   text.replace("\r\n", "\n").replace("\r", "\n").split('\n').map(line => copy line)
 }
 
@@ -71,6 +75,8 @@ pub fn language(notebook_members: Tree) -> Str? {
 }
 
 pub fn Cell.source(self) -> Text { @lines.join("\n") }
+
+pub fn Cell.set_source(edit self, text: Str) { @lines = split_lines(text) }
 
 // Notebooks from before version 4.5 have no ids, except those that Colab puts in the metadata.
 pub fn Cell.id(self) -> Str? {

@@ -1,0 +1,114 @@
+// Repairs the links inside an edition, and reports those that it can't.
+import html
+import ./anchors { Anchors, TracedCell }
+import ./lesson { Place }
+import ./link_syntax { Link }
+import ./markdown { Span }
+
+pub table Trouble    | message: Str {
+  target_removed     | "leads to a removed section, so it's now plain text"
+  never_worked       | "leads nowhere, even in the original"
+  definition_removed | "was defined in a removed section"
+}
+
+pub data Report { place: Place, destination: Text, trouble: Trouble }
+
+pub Report is Shown {
+  fn text(self) -> Text { "{@place}: the link to {@destination} {@trouble.message}" }
+}
+
+// `original` has all of the notebook's cells, and `edition` has those that remain.
+pub fn repair(original: [TracedCell], edit edition: [TracedCell]) -> List<Report> {
+  before = Anchors(original)
+  after = Anchors(edition)
+  var reports = List<Report>()
+  for edit traced in edition {
+    if traced.cell.cell_type != :markdown { continue }
+    reports.append(lost_definitions(original[traced.index], traced))
+    reports.append(repair_cell(edit traced, before, after))
+  }
+
+  reports.sorted_by(report => (report.place.cell, report.place.line))
+}
+
+type Repair = keep | rename(Text) | unlink | already_broken
+
+// A name that still exists isn't enough, since it may have passed to a heading with the same title.
+fn choose_repair(name: Str, before: Anchors, after: Anchors) -> Repair {
+  claim (result == :already_broken) == (before.target(name) is none)
+  claim (result == :keep)
+    == (before.target(name) is not none and after.target(name) == before.target(name))
+  claim if result is :rename(new_name) { after.target(new_name) == before.target(name) }
+
+  target = before.target(name) else return :already_broken
+  if after.target(name) == target { return :keep }
+  if after.slug(target) is some(slug) and after.target(slug) == target {
+    :rename(slug)
+  } else {
+    :unlink
+  }
+}
+
+data Edit { span: Span, replacement: Text }
+
+fn repair_cell(edit traced: TracedCell, before: Anchors, after: Anchors) -> List<Report> {
+  text = traced.cell.source()
+  lines = markdown.line_spans(text)
+  var edits = List<Edit>(), reports = List<Report>()
+  for link in link_syntax.find_links(text) {
+    destination = destination_of(link, text)
+    name = fragment_name(destination) else continue
+    place = traced.place_of(lines, link.destination.start)
+    match choose_repair(name, before, after) {
+      :keep => {}
+      :rename(new_name) => edits.push(Edit { span: link.destination, replacement: "#{new_name}" })
+      :unlink => {
+        for span in link.syntax { edits.push(Edit { span, replacement: "" }) }
+        reports.push(Report { place, destination, trouble: :target_removed })
+      }
+      :already_broken => if not means_top(name) {
+        reports.push(Report { place, destination, trouble: :never_worked })
+      }
+    }
+  }
+
+  traced.cell.set_source(apply(text, edits))
+  reports
+}
+
+fn destination_of(link: Link, text: Str) -> Str {
+  text[link.destination.start..link.destination.end]
+}
+
+// Returns the name in a destination such as #caf%C3%A9, or none if it leads outside the notebook.
+fn fragment_name(destination: Str) -> Text? {
+  fragment = try destination.strip_prefix("#")
+  html.unescape(markdown.unescape(fragment)).percent_decode_lenient().utf8_lossy()
+}
+
+// Browsers take these for the top of the page.
+fn means_top(name: Str) -> Bool { name.is_empty() or name.equals_no_case_ascii("top") }
+
+fn apply(text: Str, take edits: List<Edit>) -> Text {
+  var edited = "", done = 0
+  for change in edits.sorted_by(change => change.span.start) {
+    edited.add(text[done..change.span.start])
+    edited.add(change.replacement)
+    done = change.span.end
+  }
+
+  edited + text[done..]
+}
+
+// A [words][label] that has lost its `[label]: destination` line is no longer a link at all.
+fn lost_definitions(original: TracedCell, traced: TracedCell) -> List<Report> {
+  text = original.cell.source()
+  lines = markdown.line_spans(text)
+  kept = Set.of(traced.origins)
+  link_syntax.find_links(text).filter_map(link => {
+    if kept.has(original.place_of(lines, link.destination.start).line) { return none }
+    places = link.syntax.map(span => original.place_of(lines, span.start))
+    place = try places.first_where(place => kept.has(place.line))
+    Report { place, destination: destination_of(link, text), trouble: :definition_removed }
+  })
+}

@@ -1,0 +1,62 @@
+import ./edition
+import ./samples { Sample, code, lesson_of, prose }
+
+// The learner edition's first cell, followed by the reports.
+fn repaired(cells: [Sample]) -> List<Text> {
+  built = edition.build(lesson_of(cells), :learner([]))
+  [built.notebook.cells[0].source()] + built.reports.map(report => "{report}")
+}
+
+test "links to what remains, and to other places, are left alone" {
+  text = "[a](#Caf%C3%A9-\\(1\\)) [b](#café-1) [c](#cell-id=c3) [d](other.ipynb#Gone) [e](#) [f](#top) `[g](#Gone)`"
+  expect repaired([prose(text), prose("# Gone", ["solution"]), prose("# Café (1)")]) == [text]
+}
+
+test "a link to a removed section becomes plain text, and is reported" {
+  cells = [
+    prose("<!-- BEGIN SOLUTION -->\n# Gone\n<!-- END SOLUTION -->\nSee [the\nanswer](#Gone)."),
+  ]
+  expect repaired(cells) == [
+    "See the\nanswer.",
+    "cell 1, line 5: the link to #Gone leads to a removed section, so it's now plain text",
+  ]
+}
+
+test "every kind of link and of target is repaired" {
+  name = each("Gone", "gone", "spot", "cell-id=c2")
+  (link, plain) = each(
+    ("[a](#{name})", "a"),
+    ("[a][r]\n\n[r]: #{name}", "a\n\n"),
+    ("<a href=\"#{name}\">a</a>", "<a>a</a>"),
+  )
+  found = repaired([prose(link), prose("# Gone\n<a id=spot></a>", ["solution"])])
+  expect found.size == 2 and found[0] == plain
+}
+
+test "a link follows its heading when an earlier one with that title is removed" {
+  cells = [
+    prose("[a](#notes) [b](#notes-1) [c](#notes-2) [d](#Notes)"),
+    prose("# Notes", ["solution"]),
+    prose("# Notes"),
+    prose("# Notes"),
+  ]
+  found = repaired(cells)
+  expect found.size == 3 and found[0] == "a [b](#notes) [c](#notes-1) d"
+}
+
+test "a cell that's reduced to a blank can still be linked to" {
+  expect repaired([prose("[a](#cell-id=c2)"), code("secret", ["solution"])]) == ["[a](#cell-id=c2)"]
+}
+
+test "a link that never worked is only reported" {
+  expect repaired([prose("[a](#Typo)")])
+    == ["[a](#Typo)", "cell 1, line 1: the link to #Typo leads nowhere, even in the original"]
+}
+
+test "a reference whose definition is removed is reported" {
+  expect repaired([
+    prose("[a][r]\n\n<!-- BEGIN SOLUTION -->\n[r]: x.html\n[s]: y\n<!-- END SOLUTION -->"),
+  ]) == ["[a][r]\n", "cell 1, line 1: the link to x.html was defined in a removed section"]
+}
+
+expect repaired([code("[a](#Gone)"), prose("# Gone", ["solution"])]) == ["[a](#Gone)"]
