@@ -1,0 +1,74 @@
+#!/usr/bin/env python3
+"""Splits large and awkward notebooks with the built program, and checks them with Python's own
+JSON writer and parser."""
+import ast
+import json
+import os
+import subprocess
+
+
+def markdown(source, **metadata):
+    return {"cell_type": "markdown", "metadata": metadata, "source": source.splitlines(True)}
+
+
+def code(source, outputs=()):
+    return {**markdown(source), "cell_type": "code", "execution_count": 1, "outputs": list(outputs)}
+
+
+def as_jupyter_writes(notebook):
+    return json.dumps(notebook, indent=1, sort_keys=True, ensure_ascii=False) + "\n"
+
+
+def read(path):
+    with open(path, encoding="utf-8") as file:
+        return file.read()
+
+
+def split(cells):
+    """Returns the learner edition's cells, and the lines of the report."""
+    cells = [{**cell, "id": f"c{index}"} for index, cell in enumerate(cells)]
+    given = as_jupyter_writes({"cells": cells, "metadata": {}, "nbformat": 4, "nbformat_minor": 5})
+    with open("a.ipynb", "w", encoding="utf-8") as file:
+        file.write(given)
+    command = [os.environ["PROGRAM"], "a.ipynb", "--out", "out"]
+    run = subprocess.run(command, capture_output=True, text=True, timeout=60, check=True)
+
+    assert read("out/instructor/a.ipynb") == given
+    learner = read("out/learner/a.ipynb")
+    assert "secret" not in learner
+    parsed = json.loads(learner)
+    assert learner == as_jupyter_writes(parsed)
+    return parsed["cells"], run.stderr.splitlines()
+
+
+def many_exercises(count):
+    picture = {"output_type": "display_data", "metadata": {}, "data": {"image/png": "secret" * 1000}}
+    cells = []
+    for n in range(count):
+        cells += [
+            markdown(f"## Café ☕\t\x1b\n[answer](#Answer-{n}) [back](#cell-id=c{3 * n})"),
+            code("def f():\n  # BEGIN SOLUTION\n  return 'secret'\n  # END SOLUTION", [picture]),
+            markdown(f"## Answer {n}\nsecret", tags=["solution"]),
+        ]
+    kept, report = split(cells)
+    assert [cell["id"] for cell in kept] == [f"c{n}" for n in range(3 * count) if n % 3 != 2]
+    assert len(report) == count
+    for cell in kept[1::2]:
+        ast.parse("".join(cell["source"]))
+
+
+def deep_nesting(depth):
+    kept, _ = split([code("# BEGIN SOLUTION\nsecret\n" * depth + "# END SOLUTION\n" * depth)])
+    assert kept[0]["source"] == ["...  # YOUR CODE HERE\n"]
+
+
+def unclosed_markdown(count):
+    pieces = ["[", "[a](", "[a](b '", "[a][", "<a ", "`` `", "<!--", "_a ", "]", "<a x='", "# A\n"]
+    cells = [markdown(start + piece * count) for piece in pieces for start in ["", "# "]]
+    kept, _ = split(cells)
+    assert [cell["source"] for cell in kept] == [cell["source"] for cell in cells]
+
+
+many_exercises(10_000)
+deep_nesting(100_000)
+unclosed_markdown(50_000)
