@@ -20,6 +20,18 @@ pub fn build(source: Lesson, audience: Audience) -> Edition {
 }
 
 fn build_cell(source: LabeledCell, choice: Selected, language: Str?) -> TracedCell {
+  require choice.fates.size == source.lines.size
+
+  // Apart from blanks, it holds only lines that were chosen, as they were written.
+  claim result.cell.lines.size == result.origins.size
+  claim every at, origin in result.origins {
+    origin < source.lines.size and match choice.fates[origin] {
+      :shown => result.cell.lines[at] == source.lines[origin].text
+      :blank => true
+      :hidden => false
+    }
+  }
+
   style = blanks.cell_style(source.lines, language)
   var lines = List<Text>(), origins = List<Size>()
   for at, fate in choice.fates {

@@ -51,6 +51,14 @@ pub fn Lesson.new(take source: Notebook) -> Lesson {
 }
 
 fn label_lines(cell: Cell, found: [Marker?], depths: [regions.Depths]) -> List<Line> {
+  require found.size == cell.lines.size and depths.size == cell.lines.size
+  claim result.size == cell.lines.size
+  claim every at in 0..result.size {
+    result[at].text == cell.lines[at]
+      and result[at].kinds.has(:solution)
+        == (depths[at].solution > 0 or cell.tags.any(tag => markers.kind_named(tag) == :solution))
+  }
+
   tagged = cell.tags.filter_map(tag => markers.kind_named(tag))
   List.filled_by(cell.lines.size, at => Line {
     text: cell.lines[at],
