@@ -2,7 +2,7 @@
 
 ## Open questions
 - **Do learners see the outputs of cells that held no solution?** SPEC.md only forbids those of cells that held one. But a later cell's output can give the answer away, as a traceback does when it quotes a solution's lines. So learners get no output unless the instructor tags its cell `keep-output`.
-- **Who gets hints and optional sections?** SPEC.md doesn't say. Every edition has them, unless `--without` leaves them out.
+- **Who gets hints and optional sections?** SPEC.md doesn't say. Learners have them unless `--without` leaves them out, and the instructor always does.
 - **Does the instructor edition keep its markers?** It does, so that it shows what learners lack, and so that splitting it again can't expose a solution.
 
 ## Rules that must always hold
@@ -10,6 +10,33 @@
 2. A learner never sees the saved output of a cell that held any solution.
 3. If I leave a marker unclosed, or cross two, no edition of that notebook is written.
 4. The cells that remain keep their identifiers and their order.
-5. Nothing that I didn't mark is removed from a cell's text.
-6. A link inside a notebook still leads where it did, or else I'm told about it.
-7. My own notebooks are never overwritten.
+5. Nothing that I didn't mark is removed from a cell's text, apart from the syntax of a dead link.
+6. A link from one part of a notebook to another still leads where it did, or else I'm told about it.
+7. The notebooks that I name on the command line are never overwritten.
+
+## Other rules
+Markers and tags
+- Markers and the three tags may be in any case, and plural. `keep-output` has to be exact.
+- A tag marks its whole cell, even if the cell also has markers. Tags neither open nor close regions.
+- Markers count in every type of cell, even inside a code fence or a string of several lines.
+- A marker's words on a line with other text refuse the notebook if they're in capitals, or if they name a solution and start a comment. Directly inside backticks or double quotes, they're plain text.
+- Only the first mistake in each notebook is reported.
+- A hint or an optional section inside a solution is part of that solution.
+
+Editions
+- Each outermost solution gets one blank, in its first code cell, indented like its first line of code there. One that's only in Markdown, or in a section that's left out, gets none.
+- A blank is `...  # YOUR CODE HERE` in Python, or if no language is named. Otherwise it's a comment in the language of the cell's magic or of the notebook, and `#` for an unknown one.
+- A cell that loses a hint or an optional section loses its outputs too. Execution counts go with the outputs.
+- Learners get no saved widget state, and no attachment that their text doesn't refer to. Other metadata, tags included, is passed on.
+
+Links
+- A heading answers to Jupyter's name for it (`#Big-Idea`) and to GitHub's (`#big-idea`, then `#big-idea-1`).
+- A link to a removed heading never passes to another with the same title.
+- A link that led nowhere in the original is reported and left alone. So is a `[words][label]` whose definition is removed.
+
+Files
+- Only version 4 of the notebook format is read, as strict JSON: no NaN, repeated keys or nesting beyond 10,000 levels, and under 1 GiB. Half a surrogate pair becomes U+FFFD.
+- A source's line endings become LF. Cells that have no identifier aren't given one.
+- Each edition is replaced whole or not at all. If a notebook is refused, its editions from earlier runs stay as they were.
+- Nothing is saved if two notebooks have the same file name, ignoring case, or if an edition would replace one of them.
+- If several notebooks fail, the exit code is the highest of theirs.
