@@ -45,7 +45,7 @@ checked or changed.
 ## What's proved, and what's tested
 Proved, for every input:
 - Markers are accepted exactly when they nest and are all closed, and a line is counted as inside
-  just the regions that are open there. Nothing is printed or saved until they've been accepted.
+  just the regions that are open there. An edition is only written once they're accepted.
 - No line that's labeled as a solution is chosen for learners, and nor are its cell's outputs.
 - Every other line is chosen, apart from markers and the sections that you left out. A cell is
   dropped only if something in it was hidden and nothing but white space is left.
