@@ -19,7 +19,7 @@ Markers and tags
 - Markers and the three tags may be in any case, and plural. `keep-output` has to be exact.
 - A tag marks its whole cell, even if the cell also has markers. Tags neither open nor close regions.
 - Markers count in every type of cell, even inside a code fence or a string of several lines.
-- A marker's words on a line with other text refuse the notebook if they're in capitals, or if they name a solution and start a comment. Directly inside backticks or double quotes, they're plain text.
+- A marker's words on a line with other text refuse the notebook if they're in capitals, or if they name a solution and start a comment. Directly inside one pair of backticks or double quotes, they're plain text. That doesn't go for words between two quotations, or on a line where it's unclear which quotes are pairs.
 - Only the first mistake in each notebook is reported.
 - A hint or an optional section inside a solution is part of that solution.
 

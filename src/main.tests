@@ -42,6 +42,16 @@ test "nothing is printed for a notebook with a bad marker" with scenarios {
   })
 }
 
+test "a solution that's marked inside a table's row isn't published" with scenarios {
+  with_tool(() => {
+    row = "| `f(2)` | <!-- BEGIN SOLUTION -->`4`<!-- END SOLUTION --> | `int` |"
+    write_file("x", notebook_json([prose(row)]))
+    stderr =
+      "nbsplit: x: cell 1, line 1: BEGIN SOLUTION has to be alone in a comment on its own line\n"
+    expect run_command("x") == CommandResult { exit_code: 1, stderr }
+  })
+}
+
 test "a link to a removed section is reported, and the edition is still made" with scenarios {
   with_tool(() => {
     write_file("x", notebook_json([prose("[a](#Key)"), prose("# Key", ["solution"])]))

@@ -1,5 +1,7 @@
 // Recognizes the tags and the marker comments that an instructor writes.
 import unicode
+import ./markdown { Span }
+import ./quotes { Quotations }
 
 pub type Kind = solution | hint | optional
 
@@ -29,11 +31,13 @@ pub fn parse(line: Str) -> Marker? {
   if not Kind.all.any(kind => lower.contains(kind.name)) { return none }
 
   words = split_words(line)
+  quotations = Quotations(line)
   for at in 1..words.size {
     first = words[at - 1]
     second = words[at]
     marker = marker_named(first.text, second.text) else continue
     if words.size == 2 and starts_with_comment(line) { return marker }
+    if is_quoted(first, second, quotations) { continue }
     if is_meant_as_marker(first, second) { fail Malformed { meant: marker } }
   }
 
@@ -41,7 +45,7 @@ pub fn parse(line: Str) -> Marker? {
 }
 
 // A run of letters and digits, with the spaces and signs on each side of it.
-data Word { before: Str, text: Str, after: Str }
+data Word { before: Str, text: Str, after: Str, span: Span }
 
 fn split_words(line: Str) -> List<Word> {
   var words = List<Word>()
@@ -50,7 +54,8 @@ fn split_words(line: Str) -> List<Word> {
   while not rest.is_empty() {
     (text, tail) = unicode.split_prefix_where(rest, is_word_char)
     (after, next) = unicode.split_prefix_where(tail, c => not is_word_char(c))
-    words.push(Word { before, text, after })
+    span = Span { start: line.size - rest.size, end: line.size - tail.size }
+    words.push(Word { before, text, after, span })
     before = after
     rest = next
   }
@@ -70,12 +75,16 @@ fn starts_with_comment(line: Str) -> Bool {
   comment_signs.any(sign => unicode.trim(line).starts_with(sign))
 }
 
+fn is_quoted(first: Word, second: Word, quotations: Quotations) -> Bool {
+  words = Span { start: first.span.start, end: second.span.end }
+  around = Span { start: words.start - first.before.size, end: words.end + second.after.size }
+  quotations.hold(words, around)
+}
+
 // Decides about a marker's two words in a line that isn't a marker. In lower case they're often
 // plain English, as in "# end optional arguments", so only a solution's are held against the line.
 fn is_meant_as_marker(first: Word, second: Word) -> Bool {
-  is_quoted =
-    ["`", "\""].any(quote => first.before.contains(quote) and second.after.contains(quote))
   is_in_capitals = [first.text, second.text].all(text => text == text.upper_ascii())
   starts_comment = comment_signs.any(sign => first.before.contains(sign))
-  not is_quoted and (is_in_capitals or (starts_comment and kind_named(second.text) == :solution))
+  is_in_capitals or (starts_comment and kind_named(second.text) == :solution)
 }

@@ -1,3 +1,5 @@
+import ./samples { Spelling }
+
 test "a marker can be in any style of comment" {
   line = each(
     "# BEGIN SOLUTION",
@@ -47,6 +49,69 @@ test "ordinary text isn't a marker" {
     `print("# BEGIN SOLUTION")`,
   )
   expect parse(line) is none
+}
+
+test "a marker between two quotations isn't inside one" {
+  line = each(
+    "| `f(2)` | <!-- BEGIN SOLUTION -->`4`<!-- END SOLUTION --> | `int` |",
+    `f("a", /* BEGIN SOLUTION */ "(b)" /* END SOLUTION */, "")`,
+    `f("\"", /* BEGIN SOLUTION */ "(b)" /* END SOLUTION */, "\"")`,
+    `f('"', /* BEGIN SOLUTION */ "(b)" /* END SOLUTION */, '"')`,
+    `2" <!-- BEGIN SOLUTION -->"(b)"<!-- END SOLUTION --> 6"`,
+    "``a`b`` <!-- BEGIN SOLUTION -->`(b)`<!-- END SOLUTION --> ``(`)``",
+    "\\` <!-- BEGIN SOLUTION -->`(b)`<!-- END SOLUTION --> \\`",
+    "| ` | <!-- BEGIN SOLUTION -->`(b)`<!-- END SOLUTION --> | ` |",
+    "b)` <!-- BEGIN SOLUTION -->`(b)`<!-- END SOLUTION --> `()`",
+    "b)` <!-- BEGIN SOLUTION -->`c`<!-- END SOLUTION --> `(d,",
+  )
+  expect parse(line) fails Malformed { meant: :begin(:solution) }
+}
+
+test "a quoted marker is plain text, whatever else is quoted" {
+  line = each(
+    "Put `# BEGIN SOLUTION` above `x`, and `# END SOLUTION` below.",
+    "| `` <!-- BEGIN SOLUTION --> `` | `\\` | 5\" |",
+    "\"\"\"Looks for `# BEGIN SOLUTION`.",
+    `pair = (r"    # BEGIN SOLUTION", "\"", "# END SOLUTION")`,
+    "写`# BEGIN SOLUTION`即可",
+  )
+  expect parse(line) is none
+}
+
+test "every spelling of a marker is read" (marker: Marker, spelling: Spelling) {
+  expect parse(each("", "  ", "\t") + spelling.write(marker)) == marker
+}
+
+// Text in which every quotation is closed.
+table Neighbor | text: Str {
+  word         | "x "
+  accented     | "é "
+  bar          | " | "
+  comma        | ", "
+  code_span    | " `f(2)` "
+  signs_span   | " `[]` "
+  double_span  | " ``(`)`` "
+  string       | ` "a" `
+  empty_string | ` "" `
+  escape       | ` "\"" `
+}
+
+fn among(before: [Neighbor], middle: Str, after: [Neighbor]) -> Text {
+  before.map(piece => piece.text).join("") + middle + after.map(piece => piece.text).join("") + " x"
+}
+
+test "a solution's marker among other text is refused, unless it's quoted itself" (
+  before: List<Neighbor>,
+  spelling: Spelling,
+  after: List<Neighbor>,
+) {
+  for meant in [Marker.begin(:solution), :end(:solution)] {
+    comment = spelling.write(meant)
+    expect parse(among(before, "{comment} ", after)) fails Malformed { .. }
+    for quote in ["`", "``", "\""] {
+      expect parse(among(before, " {quote}{comment}{quote} ", after)) is none
+    }
+  }
 }
 
 expect kind_named("Solutions") == :solution

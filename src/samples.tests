@@ -1,6 +1,7 @@
 // Builds notebooks for tests.
 import json { Tree }
 import ./lesson { Lesson }
+import ./markers { Marker }
 import ./notebook
 
 pub data Sample { cell_type: Text, source: Text, tags: List<Text> = [] }
@@ -36,4 +37,54 @@ fn cell_json(cell: Sample, id: Str) -> Text {
 
 pub fn lesson_of(cells: [Sample], metadata: Str = `{}`) -> Lesson {
   Lesson(notebook.parse(notebook_json(cells, metadata)))
+}
+
+pub table Comment | opening: Str | closing: Str {
+  hash            | "# "         | ""
+  tight_hash      | "#"          | ""
+  banner          | "### "       | " ###"
+  slashes         | "// "        | ""
+  block           | "/* "        | " */"
+  dashes          | "-- "        | ""
+  percent         | "% "         | ""
+  semicolons      | ";; "        | ""
+  markup          | "<!-- "      | " --> "
+  tight_markup    | "<!--"       | "-->"
+  parentheses     | "(* "        | " *)"
+  exclamation     | "! "         | ""
+  equals          | "=== "       | " ==="
+}
+
+pub table Gap | text: Str {
+  space       | " "
+  wide        | " \t"
+  no_break    | "\u{a0}"
+  underscore  | "_"
+  hyphen      | "-"
+}
+
+pub type Case = upper | lower | title
+
+// One of the ways to write a marker or a tag.
+pub data Spelling { comment: Comment, gap: Gap, case: Case, is_plural: Bool }
+
+pub fn Spelling.write(self, marker: Marker) -> Text {
+  (verb, kind) = match marker {
+    :begin(kind) => ("begin", kind)
+    :end(kind) => ("end", kind)
+  }
+
+  "{@comment.opening}{@in_case(verb)}{@gap.text}{@noun(kind.name)}{@comment.closing}"
+}
+
+pub fn Spelling.noun(self, word: Str) -> Text {
+  @in_case(word + if @is_plural { "s" } else { "" })
+}
+
+fn Spelling.in_case(self, word: Str) -> Text {
+  match @case {
+    :upper => word.upper_ascii()
+    :lower => word
+    :title => word[..1].upper_ascii() + word[1..]
+  }
 }
