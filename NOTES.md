@@ -16,10 +16,11 @@
 
 ## Other rules
 Markers and tags
-- Markers and the three tags may be in any case, and plural. `keep-output` has to be exact.
+- Markers and the three tags may be in any case, plural, and have white space around them. `keep-output` has to be exact.
 - A tag marks its whole cell, even if the cell also has markers. Tags neither open nor close regions.
 - Markers count in every type of cell, even inside a code fence or a string of several lines.
 - A marker's words on a line with other text refuse the notebook if they're in capitals, or if they name a solution and start a comment. Directly inside one pair of backticks or double quotes, they're plain text. That doesn't go for words between two quotations, or on a line where it's unclear which quotes are pairs.
+- Anything after the `*/`, `-->` or `*)` that ends a marker's comment refuses the notebook.
 - Only the first mistake in each notebook is reported.
 - A hint or an optional section inside a solution is part of that solution.
 

@@ -23,7 +23,9 @@ pub fn Marker.spelling(self) -> Text {
 }
 
 // Reads a tag, or the second word of a marker, in any case and with or without a final s.
-pub fn kind_named(word: Str) -> Kind? { Kind.from_name(word.trim().lower_ascii().trim_suffix("s")) }
+pub fn kind_named(word: Str) -> Kind? {
+  Kind.from_name(unicode.trim(word).lower_ascii().trim_suffix("s"))
+}
 
 // A marker is a comment on a line of its own, with no words but the marker's two.
 pub fn parse(line: Str) -> Marker? {
@@ -36,7 +38,11 @@ pub fn parse(line: Str) -> Marker? {
     first = words[at - 1]
     second = words[at]
     marker = marker_named(first.text, second.text) else continue
-    if words.size == 2 and starts_with_comment(line) { return marker }
+    if words.size == 2 and starts_with_comment(line) {
+      if goes_past_comment(line) { fail Malformed { meant: marker } }
+      return marker
+    }
+
     if is_quoted(first, second, quotations) { continue }
     if is_meant_as_marker(first, second) { fail Malformed { meant: marker } }
   }
@@ -73,6 +79,15 @@ fn marker_named(first: Str, second: Str) -> Marker? {
 
 fn starts_with_comment(line: Str) -> Bool {
   comment_signs.any(sign => unicode.trim(line).starts_with(sign))
+}
+
+// A marker's line is removed whole, which would lose the brace in "/* END SOLUTION */ }".
+fn goes_past_comment(line: Str) -> Bool {
+  [("/*", "*/"), ("<!--", "-->"), ("(*", "*)")].any(((opening, closing)) => {
+    unicode.trim(line).strip_prefix(opening) is some(comment)
+      and comment.cut_text(closing).1 is some(rest)
+      and not rest.is_blank()
+  })
 }
 
 fn is_quoted(first: Word, second: Word, quotations: Quotations) -> Bool {

@@ -36,6 +36,11 @@ test "a line that's nearly a marker is refused" {
 
 expect parse("f()  # END HINT") fails Malformed { meant: :end(:hint) }
 
+test "signs after a marker's comment are refused, and not removed with it" {
+  line = each("/* END HINT */ }", "  (* end hint *);;", "<!-- END HINT -->$$", "<!--END HINT--> ✅")
+  expect parse(line) fails Malformed { meant: :end(:hint) }
+}
+
 test "ordinary text isn't a marker" {
   line = each(
     "",
@@ -117,3 +122,4 @@ test "a solution's marker among other text is refused, unless it's quoted itself
 expect kind_named("Solutions") == :solution
 expect kind_named("hint") == :hint
 expect kind_named("solution-free") is none
+expect kind_named(" solution\u{a0}") == :solution
