@@ -26,37 +26,107 @@ pub data LabeledCell { original: Cell, lines: List<Line> }
 pub type Lesson { pub readonly cells: List<LabeledCell>, pub readonly members: json.Tree }
 
 pub fn Lesson.new(take source: Notebook) -> Lesson {
+  spec given = old source.cells
   claim if succeeds { regions.depths returned _ }
 
-  var places = List<Place>(), found = List<Marker?>()
-  for index, cell in source.cells {
-    for line, text in cell.lines {
-      place = Place { cell: index, line }
-      places.push(place)
-      found.push(markers.parse(text) catch e { fail malformed(e.meant, place) })
+  // A notebook is refused just if a marker is malformed, unclosed, unopened or crossed.
+  claim succeeds == (is_readable(given) and regions.is_nested(markers_in(given)))
+
+  // Every cell is there, and each of its lines is labeled by the markers above that very line.
+  claim if succeeds {
+    result.cells.size == given.size and every index in 0..given.size {
+      is_labeled(result.cells[index], given[index], markers_in(given[..index]))
     }
   }
 
-  depths = regions.depths(found) catch mismatch { fail mismatched(mismatch, places) }
+  found = read_markers(source.cells)
+  depths = regions.depths(found) catch mismatch {
+    fail mismatched(mismatch, line_places(source.cells))
+  }
 
+  Lesson { cells: label_cells(take source.cells, found, depths), members: source.members }
+}
+
+fn read_markers(cells: [Cell]) -> List<Marker?> {
+  claim succeeds == is_readable(cells)
+  claim if succeeds { result == markers_in(cells) }
+
+  var found = List<Marker?>()
+  for index, cell in cells {
+    invariant found == markers_in(cells[..index]) and is_readable(cells[..index])
+
+    for line, text in cell.lines {
+      invariant found == markers_in(cells[..index]) + markers_on(cell.lines[..line])
+      invariant every done in cell.lines[..line] { not is_malformed(done) }
+
+      found.push(markers.parse(text) catch e {
+        fail malformed(e.meant, Place { cell: index, line })
+      })
+    }
+  }
+
+  found
+}
+
+fn label_cells(
+  take given: List<Cell>,
+  found: [Marker?],
+  depths: [regions.Depths],
+) -> List<LabeledCell> {
+  proved require found == markers_in(given) and depths.size == found.size
+  proved require every at in 0..found.size { regions.is_depth_at(depths[at], found, at) }
+  claim result.size == (old given).size
+  claim every index in 0..result.size {
+    is_labeled(result[index], (old given)[index], markers_in((old given)[..index]))
+  }
+
+  spec all = given
   var cells = List<LabeledCell>(), start = 0
-  for cell in take source.cells {
+  for index, cell in take given {
+    invariant cells.size == index and start == markers_in(all[..index]).size
+    invariant every done in 0..index { is_labeled(cells[done], all[done], markers_in(all[..done])) }
+
     end = start + cell.lines.size
+    proof own_markers(all, index)
+    spec above = markers_in(all[..index])
+    prove every at in 0..cell.lines.size {
+      found[start..end][at] == marker_on(cell.lines[at])
+        and found[..start + at] == above + markers_on(cell.lines[..at])
+        and found[..start + at + 1] == above + markers_on(cell.lines[..at + 1])
+    }
+
+    prove every at in 0..cell.lines.size {
+      every kind: Kind {
+        depths[start..end][at].of(kind) == depth(above, cell, at, kind)
+      }
+    } by {
+      prove regions.is_depth_at(depths[start + at], found, start + at)
+    }
+
     lines = label_lines(cell, found[start..end], depths[start..end])
     cells.push(LabeledCell { original: cell, lines })
+    prove is_labeled(cells[index], all[index], above)
     start = end
   }
 
-  Lesson { cells, members: source.members }
+  cells
 }
 
 fn label_lines(cell: Cell, found: [Marker?], depths: [regions.Depths]) -> List<Line> {
   require found.size == cell.lines.size and depths.size == cell.lines.size
   claim result.size == cell.lines.size
   claim every at in 0..result.size {
-    result[at].text == cell.lines[at]
-      and result[at].kinds.has(:solution)
-        == (depths[at].solution > 0 or cell.tags.any(tag => markers.kind_named(tag) == :solution))
+    result[at].text == cell.lines[at] and result[at].is_marker == (found[at] is not none)
+  }
+
+  claim every at in 0..result.size {
+    every kind: Kind {
+      result[at].kinds.has(kind) == (is_tagged(cell, kind) or depths[at].of(kind) > 0)
+    }
+  }
+
+  claim every at in 0..result.size {
+    result[at].starts_solution == is_start(cell, at, found[at], depths[at].of(:solution))
   }
 
   tagged = cell.tags.filter_map(tag => markers.kind_named(tag))
@@ -70,6 +140,15 @@ fn label_lines(cell: Cell, found: [Marker?], depths: [regions.Depths]) -> List<L
       found[at] == :begin(:solution) and depths[at].solution == 1
     },
   })
+}
+
+fn line_places(cells: [Cell]) -> List<Place> {
+  var found = List<Place>()
+  for index, cell in cells {
+    for line in 0..cell.lines.size { found.push(Place { cell: index, line }) }
+  }
+
+  found
 }
 
 fn malformed(meant: Marker, place: Place) -> Mistake {
@@ -91,4 +170,67 @@ fn mismatched(mismatch: regions.Mismatch, places: [Place]) -> Mistake {
       message: "END {end.kind.marker_word()} crosses the BEGIN {begin.kind.marker_word()} at {places[begin.at]}",
     }
   }
+}
+
+// The claims' own wording of the rules. It takes the reading of one line or one tag as given.
+
+fn marker_on(text: Str) -> Marker? {
+  markers.parse(text) catch _ { none }
+}
+
+fn is_malformed(text: Str) -> Bool {
+  _ = markers.parse(text) catch _ { return true }
+  false
+}
+
+spec fn is_readable(cells: [Cell]) -> Bool {
+  every cell in cells {
+    every text in cell.lines { not is_malformed(text) }
+  }
+}
+
+spec fn markers_on(lines: [Text]) -> [Marker?] { lines.map(text => marker_on(text)) }
+spec fn markers_in(cells: [Cell]) -> [Marker?] { cells.flat_map(cell => markers_on(cell.lines)) }
+
+// `above` has the markers of all the earlier cells.
+spec fn is_labeled(labeled: LabeledCell, cell: Cell, above: [Marker?]) -> Bool {
+  identical(labeled.original, cell)
+    and labeled.lines.size == cell.lines.size
+    and every at, line in labeled.lines {
+      line.text == cell.lines[at]
+        and line.is_marker == (marker_on(cell.lines[at]) is not none)
+        and line.starts_solution
+          == is_start(cell, at, marker_on(cell.lines[at]), depth(above, cell, at, :solution))
+        and every kind: Kind {
+          line.kinds.has(kind) == (is_tagged(cell, kind) or depth(above, cell, at, kind) > 0)
+        }
+    }
+}
+
+// How many regions have begun by the end of a line, and hadn't ended before it.
+spec fn depth(above: [Marker?], cell: Cell, at: Int, kind: Kind) -> Int {
+  if not (0 <= at < cell.lines.size) { return 0 }
+  regions.begun(above + markers_on(cell.lines[..at + 1]), kind)
+    - regions.ended(above + markers_on(cell.lines[..at]), kind)
+}
+
+spec fn is_tagged(cell: Cell, kind: Kind) -> Bool {
+  any tag in cell.tags { markers.kind_named(tag) == kind }
+}
+
+spec fn is_start(cell: Cell, at: Int, marker: Marker?, solution_depth: Int) -> Bool {
+  if is_tagged(cell, :solution) {
+    at == 0
+  } else {
+    marker == :begin(:solution) and solution_depth == 1
+  }
+}
+
+// A cell's markers come directly after those of the cells above it.
+proof fn own_markers(cells: [Cell], index: Int) {
+  require 0 <= index < cells.size
+  claim markers_in(cells[..index + 1])
+    == markers_in(cells[..index]) + markers_on(cells[index].lines)
+  claim markers_in(cells)
+    == markers_in(cells[..index]) + markers_on(cells[index].lines) + markers_in(cells[index + 1..])
 }

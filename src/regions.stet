@@ -27,7 +27,7 @@ pub type Mismatch = unclosed(begin: Edge) | unopened(end: Edge) | crossed(begin:
 
 // `lines` has each line's marker, or none for a line of text.
 pub fn depths(lines: [Marker?]) -> List<Depths> {
-  claim succeeds == (still_open(lines) is some(kinds) and kinds.size == 0)
+  claim succeeds == is_nested(lines)
   claim if succeeds { result.size == lines.size }
   claim if succeeds {
     every at in 0..lines.size { is_depth_at(result[at], lines, at) }
@@ -69,6 +69,10 @@ pub fn depths(lines: [Marker?]) -> List<Depths> {
   found
 }
 
+pub spec fn is_nested(lines: [Marker?]) -> Bool {
+  still_open(lines) is some(kinds) and kinds.size == 0
+}
+
 // The regions that are open after these lines, outermost first, or none if an END didn't close the
 // innermost.
 spec fn still_open(lines: [Marker?]) -> [Kind]? {
@@ -81,10 +85,10 @@ spec fn still_open(lines: [Marker?]) -> [Kind]? {
   }
 }
 
-spec fn begun(lines: [Marker?], kind: Kind) -> Int { lines.count(line => line == :begin(kind)) }
-spec fn ended(lines: [Marker?], kind: Kind) -> Int { lines.count(line => line == :end(kind)) }
+pub spec fn begun(lines: [Marker?], kind: Kind) -> Int { lines.count(line => line == :begin(kind)) }
+pub spec fn ended(lines: [Marker?], kind: Kind) -> Int { lines.count(line => line == :end(kind)) }
 
-spec fn is_depth_at(found: Depths, lines: [Marker?], at: Int) -> Bool {
+pub spec fn is_depth_at(found: Depths, lines: [Marker?], at: Int) -> Bool {
   0 <= at < lines.size and every kind: Kind {
     found.of(kind) == begun(lines[..at + 1], kind) - ended(lines[..at], kind)
   }
