@@ -47,6 +47,7 @@ fn magic_style(lines: [Line]) -> Style? {
 // like the solution's code, since a marker or a comment needn't be.
 pub fn blank(lines: [Line], style: Style) -> Text {
   require lines.size > 0
+  claim is_blank_in(result, style)
 
   var size = 1
   while size < lines.size and continues_solution(lines[size]) { size += 1 }
@@ -60,4 +61,20 @@ fn is_code(line: Line, style: Style) -> Bool {
   not (line.is_marker or line.text.is_blank() or line.text.trim_start().starts_with(style.comment))
 }
 
-fn indentation(text: Str) -> Str { text[..text.size - text.trim_start().size] }
+fn indentation(text: Str) -> Str {
+  claim every byte in result.bytes { byte.is_space() }
+
+  text[..text.size - text.trim_start().size]
+}
+
+// A blank is white space and then fixed words, so it has no room for any of a solution.
+pub spec fn is_a_blank(text: Str) -> Bool {
+  any style: Style { is_blank_in(text, style) }
+}
+
+spec fn is_blank_in(text: Str, style: Style) -> Bool {
+  margin = text.size - style.blank.size
+  margin >= 0
+    and text.bytes[margin..] == style.blank.bytes
+    and every at in 0..margin { text[at].is_space() }
+}

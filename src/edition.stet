@@ -1,10 +1,10 @@
 // Builds the notebook that an audience gets.
 import ./anchors { TracedCell }
 import ./blanks
-import ./lesson { LabeledCell, Lesson }
+import ./lesson { LabeledCell, Lesson, Line }
 import ./links
 import ./notebook { Cell, Notebook }
-import ./selection { Audience, Selected }
+import ./selection { Audience, Fate, Selected }
 
 pub data Edition { notebook: Notebook, reports: List<links.Report> }
 
@@ -22,19 +22,19 @@ pub fn build(source: Lesson, audience: Audience) -> Edition {
 fn build_cell(source: LabeledCell, choice: Selected, language: Str?) -> TracedCell {
   require choice.fates.size == source.lines.size
 
-  // Apart from blanks, it holds only lines that were chosen, as they were written.
-  claim result.cell.lines.size == result.origins.size
-  claim every at, origin in result.origins {
-    origin < source.lines.size and match choice.fates[origin] {
-      :shown => result.cell.lines[at] == source.lines[origin].text
-      :blank => true
-      :hidden => false
-    }
-  }
+  // It has each line that was chosen, in order, and no other.
+  claim result.origins == kept_lines(choice.fates)
+  claim has_chosen_lines(result.cell.lines, source.lines, choice.fates)
 
   style = blanks.cell_style(source.lines, language)
   var lines = List<Text>(), origins = List<Size>()
   for at, fate in choice.fates {
+    invariant origins == range_list(0, at).filter(line => choice.fates.get(line) != :hidden)
+    invariant lines.size == origins.size
+    invariant every done, origin in origins {
+      origin < at and stands_for(lines[done], source.lines[origin], choice.fates[origin])
+    }
+
     match fate {
       :shown => lines.push(source.lines[at].text)
       :blank => lines.push(blanks.blank(source.lines[at..], style))
@@ -53,4 +53,23 @@ fn build_cell(source: LabeledCell, choice: Selected, language: Str?) -> TracedCe
 fn remove_leftovers(edit built: Notebook) {
   built.clear_widgets()
   for edit cell in built.cells { cell.remove_unused_attachments() }
+}
+
+spec fn kept_lines(fates: [Fate]) -> [Int] {
+  range_list(0, fates.size).filter(line => fates.get(line) != :hidden)
+}
+
+spec fn has_chosen_lines(lines: [Text], source: [Line], fates: [Fate]) -> Bool {
+  kept = kept_lines(fates)
+  fates.size == source.size and lines.size == kept.size and every at, origin in kept {
+    0 <= origin < source.size and stands_for(lines[at], source[origin], fates[origin])
+  }
+}
+
+spec fn stands_for(text: Str, line: Line, fate: Fate) -> Bool {
+  match fate {
+    :shown => text == line.text
+    :blank => blanks.is_a_blank(text)
+    :hidden => false
+  }
 }

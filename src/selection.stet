@@ -22,6 +22,9 @@ pub fn select(cells: [LabeledCell], audience: Audience) -> List<Selected> {
     every cell in result { hides_solutions(cell, cells[cell.index]) }
   }
 
+  // A blank only ever takes the place of a line of a solution, in a code cell.
+  claim every cell in result { blanks_only_solutions(cell, cells[cell.index]) }
+
   // The cells stay in order, and none is repeated.
   claim every at in 1..result.size { result[at - 1].index < result[at].index }
 
@@ -68,6 +71,8 @@ fn Audience.has_to_write(self, line: Line) -> Bool {
 }
 
 fn Audience.sees(self, line: Line) -> Bool {
+  claim result == is_for(self, line)
+
   match self {
     :instructor => true
     :learner(_) => not line.is_marker and not @withholds(line)
@@ -80,6 +85,8 @@ fn Audience.withholds(self, line: Line) -> Bool {
 
 // Even a cell with no solution can give one away, as in a traceback, so it has to ask.
 fn Audience.sees_outputs(self, cell: LabeledCell) -> Bool {
+  claim result == has_outputs_for(self, cell)
+
   match self {
     :instructor => true
     :learner(_) => asks_to_keep_outputs(cell) and not cell.lines.any(line => @withholds(line))
@@ -102,9 +109,16 @@ spec fn is_for(audience: Audience, line: Line) -> Bool {
     and every kind in without { not line.kinds.has(kind) }
 }
 
+spec fn has_outputs_for(audience: Audience, source: LabeledCell) -> Bool {
+  :learner(without) = audience else return true
+  source.original.tags.has("keep-output") and every line in source.lines {
+    not line.kinds.has(:solution) and every kind in without { not line.kinds.has(kind) }
+  }
+}
+
 spec fn follows_rules(cell: Selected, source: LabeledCell, audience: Audience) -> Bool {
   cell.fates.size == source.lines.size
-    and (audience is :learner(_) or cell.keeps_outputs)
+    and cell.keeps_outputs == has_outputs_for(audience, source)
     and every at in 0..source.lines.size {
       (cell.fates[at] == :shown) == is_for(audience, source.lines[at])
     }
@@ -113,6 +127,14 @@ spec fn follows_rules(cell: Selected, source: LabeledCell, audience: Audience) -
 spec fn hides_solutions(cell: Selected, source: LabeledCell) -> Bool {
   cell.fates.size == source.lines.size and every at in 0..source.lines.size {
     if source.lines[at].kinds.has(:solution) { cell.fates[at] != :shown and not cell.keeps_outputs }
+  }
+}
+
+spec fn blanks_only_solutions(cell: Selected, source: LabeledCell) -> Bool {
+  cell.fates.size == source.lines.size and every at in 0..source.lines.size {
+    if cell.fates[at] == :blank {
+      source.lines[at].kinds.has(:solution) and source.original.cell_type == :code
+    }
   }
 }
 
