@@ -9,13 +9,43 @@ import ./selection { Audience, Fate, Selected }
 pub data Edition { notebook: Notebook, reports: List<links.Report> }
 
 pub fn build(source: Lesson, audience: Audience) -> Edition {
+  spec chosen = selection.select(source.cells, audience)
+
+  // It has just the cells that were chosen, in order, each with what was chosen of it.
+  claim result.notebook.cells.size == chosen.size
+  claim every at, choice in chosen {
+    choice.index < source.cells.size
+      and is_built_from(result.notebook.cells[at], source.cells[choice.index], choice)
+  }
+
+  // Each of them keeps its identifier, which Colab puts in the metadata.
+  claim every at, choice in chosen {
+    original = source.cells[choice.index].original
+    result.notebook.cells[at].has_member_of(original, "id")
+      and result.notebook.cells[at].has_member_of(original, "metadata")
+  }
+
+  // Learners get no output from a cell that held any solution.
+  claim every at, choice in chosen {
+    if audience is :learner(_)
+        and source.cells[choice.index].lines.any(line => line.kinds.has(:solution)) {
+      result.notebook.cells[at].has_no_outputs()
+    }
+  }
+
   language = notebook.language(source.members)
   selected = selection.select(source.cells, audience)
   var cells = selected.map(choice => build_cell(source.cells[choice.index], choice, language))
+  spec drafts = cells
   reports = links.repair(anchors.trace_lesson(source), edit cells)
 
   var built = Notebook { cells: cells.map(traced => traced.cell), members: source.members }
   if audience is :learner(_) { remove_leftovers(edit built) }
+  prove every at, choice in chosen {
+    has_chosen_lines(drafts[at].cell.lines, source.cells[choice.index].lines, choice.fates)
+      and (built.cells[at].lines == drafts[at].cell.lines or links.has_links(drafts[at].cell))
+  }
+
   Edition { notebook: built, reports }
 }
 
@@ -25,6 +55,7 @@ fn build_cell(source: LabeledCell, choice: Selected, language: Str?) -> TracedCe
   // It has each line that was chosen, in order, and no other.
   claim result.origins == kept_lines(choice.fates)
   claim has_chosen_lines(result.cell.lines, source.lines, choice.fates)
+  claim has_chosen_members(result.cell, source.original, choice)
 
   style = blanks.cell_style(source.lines, language)
   var lines = List<Text>(), origins = List<Size>()
@@ -51,8 +82,28 @@ fn build_cell(source: LabeledCell, choice: Selected, language: Str?) -> TracedCe
 
 // A solution can leave traces outside its cell's source and outputs.
 fn remove_leftovers(edit built: Notebook) {
+  claim built.cells.size == (old built.cells).size
+  claim every at, cell in built.cells {
+    earlier = (old built.cells)[at]
+    cell.lines == earlier.lines and cell.has_outputs_of(earlier) and cell.is_version_of(earlier)
+  }
+
   built.clear_widgets()
   for edit cell in built.cells { cell.remove_unused_attachments() }
+}
+
+// Only in Markdown that has links can the lines differ from those that were chosen.
+spec fn is_built_from(cell: Cell, source: LabeledCell, choice: Selected) -> Bool {
+  has_chosen_members(cell, source.original, choice) and any draft: Cell {
+    has_chosen_lines(draft.lines, source.lines, choice.fates)
+      and draft.cell_type == cell.cell_type
+      and (cell.lines == draft.lines or links.has_links(draft))
+  }
+}
+
+spec fn has_chosen_members(cell: Cell, original: Cell, choice: Selected) -> Bool {
+  cell.is_version_of(original)
+    and if choice.keeps_outputs { cell.has_outputs_of(original) } else { cell.has_no_outputs() }
 }
 
 spec fn kept_lines(fates: [Fate]) -> [Int] {

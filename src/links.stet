@@ -4,6 +4,7 @@ import ./anchors { Anchors, TracedCell }
 import ./lesson { Place }
 import ./link_syntax { Link }
 import ./markdown { Span }
+import ./notebook { Cell }
 
 pub table Trouble    | message: Str {
   target_removed     | "leads to a removed section, so it's now plain text"
@@ -19,6 +20,9 @@ pub Report is Shown {
 
 // `original` has all of the notebook's cells, and `edition` has those that remain.
 pub fn repair(original: [TracedCell], edit edition: [TracedCell]) -> List<Report> {
+  claim edition.size == (old edition).size
+  claim every at, traced in edition { is_relinked(traced.cell, (old edition)[at].cell) }
+
   before = Anchors(original)
   after = Anchors(edition)
   var reports = List<Report>()
@@ -29,6 +33,17 @@ pub fn repair(original: [TracedCell], edit edition: [TracedCell]) -> List<Report
   }
 
   reports.sorted_by(report => (report.place.cell, report.place.line))
+}
+
+// Repairing links changes nothing but the text of Markdown cells that have links.
+pub spec fn is_relinked(cell: Cell, earlier: Cell) -> Bool {
+  cell.cell_type == earlier.cell_type
+    and identical(cell.members, earlier.members)
+    and (cell.lines == earlier.lines or has_links(earlier))
+}
+
+pub fn has_links(cell: Cell) -> Bool {
+  cell.cell_type == :markdown and link_syntax.find_links(cell.source()).size > 0
 }
 
 type Repair = keep | rename(Text) | unlink | already_broken
@@ -52,6 +67,9 @@ fn choose_repair(name: Str, before: Anchors, after: Anchors) -> Repair {
 data Edit { span: Span, replacement: Text }
 
 fn repair_cell(edit traced: TracedCell, before: Anchors, after: Anchors) -> List<Report> {
+  require traced.cell.cell_type == :markdown
+  claim is_relinked(traced.cell, old traced.cell)
+
   text = traced.cell.source()
   lines = markdown.line_spans(text)
   var edits = List<Edit>(), reports = List<Report>()
@@ -72,7 +90,7 @@ fn repair_cell(edit traced: TracedCell, before: Anchors, after: Anchors) -> List
     }
   }
 
-  traced.cell.set_source(apply(text, edits))
+  if not edits.is_empty() { traced.cell.set_source(apply(text, edits)) }
   reports
 }
 

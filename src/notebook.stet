@@ -84,6 +84,8 @@ pub fn Cell.id(self) -> Str? {
 }
 
 pub fn Cell.clear_outputs(edit self) {
+  claim @has_no_outputs() and @is_version_of(old self) and @lines == old @lines
+
   if @cell_type == :code {
     set(edit @members, "outputs", :list([]))
     set(edit @members, "execution_count", :null)
@@ -96,6 +98,8 @@ pub fn Cell.clear_outputs(edit self) {
 
 // Removes the pasted pictures that the source doesn't refer to.
 pub fn Cell.remove_unused_attachments(edit self) {
+  claim @has_outputs_of(old self) and @is_version_of(old self) and @lines == old @lines
+
   some(:object(attachments)) = @members.remove("attachments") else return
   source = @source()
   decoded = source.percent_decode_lenient().utf8_lossy()
@@ -133,4 +137,28 @@ fn Cell.into_tree(take self) -> Tree {
   var tree = take @members
   set(edit tree, "source", :list(text.split_inclusive('\n').map(line => Tree.text(line))))
   tree
+}
+
+// It has the same identifier, metadata and so on, which is all but what an edition may change.
+pub spec fn Cell.is_version_of(self, original: Cell) -> Bool {
+  @cell_type == original.cell_type and every name: Text {
+    name == "outputs"
+      or name == "execution_count"
+      or name == "attachments"
+      or @has_member_of(original, name)
+  }
+}
+
+pub spec fn Cell.has_outputs_of(self, original: Cell) -> Bool {
+  @has_member_of(original, "outputs") and @has_member_of(original, "execution_count")
+}
+
+pub spec fn Cell.has_member_of(self, original: Cell, name: Str) -> Bool {
+  @members.member_named(name) == original.members.member_named(name)
+}
+
+pub spec fn Cell.has_no_outputs(self) -> Bool {
+  outputs = @members.member_named("outputs")
+  (outputs is none or (outputs is some(:list(items)) and items.size == 0))
+    and @members.member_named("execution_count") is none | some(:null)
 }
