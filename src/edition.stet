@@ -1,4 +1,6 @@
 // Builds the notebook that an audience gets.
+part secrecy
+
 import ./anchors { TracedCell }
 import ./blanks
 import ./lesson { LabeledCell, Lesson, Line }

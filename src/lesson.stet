@@ -190,10 +190,20 @@ spec fn is_readable(cells: [Cell]) -> Bool {
 }
 
 spec fn markers_on(lines: [Text]) -> [Marker?] { lines.map(text => marker_on(text)) }
-spec fn markers_in(cells: [Cell]) -> [Marker?] { cells.flat_map(cell => markers_on(cell.lines)) }
+
+pub spec fn markers_in(cells: [Cell]) -> [Marker?] {
+  cells.flat_map(cell => markers_on(cell.lines))
+}
+
+// Whether a line of a notebook is inside a region of that kind, or in a cell with that tag.
+pub spec fn is_marked(cells: [Cell], index: Int, at: Int, kind: Kind) -> Bool {
+  0 <= index < cells.size
+    and (is_tagged(cells[index], kind)
+      or depth(markers_in(cells[..index]), cells[index], at, kind) > 0)
+}
 
 // `above` has the markers of all the earlier cells.
-spec fn is_labeled(labeled: LabeledCell, cell: Cell, above: [Marker?]) -> Bool {
+pub spec fn is_labeled(labeled: LabeledCell, cell: Cell, above: [Marker?]) -> Bool {
   identical(labeled.original, cell)
     and labeled.lines.size == cell.lines.size
     and every at, line in labeled.lines {

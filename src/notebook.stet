@@ -124,15 +124,26 @@ pub fn Notebook.clear_widgets(edit self) { _ = @members.remove_at(["metadata", "
 
 // Lays the notebook out as Jupyter does, with sorted keys and one space for each level.
 pub fn Notebook.format(take self) -> Text {
-  Notebook { cells, members } = take self
-  var tree = members, cell_trees = List<Tree>()
-  for cell in take cells { cell_trees.push(cell.into_tree()) }
-  set(edit tree, "cells", :list(cell_trees))
+  var tree = @into_tree()
   tree.sort()
   json.pretty(tree.json(), " ") + "\n"
 }
 
+fn Notebook.into_tree(take self) -> Tree {
+  claim result.member_named("cells") is some(:list(trees))
+    and trees.size == (old @cells).size
+    and every at, tree in trees { is_tree_of(tree, (old @cells)[at]) }
+
+  Notebook { cells, members } = take self
+  var tree = members, cell_trees = List<Tree>()
+  for cell in take cells { cell_trees.push(cell.into_tree()) }
+  set(edit tree, "cells", :list(cell_trees))
+  tree
+}
+
 fn Cell.into_tree(take self) -> Tree {
+  claim is_tree_of(result, old self)
+
   text = @source()
   var tree = take @members
   set(edit tree, "source", :list(text.split_inclusive('\n').map(line => Tree.text(line))))
@@ -161,4 +172,10 @@ pub spec fn Cell.has_no_outputs(self) -> Bool {
   outputs = @members.member_named("outputs")
   (outputs is none or (outputs is some(:list(items)) and items.size == 0))
     and @members.member_named("execution_count") is none | some(:null)
+}
+
+spec fn is_tree_of(tree: Tree, cell: Cell) -> Bool {
+  every name: Text {
+    name == "source" or tree.member_named(name) == cell.members.member_named(name)
+  }
 }

@@ -124,7 +124,7 @@ spec fn follows_rules(cell: Selected, source: LabeledCell, audience: Audience) -
     }
 }
 
-spec fn hides_solutions(cell: Selected, source: LabeledCell) -> Bool {
+pub spec fn hides_solutions(cell: Selected, source: LabeledCell) -> Bool {
   cell.fates.size == source.lines.size and every at in 0..source.lines.size {
     if source.lines[at].kinds.has(:solution) { cell.fates[at] != :shown and not cell.keeps_outputs }
   }

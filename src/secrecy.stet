@@ -1,0 +1,95 @@
+// Joins up the claims of each step, from the notebook that was read to the one that learners get.
+part of edition
+
+import ./markers { Kind }
+
+pub proof fn learners_get_no_solution(given: Notebook, without: List<Kind>) {
+  claim if Lesson(given) returns source and build(source, :learner(without)) returns built {
+    is_safe_edition(built.notebook.cells, given.cells)
+  }
+
+  if Lesson(given) returns source and build(source, :learner(without)) returns built {
+    chosen = selection.select(source.cells, :learner(without))
+    chosen_cells_are_safe(built.notebook.cells, given.cells, source.cells, chosen)
+  }
+}
+
+spec fn is_safe_edition(cells: [Cell], given: [Cell]) -> Bool {
+  opaque
+  every cell in cells {
+    any index in 0..given.size { is_safe_copy(cell, given, index) }
+  }
+}
+
+// `draft` is the cell before its links were repaired.
+spec fn is_safe_copy(cell: Cell, given: [Cell], index: Int) -> Bool {
+  opaque
+  original = given.get(index) else return false
+  holds_solution = any at in 0..original.lines.size {
+    lesson.is_marked(given, index, at, :solution)
+  }
+
+  cell.is_version_of(original)
+    and (cell.has_no_outputs() or not holds_solution)
+    and any draft: Cell {
+      draft.cell_type == cell.cell_type
+        and (cell.lines == draft.lines or links.has_links(draft))
+        and every text in draft.lines {
+          blanks.is_a_blank(text) or is_unmarked_line(text, given, index)
+        }
+    }
+}
+
+spec fn is_unmarked_line(text: Str, given: [Cell], index: Int) -> Bool {
+  original = given.get(index) else return false
+  any at, line in original.lines {
+    line == text and not lesson.is_marked(given, index, at, :solution)
+  }
+}
+
+proof fn chosen_cells_are_safe(
+  cells: [Cell],
+  given: [Cell],
+  labeled: [LabeledCell],
+  chosen: [Selected],
+) {
+  require labeled.size == given.size and cells.size == chosen.size
+  require every index in 0..given.size {
+    lesson.is_labeled(labeled[index], given[index], lesson.markers_in(given[..index]))
+  }
+
+  require every at, choice in chosen {
+    choice.index < given.size
+      and selection.hides_solutions(choice, labeled[choice.index])
+      and is_built_from(cells[at], labeled[choice.index], choice)
+  }
+
+  claim is_safe_edition(cells, given)
+
+  prove every at in 0..cells.size { is_safe_copy(cells[at], given, chosen[at].index) } by {
+    chosen_cell_is_safe(cells[at], given, labeled[chosen[at].index], chosen[at])
+  }
+}
+
+proof fn chosen_cell_is_safe(cell: Cell, given: [Cell], labeled: LabeledCell, choice: Selected) {
+  require choice.index < given.size
+    and lesson.is_labeled(labeled, given[choice.index], lesson.markers_in(given[..choice.index]))
+  require selection.hides_solutions(choice, labeled) and is_built_from(cell, labeled, choice)
+  claim is_safe_copy(cell, given, choice.index)
+
+  prove every at, line in labeled.lines {
+    line.kinds.has(:solution) == lesson.is_marked(given, choice.index, at, :solution)
+  }
+
+  prove every at, line in labeled.lines {
+    if choice.fates[at] == :shown { is_unmarked_line(line.text, given, choice.index) }
+  }
+
+  prove every draft: Cell {
+    if has_chosen_lines(draft.lines, labeled.lines, choice.fates) {
+      every text in draft.lines {
+        blanks.is_a_blank(text) or is_unmarked_line(text, given, choice.index)
+      }
+    }
+  }
+}
