@@ -33,6 +33,7 @@ Editions
 Links
 - A heading answers to Jupyter's name for it (`#Big-Idea`) and to GitHub's (`#big-idea`, then `#big-idea-1`).
 - A link to a removed heading never passes to another with the same title.
+- A link that names its own notebook, as `lesson.ipynb#notes` or `./lesson.ipynb#notes`, is treated like `#notes`. A bare `#` is always the top.
 - A link that led nowhere in the original is reported and left alone. So is a `[words][label]` whose definition is removed.
 
 Files

@@ -54,9 +54,9 @@ pub fn Anchors.target(self, name: Str) -> Target? { @targets.get(name) }
 // Only a heading has a slug. It's the one kind of name that depends on what comes before it.
 pub fn Anchors.slug(self, target: Target) -> Text? { @slugs.get(target) }
 
-// As in a browser, the first to have a name keeps it.
+// As in a browser, the first to have a name keeps it, and a bare # is always the top.
 fn Anchors.add(edit self, name: Str, target: Target) {
-  if not @targets.has(name) { @targets[name] = target }
+  if not name.is_empty() and not @targets.has(name) { @targets[name] = target }
 }
 
 // Adds the names from HTML such as <a id="name">.

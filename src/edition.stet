@@ -10,7 +10,7 @@ import ./selection { Audience, Fate, Selected }
 
 pub data Edition { notebook: Notebook, reports: List<links.Report> }
 
-pub fn build(source: Lesson, audience: Audience) -> Edition {
+pub fn build(source: Lesson, audience: Audience, file_name: Str = "") -> Edition {
   spec chosen = selection.select(source.cells, audience)
 
   // It has just the cells that were chosen, in order, each with what was chosen of it.
@@ -39,7 +39,7 @@ pub fn build(source: Lesson, audience: Audience) -> Edition {
   selected = selection.select(source.cells, audience)
   var cells = selected.map(choice => build_cell(source.cells[choice.index], choice, language))
   spec drafts = cells
-  reports = links.repair(anchors.trace_lesson(source), edit cells)
+  reports = links.repair(anchors.trace_lesson(source), edit cells, file_name)
 
   var built = Notebook { cells: cells.map(traced => traced.cell), members: source.members }
   if audience is :learner(_) { remove_leftovers(edit built) }

@@ -26,21 +26,36 @@ pub fn find_links(text: Str) -> List<Link> {
 fn take_definitions(edit masked: [u8], text: Str) -> Map<Text, Link> {
   var definitions = Map<Text, Link>()
   for line in markdown.line_spans(masked) {
-    start = masked.skip(line.start, indentation)
+    start = line.end - markdown.content(masked[line.start..line.end]).size
     if masked.get(start) != '[' { continue }
     close = start + (masked[start..line.end].find(']') else continue)
     if masked.get(close + 1) != ':' { continue }
-    (destination, end) = read_destination(masked[..line.end], close + 2) else continue
-    if end < line.end { continue }
+    (destination, end) = read_defined(masked, close + 2) else continue
+    has_bullet_or_quote = masked.skip(line.start, indentation) < start
+    whole = Span { start: if has_bullet_or_quote { start } else { line.start }, end }
 
     // Only the first definition counts, but a later one would take over if it were left behind.
     edit link =
       definitions.get_or_insert(label_key(text[start + 1..close]), Link { destination, syntax: [] })
-    link.syntax.push(line)
-    markdown.cover(edit masked[line.start..line.end], ' ')
+    link.syntax.push(whole)
+    markdown.cover(edit masked[whole.start..whole.end], ' ')
   }
 
   definitions
+}
+
+// Reads what follows a definition's colon, which has to fill the rest of that line or all of the
+// next. Returns the destination and where its line ends.
+fn read_defined(masked: [u8], from: Size) -> (Span, Size)? {
+  var line_end = from + masked[from..].find_or_end('\n')
+  if masked.skip(from, indentation) == line_end and line_end < masked.size {
+    next = masked[line_end + 1..].cut('\n').0
+    is_link_itself = next.has('[') or next.contains("<a ")
+    if next.has('#') and not is_link_itself { line_end += 1 + next.size }
+  }
+
+  (destination, end) = try read_destination(masked[..line_end], from)
+  if end == line_end { (destination, end) } else { none }
 }
 
 const indentation = ascii_set(" \t")

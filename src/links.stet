@@ -19,7 +19,7 @@ pub Report is Shown {
 }
 
 // `original` has all of the notebook's cells, and `edition` has those that remain.
-pub fn repair(original: [TracedCell], edit edition: [TracedCell]) -> List<Report> {
+pub fn repair(original: [TracedCell], edit edition: [TracedCell], file_name: Str) -> List<Report> {
   claim edition.size == (old edition).size
   claim every at, traced in edition { is_relinked(traced.cell, (old edition)[at].cell) }
 
@@ -29,7 +29,7 @@ pub fn repair(original: [TracedCell], edit edition: [TracedCell]) -> List<Report
   for edit traced in edition {
     if traced.cell.cell_type != :markdown { continue }
     reports.append(lost_definitions(original[traced.index], traced))
-    reports.append(repair_cell(edit traced, before, after))
+    reports.append(repair_cell(edit traced, file_name, before, after))
   }
 
   reports.sorted_by(report => (report.place.cell, report.place.line))
@@ -66,7 +66,12 @@ fn choose_repair(name: Str, before: Anchors, after: Anchors) -> Repair {
 
 data Edit { span: Span, replacement: Text }
 
-fn repair_cell(edit traced: TracedCell, before: Anchors, after: Anchors) -> List<Report> {
+fn repair_cell(
+  edit traced: TracedCell,
+  file_name: Str,
+  before: Anchors,
+  after: Anchors,
+) -> List<Report> {
   require traced.cell.cell_type == :markdown
   claim is_relinked(traced.cell, old traced.cell)
 
@@ -75,11 +80,14 @@ fn repair_cell(edit traced: TracedCell, before: Anchors, after: Anchors) -> List
   var edits = List<Edit>(), reports = List<Report>()
   for link in link_syntax.find_links(text) {
     destination = destination_of(link, text)
-    name = fragment_name(destination) else continue
+    name = fragment_name(destination, file_name) else continue
     place = traced.place_of(lines, link.destination.start)
     match choose_repair(name, before, after) {
       :keep => {}
-      :rename(new_name) => edits.push(Edit { span: link.destination, replacement: "#{new_name}" })
+      :rename(new_name) => edits.push(Edit {
+        span: link.destination,
+        replacement: with_fragment(destination, new_name),
+      })
       :unlink => {
         for span in link.syntax { edits.push(Edit { span, replacement: "" }) }
         reports.push(Report { place, destination, trouble: :target_removed })
@@ -99,10 +107,17 @@ fn destination_of(link: Link, text: Str) -> Str {
 }
 
 // Returns the name in a destination such as #caf%C3%A9, or none if it leads outside the notebook.
-fn fragment_name(destination: Str) -> Text? {
-  fragment = try destination.strip_prefix("#")
-  html.unescape(markdown.unescape(fragment)).percent_decode_lenient().utf8_lossy()
+fn fragment_name(destination: Str, file_name: Str) -> Text? {
+  (path, fragment) = destination.cut('#')
+  if not path.is_empty() and decoded(path).trim_prefix("./") != file_name { return none }
+  decoded(try fragment)
 }
+
+fn decoded(part: Str) -> Text {
+  html.unescape(markdown.unescape(part)).percent_decode_lenient().utf8_lossy()
+}
+
+fn with_fragment(destination: Str, name: Str) -> Text { "{destination.cut('#').0}#{name}" }
 
 // Browsers take these for the top of the page.
 fn means_top(name: Str) -> Bool { name.is_empty() or name.equals_no_case_ascii("top") }

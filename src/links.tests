@@ -60,3 +60,22 @@ test "a reference whose definition is removed is reported" {
 }
 
 expect repaired([code("[a](#Gone)"), prose("# Gone", ["solution"])]) == ["[a](#Gone)"]
+
+test "a link to the top isn't taken for one to a heading with no name" {
+  ruled = "<!-- BEGIN SOLUTION -->\n<!-- END SOLUTION -->\n---\n[top](#)"
+  expect repaired([prose(ruled), prose("# ?", ["solution"])]) == ["---\n[top](#)"]
+
+  found = repaired([prose("[a](#-1)"), prose("# ?", ["solution"]), prose("# !")])
+  expect found.size == 2 and found[0] == "a"
+}
+
+test "a definition is found in a quotation or a list, and across two lines" {
+  (link, plain) = each(
+    ("> [a][r]\n>\n> [r]: #Gone", "> a\n>\n> "),
+    ("[a][r]\n\n1. [r]: #Gone", "a\n\n1. "),
+    ("[a][r]\n\n[r]:\n  #Gone\nb", "a\n\n\nb"),
+    ("As in\n[1]:\n[a](#Gone)", "As in\n[1]:\na"),
+  )
+  found = repaired([prose(link), prose("# Gone", ["solution"])])
+  expect found.size == 2 and found[0] == plain
+}

@@ -73,7 +73,7 @@ fn read_lesson(file: cli.File) -> Lesson {
 }
 
 fn make_edition(options: Options, reader: Reader, file: cli.File, source: Lesson) -> Text {
-  built = edition.build(source, options.audience(reader))
+  built = edition.build(source, options.audience(reader), file_name(file))
   for link in built.reports { report("{file.text()} ({reader.name} edition): {link}") }
   built.notebook.format()
 }

@@ -63,6 +63,24 @@ test "a link to a removed section is reported, and the edition is still made" wi
   })
 }
 
+test "a link that names its own notebook is repaired too" with scenarios {
+  with_tool(() => {
+    links =
+      "[a](caf%C3%A9.ipynb#key) [b](./café.ipynb#key-1) [c](../café.ipynb#key) [d](café.ipynb)"
+    write_file("in/café.ipynb", notebook_json([
+      prose(links),
+      prose("# Key", ["solution"]),
+      prose("# Key"),
+    ]))
+    result = run_command("in/café.ipynb")
+    expect result.stdout.contains(
+      `"a [b](./café.ipynb#key) [c](../café.ipynb#key) [d](café.ipynb)"`
+    )
+    expect result.stderr.lines().size == 1
+      and result.stderr.contains("to caf%C3%A9.ipynb#key leads to a removed")
+  })
+}
+
 test "a file that's missing or isn't a notebook is reported" with scenarios {
   with_tool(() => {
     expect run_command("x")

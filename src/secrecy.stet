@@ -3,12 +3,13 @@ part of edition
 
 import ./markers { Kind }
 
-pub proof fn learners_get_no_solution(given: Notebook, without: List<Kind>) {
-  claim if Lesson(given) returns source and build(source, :learner(without)) returns built {
+pub proof fn learners_get_no_solution(given: Notebook, without: List<Kind>, file_name: Str) {
+  claim if Lesson(given) returns source
+      and build(source, :learner(without), file_name) returns built {
     is_safe_edition(built.notebook.cells, given.cells)
   }
 
-  if Lesson(given) returns source and build(source, :learner(without)) returns built {
+  if Lesson(given) returns source and build(source, :learner(without), file_name) returns built {
     chosen = selection.select(source.cells, :learner(without))
     chosen_cells_are_safe(built.notebook.cells, given.cells, source.cells, chosen)
   }
