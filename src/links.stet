@@ -64,7 +64,11 @@ fn choose_repair(name: Str, before: Anchors, after: Anchors) -> Repair {
   }
 }
 
+// A link to a part of the same notebook, which `name` names.
+data InnerLink { link: Link, destination: Text, name: Text, place: Place }
+
 data Edit { span: Span, replacement: Text }
+data Plan { edits: List<Edit>, reports: List<Report> }
 
 fn repair_cell(
   edit traced: TracedCell,
@@ -76,12 +80,41 @@ fn repair_cell(
   claim is_relinked(traced.cell, old traced.cell)
 
   text = traced.cell.source()
+  found = link_syntax.find_links(text)
+  if found.is_empty() { return [] }
+
   lines = markdown.line_spans(text)
+  inner = found.filter_map(link => InnerLink {
+    link,
+    destination: destination_of(link, text),
+    name: try fragment_name(destination_of(link, text), file_name),
+    place: traced.place_of(lines, link.destination.start),
+  })
+
+  plan = plan_repairs(inner, before, after)
+  traced.cell.set_source(apply(text, plan.edits.sorted_by(change => change.span.start)))
+  plan.reports
+}
+
+fn plan_repairs(links: [InnerLink], before: Anchors, after: Anchors) -> Plan {
+  // Every link leads where it did, under its old name or a new one, or else it's reported.
+  claim every inner in links {
+    is_dealt_with(inner, result.edits, result.reports, before, after)
+  }
+
+  // Nothing is touched but a link that no longer leads where it did.
+  claim every change in result.edits {
+    any inner in links { is_repair_of(change, inner, before, after) }
+  }
+
   var edits = List<Edit>(), reports = List<Report>()
-  for link in link_syntax.find_links(text) {
-    destination = destination_of(link, text)
-    name = fragment_name(destination, file_name) else continue
-    place = traced.place_of(lines, link.destination.start)
+  for at, inner in links {
+    invariant every done in 0..at { is_dealt_with(links[done], edits, reports, before, after) }
+    invariant every change in edits {
+      any done in links { is_repair_of(change, done, before, after) }
+    }
+
+    InnerLink { link, destination, name, place } = inner
     match choose_repair(name, before, after) {
       :keep => {}
       :rename(new_name) => edits.push(Edit {
@@ -98,8 +131,7 @@ fn repair_cell(
     }
   }
 
-  if not edits.is_empty() { traced.cell.set_source(apply(text, edits)) }
-  reports
+  Plan { edits, reports }
 }
 
 fn destination_of(link: Link, text: Str) -> Str {
@@ -122,9 +154,13 @@ fn with_fragment(destination: Str, name: Str) -> Text { "{destination.cut('#').0
 // Browsers take these for the top of the page.
 fn means_top(name: Str) -> Bool { name.is_empty() or name.equals_no_case_ascii("top") }
 
-fn apply(text: Str, take edits: List<Edit>) -> Text {
+fn apply(text: Str, edits: [Edit]) -> Text {
+  claim result.bytes == edited_part(text, edits) + part_of(text, end_of(edits), text.size)
+
   var edited = "", done = 0
-  for change in edits.sorted_by(change => change.span.start) {
+  for at, change in edits {
+    invariant edited.bytes == edited_part(text, edits[..at]) and done == end_of(edits[..at])
+
     edited.add(text[done..change.span.start])
     edited.add(change.replacement)
     done = change.span.end
@@ -144,4 +180,52 @@ fn lost_definitions(original: TracedCell, traced: TracedCell) -> List<Report> {
     place = try places.first_where(place => kept.has(place.line))
     Report { place, destination: destination_of(link, text), trouble: :definition_removed }
   })
+}
+
+spec fn is_dealt_with(
+  inner: InnerLink,
+  edits: [Edit],
+  reports: [Report],
+  before: Anchors,
+  after: Anchors,
+) -> Bool {
+  target = before.target(inner.name)
+  (if target is none { means_top(inner.name) } else { after.target(inner.name) == target })
+    or (any change in edits { is_renaming(change, inner, before, after) })
+    or any report in reports {
+      report.place == inner.place and report.destination == inner.destination
+    }
+}
+
+spec fn is_repair_of(change: Edit, inner: InnerLink, before: Anchors, after: Anchors) -> Bool {
+  is_unlinking = inner.link.syntax.has(change.span) and change.replacement == ""
+  before.target(inner.name) is not none
+    and after.target(inner.name) != before.target(inner.name)
+    and (is_unlinking or is_renaming(change, inner, before, after))
+}
+
+// The new name is one that the edition itself has, so it can't come from a solution.
+spec fn is_renaming(change: Edit, inner: InnerLink, before: Anchors, after: Anchors) -> Bool {
+  target = before.target(inner.name) else return false
+  name = after.slug(target) else return false
+  after.target(name) == target
+    and change.span == inner.link.destination
+    and change.replacement.bytes == inner.destination.cut('#').0.bytes + ['#'] + name.bytes
+}
+
+// The text up to the end of the last edit, with all that's between the edits as it was.
+spec fn edited_part(text: [u8], edits: [Edit]) -> [u8] {
+  last = edits.last() else return []
+  earlier = edits[..edits.size - 1]
+  edited_part(text, earlier)
+    + part_of(text, end_of(earlier), last.span.start)
+    + last.replacement.bytes
+}
+
+spec fn end_of(edits: [Edit]) -> Int {
+  if edits.last() is some(last) { last.span.end } else { 0 }
+}
+
+spec fn part_of(text: [u8], start: Int, end: Int) -> [u8] {
+  if 0 <= start <= end <= text.size { text[start..end] } else { [] }
 }
