@@ -4,17 +4,36 @@ import json
 import tasks
 import ./edition
 import ./lesson { Lesson }
-import ./markers { Kind }
+import ./markers { Kind, Marker }
 import ./notebook
-import ./samples { Sample, notebook_json }
+import ./samples { Sample, Spelling, notebook_json }
 import ./selection { Audience }
 
-type Step = write | begin(Kind) | end | new_cell(is_code: Bool, tag: Kind?, keeps_output: Bool)
+type Step =
+  | write(Indent, Content)
+  | begin(Kind, Indent, Spelling)
+  | end(Indent, Spelling)
+  | new_cell(notebook.CellType, tag: Kind?, Spelling, keeps_output: Bool)
+
+type Content = code | comment | quoted_marker | nothing
+
+table Indent | text: Str {
+  flush      | ""
+  two        | "  "
+  eight      | "        "
+  tab        | "\t"
+}
+
+const usual = Spelling { comment: :hash, gap: :space, case: :upper, is_plural: false }
+
+type Expected = given(Text) | blank(Indent)
 
 data Draft {
   sample: Sample,
-  expected_lines: List<Text> = [],
-  is_cut: Bool = false,  // Whether it holds anything that's withheld.
+  size: Size = 0,
+  expected_lines: List<Expected> = [],
+  is_cut: Bool = false,           // Whether it holds anything that's withheld.
+  unsettled_blank: Size? = none,  // A blank whose solution has had no line of code yet.
 }
 
 data Author {
@@ -26,76 +45,114 @@ data Author {
   line_count: Int = 0,
 }
 
-fn Author.start_cell(edit self, is_code: Bool, tag: Kind?, keeps_output: Bool) {
-  var tags = List<Text>()
-  if tag is some(kind) { tags.push(kind.name) }
+fn Author.start_cell(
+  edit self,
+  cell_type: notebook.CellType,
+  tag: Kind?,
+  spelling: Spelling,
+  keeps_output: Bool,
+) {
+  var tags: List<Text> = ["slow"]
+  if tag is some(kind) { tags.push(spelling.noun(kind.name)) }
   if keeps_output { tags.push("keep-output") }
-  @drafts.push(Draft {
-    sample: Sample { cell_type: if is_code { "code" } else { "markdown" }, source: "", tags },
-  })
+  @drafts.push(Draft { sample: Sample { cell_type: cell_type.name, source: "", tags } })
 
   @tag = tag
   if tag == :solution { @owes_blank = true }
 }
 
+fn Author.draft(self) -> edit Draft { @drafts[@drafts.size - 1] }
+
 fn Author.is_in(self, kind: Kind) -> Bool { @tag == kind or @open.has(kind) }
 
-fn Author.add_line(edit self, text: Str, is_marker: Bool) {
+// `content` is none for a marker.
+fn Author.add_line(edit self, indent: Indent, words: Str, content: Content?) {
+  text = indent.text + words
   is_solution = @is_in(:solution)
   is_left_out = @without.any(kind => @is_in(kind))
-  edit draft = @drafts[@drafts.size - 1]
-  draft.sample.source += if draft.sample.source.is_empty() { copy text } else { "\n{text}" }
+  gets_blank =
+    is_solution and not is_left_out and @owes_blank and @draft().sample.cell_type == "code"
+  if gets_blank { @owes_blank = false }
+  @line_count += 1
+
+  edit draft = @draft()
+  draft.sample.source += if draft.size == 0 { copy text } else { "\n{text}" }
+  draft.size += 1
   if is_solution or is_left_out {
     draft.is_cut = true
-  } else if not is_marker {
-    draft.expected_lines.push(text)
+  } else if content is not none {
+    draft.expected_lines.push(:given(text))
   }
 
-  if is_solution and not is_left_out and @owes_blank and draft.sample.cell_type == "code" {
-    draft.expected_lines.push("...  # YOUR CODE HERE")
-    @owes_blank = false
+  if gets_blank {
+    draft.unsettled_blank = draft.expected_lines.size
+    draft.expected_lines.push(:blank(indent))
+  }
+
+  if content == :code and draft.unsettled_blank.take() is some(at) {
+    draft.expected_lines[at] = :blank(indent)
   }
 }
 
 fn Author.end_cell(edit self) {
-  if @drafts[@drafts.size - 1].sample.source.is_empty() { @act(:write) }
+  if @draft().size == 0 { @act(:write(:flush, :code)) }
+}
+
+fn Author.next_words(self) -> Text {
+  if @is_in(:solution) { "secret {@line_count}" } else { "given {@line_count}" }
 }
 
 fn Author.act(edit self, step: Step) {
   match step {
-    :write => {
-      @line_count += 1
-      @add_line(
-        if @is_in(:solution) { "secret {@line_count}" } else { "given {@line_count}" },
-        false,
-      )
+    :write(indent, content) => {
+      words = match content {
+        :code => "{@next_words()} "
+        :comment => "# {@next_words()}"
+        :quoted_marker => "# {@next_words()}: `# BEGIN SOLUTION`, \"# END HINT\""
+        :nothing => ""
+      }
+
+      @add_line(indent, words, content)
     }
-    :begin(kind) => {
+    :begin(kind, indent, spelling) => {
       if kind == :solution and not @is_in(:solution) { @owes_blank = true }
       @open.push(kind)
-      @add_line("# BEGIN {kind.name.upper_ascii()}", true)
+      @add_line(indent, spelling.write(:begin(kind)), none)
     }
-    :end => if @open.last() is some(kind) {
-      @add_line("# END {kind.name.upper_ascii()}", true)
+    :end(indent, spelling) => if @open.last() is some(kind) {
+      @add_line(indent, spelling.write(:end(kind)), none)
       _ = @open.pop()
+      if not @is_in(:solution) { @draft().unsettled_blank = none }
     }
-    :new_cell(is_code, tag, keeps_output) => {
+    :new_cell(cell_type, tag, spelling, keeps_output) => {
       @end_cell()
-      @start_cell(is_code, tag, keeps_output)
+      @start_cell(cell_type, tag, spelling, keeps_output)
     }
   }
 }
 
 fn write_lesson(steps: [Step], without: List<Kind> = []) -> Author {
   var author = Author { without }
-  author.start_cell(true, none, true)
+  author.start_cell(:code, none, usual, true)
   for step in steps { author.act(step) }
   author.end_cell()
   author
 }
 
 fn Author.close_all(edit self) {
-  while not @open.is_empty() { @act(:end) }
+  while not @open.is_empty() { @act(:end(:flush, usual)) }
+}
+
+fn Draft.remains(self) -> Bool {
+  is_whole = not @is_cut and @expected_lines.size == @size
+  is_whole or not @expected_lines.all(line => line is :given(text) and text.trim().is_empty())
+}
+
+fn Author.expected_text(self, line: Expected) -> Text {
+  match line {
+    :given(text) => text
+    :blank(indent) => "{indent.text}...  # YOUR CODE HERE"
+  }
 }
 
 fn Author.json(self) -> Text { notebook_json(@drafts.map(draft => draft.sample)) }
@@ -122,8 +179,9 @@ test "the learner edition is what the author expects" (
   for at, draft in author.drafts {
     has_output =
       draft.sample.cell_type == "code" and draft.sample.tags.has("keep-output") and not draft.is_cut
-    if not draft.expected_lines.is_empty() {
-      expected.push(("c{at + 1}", draft.expected_lines.join("\n"), has_output))
+    if draft.remains() {
+      source = draft.expected_lines.map(line => author.expected_text(line)).join("\n")
+      expected.push(("c{at + 1}", source, has_output))
     }
   }
 
@@ -142,8 +200,29 @@ test "the instructor edition is as good as the original" (steps: List<Step>) {
 }
 
 test "a lesson that's left open is refused" (steps: List<Step>, kind: Kind) {
-  author = write_lesson(steps + [:begin(kind)])
+  author = write_lesson(steps + [:begin(kind, :flush, usual)])
   expect split(author.json(), :instructor) fails lesson.Mistake { .. }
+}
+
+test "a lesson with two markers crossed is refused" (steps: List<Step>, spelling: Spelling) {
+  (outer, inner) = each((Kind.solution, Kind.hint), (:hint, :optional), (:optional, :solution))
+  var author = write_lesson(steps)
+  for marker in [Marker.begin(outer), :begin(inner), :end(outer), :end(inner)] {
+    author.add_line(:flush, spelling.write(marker), none)
+  }
+
+  author.close_all()
+  expect split(author.json(), :instructor) fails lesson.Mistake { .. }
+}
+
+test "a lesson with a solution inside one line is refused" (steps: List<Step>, spelling: Spelling) {
+  quote = each("", "`", "\"")
+  marked =
+    "{spelling.write(:begin(:solution))}{quote}secret{quote}{spelling.write(:end(:solution))}"
+  var author = write_lesson(steps)
+  author.add_line(:flush, "{quote}a{quote} {marked} {quote}b{quote}", :code)
+  author.close_all()
+  expect split(author.json(), :learner([])) fails lesson.Mistake { .. }
 }
 
 test "a damaged notebook is split or refused, without a panic or a hang" (
