@@ -3,7 +3,9 @@
 import json
 import tasks
 import ./edition
-import ./lesson { Lesson }
+import ./lesson { Lesson, Place }
+import ./link_model { Link, Name, Survivors, Syntax, Target }
+import ./links { Report }
 import ./markers { Kind, Marker }
 import ./notebook
 import ./samples { Sample, Spelling, notebook_json }
@@ -14,6 +16,9 @@ type Step =
   | begin(Kind, Indent, Spelling)
   | end(Indent, Spelling)
   | new_cell(notebook.CellType, tag: Kind?, Spelling, keeps_output: Bool)
+  | target(Target)
+  | link(Syntax, Name)
+  | define_references
 
 type Content = code | comment | quoted_marker | nothing
 
@@ -26,7 +31,7 @@ table Indent | text: Str {
 
 const usual = Spelling { comment: :hash, gap: :space, case: :upper, is_plural: false }
 
-type Expected = given(Text) | blank(Indent)
+type Expected = given(Text) | blank(Indent) | link(Link, Place) | definition(Link, Place)
 
 data Draft {
   sample: Sample,
@@ -34,6 +39,7 @@ data Draft {
   expected_lines: List<Expected> = [],
   is_cut: Bool = false,           // Whether it holds anything that's withheld.
   unsettled_blank: Size? = none,  // A blank whose solution has had no line of code yet.
+  undefined: List<Link> = [],
 }
 
 data Author {
@@ -43,6 +49,7 @@ data Author {
   tag: Kind? = none,
   owes_blank: Bool = false,
   line_count: Int = 0,
+  survivors: Survivors = Survivors {},
 }
 
 fn Author.start_cell(
@@ -65,9 +72,25 @@ fn Author.draft(self) -> edit Draft { @drafts[@drafts.size - 1] }
 
 fn Author.is_in(self, kind: Kind) -> Bool { @tag == kind or @open.has(kind) }
 
-// `content` is none for a marker.
-fn Author.add_line(edit self, indent: Indent, words: Str, content: Content?) {
+fn Author.is_in_prose(self) -> Bool { @draft().sample.cell_type == "markdown" }
+
+fn Author.next_place(self) -> Place { Place { cell: @drafts.size - 1, line: @draft().size } }
+
+// `content` is none for a marker. `in_prose` is what the line means if its cell is Markdown.
+fn Author.add_line(
+  edit self,
+  indent: Indent,
+  words: Str,
+  content: Content?,
+  in_prose: Expected? = none,
+) {
   text = indent.text + words
+  expected: Expected = if @is_in_prose() and in_prose is some(meaning) {
+    copy meaning
+  } else {
+    :given(text)
+  }
+
   is_solution = @is_in(:solution)
   is_left_out = @without.any(kind => @is_in(kind))
   gets_blank =
@@ -81,7 +104,7 @@ fn Author.add_line(edit self, indent: Indent, words: Str, content: Content?) {
   if is_solution or is_left_out {
     draft.is_cut = true
   } else if content is not none {
-    draft.expected_lines.push(:given(text))
+    draft.expected_lines.push(expected)
   }
 
   if gets_blank {
@@ -95,6 +118,7 @@ fn Author.add_line(edit self, indent: Indent, words: Str, content: Content?) {
 }
 
 fn Author.end_cell(edit self) {
+  @act(:define_references)
   if @draft().size == 0 { @act(:write(:flush, :code)) }
 }
 
@@ -128,6 +152,34 @@ fn Author.act(edit self, step: Step) {
       @end_cell()
       @start_cell(cell_type, tag, spelling, keeps_output)
     }
+    :target(target) => @add_target(target)
+    :link(syntax, name) => {
+      link = Link { words: @next_words(), label: "ref {@line_count}", syntax, name }
+      @add_line(:flush, link.text(name.destination()), :code, :link(link, @next_place()))
+      if syntax == :reference { @draft().undefined.push(link) }
+    }
+    :define_references => for link in replace(edit @draft().undefined, []) {
+      @add_line(:flush, "", :nothing)
+      @add_line(
+        :flush,
+        link.definition(link.name.destination()),
+        :code,
+        :definition(link, @next_place()),
+      )
+    }
+  }
+}
+
+fn Author.add_target(edit self, target: Target) {
+  for line in target.lines() {
+    @add_line(:flush, line, if line.starts_with("#") { :comment } else { :code })
+  }
+
+  if not @is_in_prose() { return }
+  is_kept = not @is_in(:solution) and not @without.any(kind => @is_in(kind))
+  match target {
+    :heading(title, _) => @survivors.headings.push((title, is_kept))
+    :element => @survivors.elements.push(is_kept)
   }
 }
 
@@ -152,6 +204,33 @@ fn Author.expected_text(self, line: Expected) -> Text {
   match line {
     :given(text) => text
     :blank(indent) => "{indent.text}...  # YOUR CODE HERE"
+    :link(link, _) if @has_lost_definition(link) => link.text(link.name.destination())
+    :link(link, _) => link.text(@survivors.outcome(link.name).destination)
+    :definition(link, _) => link.definition(@survivors.outcome(link.name).destination)
+  }
+}
+
+fn Author.has_lost_definition(self, link: Link) -> Bool {
+  link.syntax == :reference and not @drafts.any(draft => {
+    draft.expected_lines.any(line => line is :definition(defined, _) and defined == link)
+  })
+}
+
+// A link is reported where its destination is written, if that line remains.
+fn Author.expected_report(self, line: Expected) -> Report? {
+  match line {
+    :given(_) | :blank(_) => none
+    :link(link, place) if @has_lost_definition(link) => Report {
+      place,
+      destination: link.name.destination(),
+      trouble: :definition_removed,
+    }
+    :link(link, _) if link.syntax == :reference => none
+    :link(link, place) | :definition(link, place) => Report {
+      place,
+      destination: link.name.destination(),
+      trouble: try @survivors.outcome(link.name).trouble,
+    }
   }
 }
 
@@ -164,16 +243,20 @@ fn split(text: [u8], audience: Audience) -> Text {
 data Printed { id: Text, source: List<Text>, outputs: List<json.Tree> = [] }
 Printed is json.Json
 
-test "the learner edition is what the author expects" (
-  steps: List<Step>,
-  hints: Bool,
-  optional: Bool,
-) {
+// Ends the lesson with a cell that links to every name, so that no target goes untried.
+fn Author.finish(edit self) {
+  @close_all()
+  @start_cell(:markdown, none, usual, false)
+  for name in link_model.all_names() { @act(:link(:inline_link, name)) }
+  @survivors.cells = @drafts.map(draft => draft.remains())
+}
+
+fn check_learner_edition(steps: [Step], hints: Bool, optional: Bool) {
   var without = List<Kind>()
   if not hints { without.push(:hint) }
   if not optional { without.push(:optional) }
   var author = write_lesson(steps, without)
-  author.close_all()
+  author.finish()
 
   var expected = List<(Text, Text, Bool)>()
   for at, draft in author.drafts {
@@ -185,10 +268,52 @@ test "the learner edition is what the author expects" (
     }
   }
 
-  text = split(author.json(), :learner(without))
+  built = edition.build(Lesson(notebook.parse(author.json())), :learner(without))
+  lines = author.drafts.flat_map(draft => draft.expected_lines)
+  expect built.reports == lines.filter_map(line => author.expected_report(line))
+
+  text = built.notebook.format()
   printed = json.parse(text).at("cells").decode<List<Printed>>()
   expect printed.map(cell => (cell.id, cell.source.join(""), cell.outputs.size > 0)) == expected
   expect not text.contains("secret")
+}
+
+test "the learner edition is what the author expects" (
+  steps: List<Step>,
+  hints: Bool,
+  optional: Bool,
+) {
+  check_learner_edition(steps, hints, optional)
+}
+
+// Steps that are drawn one by one seldom close a region, so most of their lesson is withheld.
+// A section closes its own, which leaves kept and removed ones side by side.
+data Section {
+  kind: Kind?,
+  indent: Indent,
+  target: Target,
+  link: (Syntax, Name),
+  lines: [(Indent, Content); 2],
+}
+
+fn Section.steps(self, is_prose: Bool) -> List<Step> {
+  var steps = @lines.map(((indent, content)) => Step.write(indent, content))
+  if is_prose {
+    steps.extend([Step.define_references, :target(@target), :link(@link.0, @link.1)])
+  }
+
+  kind = @kind else return steps
+  [Step.begin(kind, @indent, usual)] + steps + [Step.end(@indent, usual)]
+}
+
+test "a long cell of sections has the links and blanks that its author expects" (
+  sections: List<Section>,
+  hints: Bool,
+  optional: Bool,
+) {
+  cell_type = each(notebook.CellType.markdown, :code)
+  steps = sections.flat_map(section => section.steps(cell_type == :markdown))
+  check_learner_edition([Step.new_cell(cell_type, none, usual, false)] + steps, hints, optional)
 }
 
 test "the instructor edition is as good as the original" (steps: List<Step>) {
