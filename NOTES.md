@@ -41,4 +41,5 @@ Files
 - A source's line endings become LF. Cells that have no identifier aren't given one.
 - Each edition is replaced whole or not at all. If a notebook is refused, its editions from earlier runs stay as they were.
 - Nothing is saved if two notebooks have the same file name, ignoring case, or if an edition would replace one of them.
+- An edition isn't saved if its own file is a symbolic link. That counts as a failure to write.
 - If several notebooks fail, the exit code is the highest of theirs.

@@ -96,6 +96,18 @@ test "a blank is a comment in the cell's language" {
   expect learner_code("%%time\n{solution}") == "%%time\n...  # YOUR CODE HERE"
 }
 
+test "each family of languages has its own blank" {
+  (language, blank) = each(
+    ("R", "# YOUR CODE HERE"),
+    ("java", "// YOUR CODE HERE"),
+    ("scheme", ";; YOUR CODE HERE"),
+    ("fortran", "! YOUR CODE HERE"),
+    ("OCaml", "(* YOUR CODE HERE *)"),
+    ("html", "<!-- YOUR CODE HERE -->"),
+  )
+  expect learner_code("%%{language}\n# BEGIN SOLUTION\n# END SOLUTION") == "%%{language}\n{blank}"
+}
+
 test "learners don't get a solution's pictures or the state of widgets" {
   source = json.quote(
     "![](attachment:plot2) ![](attachment:a%20b)\n# BEGIN SOLUTION\n![](attachment:plot)\n# END SOLUTION"

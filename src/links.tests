@@ -79,3 +79,8 @@ test "a definition is found in a quotation or a list, and across two lines" {
   found = repaired([prose(link), prose("# Gone", ["solution"])])
   expect found.size == 2 and found[0] == plain
 }
+
+test "a link's name may be written with HTML's escapes" {
+  found = repaired([prose(`<a href="#Q&amp;A">a</a>`), prose("# Q&A", ["solution"])])
+  expect found.size == 2 and found[0] == "<a>a</a>"
+}

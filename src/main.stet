@@ -142,6 +142,8 @@ fn save_editions(options: Options, out: Path, file: cli.File) {
 
 // One notebook's failure doesn't hold up the others. Returns the highest exit code.
 fn save_all(options: Options, out: Path) -> u8 {
+  claim before save_editions(_, folder, _) { refuse_overwrites(out: folder) returned _ }
+
   refuse_overwrites(options, out) catch failure { return failure.exit_code }
 
   var exit_code: u8 = 0
@@ -155,7 +157,10 @@ fn save_all(options: Options, out: Path) -> u8 {
 }
 
 fn main() -> u8 {
+  // There's one way to change a file, and it leads past the checks for markers and overwrites.
+  claim never uses files except [files.read, io.make_folders, io.save]
   claim never uses io.save except [save_editions]
+  claim never uses save_editions except [save_all]
 
   options = cli.read<Options>("nbsplit") catch e { return cli.report(e) }
   if options.out is some(folder) { return save_all(options, folder.path()) }

@@ -152,6 +152,35 @@ test "an edition never overwrites a given notebook, or another edition" with sce
   })
 }
 
+test "neither edition replaces its own notebook" with scenarios {
+  with_tool(() => {
+    path = "o/{each("learner", "instructor")}/a.ipynb"
+    write_file(path, `{"cells":[]}`)
+    expect run_command("empty.ipynb {path} --out {each("o", "o/", "o/../o")}").exit_code == 2
+    expect read_file(path) == `{"cells":[]}`
+    expect read_file("o/instructor/empty.ipynb") is none
+  })
+}
+
+test "names that differ only in case collide" with scenarios {
+  with_tool(() => {
+    write_file("other/GOOD.ipynb", `{"cells":[]}`)
+    expect run_command("good.ipynb other/GOOD.ipynb --out o").exit_code == 2
+    expect read_file("o/learner/good.ipynb") is none
+  })
+}
+
+test "a notebook that's refused leaves its earlier editions as they were" with scenarios {
+  with_tool(() => {
+    expect run_command("good.ipynb --out o").exit_code == 0
+    earlier = Reader.all.map(reader => read_file("o/{reader.name}/good.ipynb"))
+    ending = each("# END HINT", "# END SOLUTION\n# END HINT", "# END HINT\nx  # END SOLUTION")
+    write_file("good.ipynb", notebook_json([code("# BEGIN SOLUTION\n# BEGIN HINT"), code(ending)]))
+    expect run_command("good.ipynb --out o").exit_code == 1
+    expect Reader.all.map(reader => read_file("o/{reader.name}/good.ipynb")) == earlier
+  })
+}
+
 test "a folder that can't be made is reported" with scenarios {
   with_tool(() => {
     expect run_command("good.ipynb --out empty.ipynb").exit_code == 3

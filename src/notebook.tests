@@ -41,6 +41,35 @@ test "unknown members and exact numbers are passed on" {
   expect text.contains(`"n": 123456789012345678901.50`) and text.contains(`"x": 1e3`)
 }
 
+test "a cell's identifier may be in its metadata, as in Colab" {
+  member = each(`"id":"x"`, `"metadata":{"id":"x"}`, `"id":"x","metadata":{"id":"y"}`)
+  expect parse(`{"cells":[{"cell_type":"code","source":"",` + member + "}]}").cells[0].id() == "x"
+}
+
+// The proofs start after reading and stop before writing, so this covers both ends.
+test "reading and writing change no cell's text or members" (
+  cells: List<(Text, Text, json.Sample)>,
+) {
+  var given = json.from_members([
+    (
+      "cells",
+      :list(cells.map(((id, text, other)) => json.from_members([
+        (
+          "source",
+          :list(text.replace("\r", "\n").split_inclusive('\n').map(line => Tree.text(line))),
+        ),
+        ("id", :text(id)),
+        ("cell_type", :text("code")),
+        ("outputs", other.tree()),
+        ("metadata", json.from_members([("other", other.tree())])),
+      ]))),
+    ),
+  ])
+  written = reformat(given.json())
+  given.sort()
+  expect Tree.read_json(written) == given
+}
+
 test "formatting again changes nothing" (source: Text) {
   once = reformat(`{"cells":[{"cell_type":"code","source":` + json.quote(source) + "}]}")
   expect reformat(once) == once

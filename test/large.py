@@ -64,6 +64,7 @@ def deep_nesting(depth):
 
 def unclosed_markdown(count):
     pieces = ["[", "[a](", "[a](b '", "[a][", "<a ", "`` `", "<!--", "_a ", "]", "<a x='", "# A\n"]
+    pieces += ["`# BEGIN SOLUTION` ", '"END HINT", ', "> [a]:\n"]
     cells = [markdown(start + piece * count) for piece in pieces for start in ["", "# "]]
     kept, _ = split(cells)
     assert [cell["source"] for cell in kept] == [cell["source"] for cell in cells]
