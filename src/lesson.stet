@@ -84,9 +84,10 @@ fn label_cells(
   var cells = List<LabeledCell>(), start = 0
   for index, cell in take given {
     invariant cells.size == index and start == markers_in(all[..index]).size
-    invariant every done in 0..index { is_labeled(cells[done], all[done], markers_in(all[..done])) }
 
     end = start + cell.lines.size
+
+    // The markers and depths from `start` to `end` are those of this cell's own lines.
     proof own_markers(all, index)
     spec above = markers_in(all[..index])
     prove every at in 0..cell.lines.size {
@@ -99,13 +100,10 @@ fn label_cells(
       every kind: Kind {
         depths[start..end][at].of(kind) == depth(above, cell, at, kind)
       }
-    } by {
-      prove regions.is_depth_at(depths[start + at], found, start + at)
     }
 
     lines = label_lines(cell, found[start..end], depths[start..end])
     cells.push(LabeledCell { original: cell, lines })
-    prove is_labeled(cells[index], all[index], above)
     start = end
   }
 

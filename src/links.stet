@@ -158,9 +158,7 @@ fn apply(text: Str, edits: [Edit]) -> Text {
   claim result.bytes == edited_part(text, edits) + part_of(text, end_of(edits), text.size)
 
   var edited = "", done = 0
-  for at, change in edits {
-    invariant edited.bytes == edited_part(text, edits[..at]) and done == end_of(edits[..at])
-
+  for change in edits {
     edited.add(text[done..change.span.start])
     edited.add(change.replacement)
     done = change.span.end

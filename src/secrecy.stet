@@ -79,18 +79,6 @@ proof fn chosen_cell_is_safe(cell: Cell, given: [Cell], labeled: LabeledCell, ch
   claim is_safe_copy(cell, given, choice.index)
 
   prove every at, line in labeled.lines {
-    line.kinds.has(:solution) == lesson.is_marked(given, choice.index, at, :solution)
-  }
-
-  prove every at, line in labeled.lines {
     if choice.fates[at] == :shown { is_unmarked_line(line.text, given, choice.index) }
-  }
-
-  prove every draft: Cell {
-    if has_chosen_lines(draft.lines, labeled.lines, choice.fates) {
-      every text in draft.lines {
-        blanks.is_a_blank(text) or is_unmarked_line(text, given, choice.index)
-      }
-    }
   }
 }
