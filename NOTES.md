@@ -4,6 +4,7 @@
 - **Do learners see the outputs of cells that held no solution?** SPEC.md only forbids those of cells that held one. But a later cell's output can give the answer away, as a traceback does when it quotes a solution's lines. So learners get no output unless the instructor tags its cell `keep-output`.
 - **Who gets hints and optional sections?** SPEC.md doesn't say. Learners have them unless `--without` leaves them out, and the instructor always does.
 - **Does the instructor edition keep its markers?** It does, so that it shows what learners lack, and so that splitting it again can't expose a solution.
+- **Should `BeginSolution` or `BEGIN SOLUTION1` refuse a notebook?** SPEC.md doesn't spell the markers. Today they're plain text, so if both ends are written that way, learners see what's between them.
 
 ## Rules that must always hold
 1. A learner never sees text that I marked as a solution, however it's nested and however many cells it spans.
@@ -25,7 +26,7 @@ Markers and tags
 - A hint or an optional section inside a solution is part of that solution.
 
 Editions
-- Each outermost solution gets one blank, in its first code cell, indented like its first line of code there. One that's only in Markdown, or in a section that's left out, gets none.
+- Each outermost solution gets one blank, in its first code cell, indented like its first line of code there. One that's only in Markdown, or in a section that's left out, gets none. A cell that's tagged `solution` counts as an outermost one, even inside a region.
 - A blank is `...  # YOUR CODE HERE` in Python, or if no language is named. Otherwise it's a comment in the language of the cell's magic or of the notebook, and `#` for an unknown one.
 - A cell that loses a hint or an optional section loses its outputs too. Execution counts go with the outputs.
 - Learners get no saved widget state, and no attachment that their text doesn't refer to. Other metadata, tags included, is passed on.

@@ -32,7 +32,9 @@ Tag a whole cell `solution`, `hint` or `optional`, or put markers around some li
 A marker is `BEGIN` or `END` and then `SOLUTION`, `HINT` or `OPTIONAL`, alone in a comment on its own
 line. Other styles of comment work too, such as `//`, `--`, `%` and Markdown's `<!-- -->`. Regions
 can nest and span cells. A marker that's unclosed, crossed or on a line with other words is reported
-with its cell and line.
+with its cell and line. To mention one in your text, put it directly inside backticks or double
+quotes. A tag or a pair of markers with other words, such as `answer`, `BeginSolution` or
+`BEGIN SOLUTION1`, marks nothing and isn't reported.
 
 To show learners a cell's saved output, tag it `keep-output`. That has no effect on a cell that
 holds any solution. Look at such an output first, since it isn't searched for solution text.
@@ -43,19 +45,41 @@ such as `#notes-2` is renumbered when an earlier "Notes" is removed. Links to ot
 checked or changed.
 
 ## What's proved, and what's tested
+The proofs start at a notebook that has been read from JSON, and stop at the JSON tree that's about
+to be written. They take as given which lines are markers, and what each tag means.
+
 Proved, for every input:
-- Markers are accepted exactly when they nest and are all closed, and a line is counted as inside
-  just the regions that are open there. An edition is only written once they're accepted.
-- No line that's labeled as a solution is chosen for learners, and nor are its cell's outputs.
-- Every other line is chosen, apart from markers and the sections that you left out. A cell is
-  dropped only if something in it was hidden and nothing but white space is left.
-- The cells that are chosen are in their original order, and none is repeated.
+- A notebook is accepted exactly when none of its markers is malformed, and they nest and are all
+  closed. An edition is only saved once a notebook has been accepted.
+- Each line counts as a solution, a hint or optional exactly when its cell has that tag or such a
+  region is open there, however many cells back it began.
+- A cell of the learner edition has all of its lines, unchanged and in order, apart from solutions,
+  markers and the sections that you left out. All that's added is blanks, each of which replaces a
+  line of a solution in a code cell, and holds only white space and fixed words. For a Markdown
+  cell with links, this describes its text before they're repaired.
+- Learners get no output or execution count from a cell that held any solution. They get those of
+  just the cells that are tagged `keep-output` and have nothing withheld.
+- Cells keep their identifiers, their metadata and their order, and none is repeated. One is dropped
+  only if something in it was hidden and nothing but white space is left.
+- Of the links that were found, each one still leads to the same place, gets a new name that does,
+  or is reported. Repairs are planned only for links that stopped working, and making them leaves
+  the text between them as it was. Finding links and their targets is only tested, and so is
+  passing a cell's text and reports to and from these two steps.
+- Editions are saved only after the check for overwrites has passed for that folder. Apart from
+  making their folders, the program changes nothing else on the disk.
 
-Checked on every run: a link is only kept or renumbered if its name leads to the same place as
-before, and no edition is saved over a notebook that was given.
+Checked on every run: no edition would replace a notebook that was given, and a link's new name
+leads to its old target. The first check's own logic is only tested.
 
-Only tested: recognizing markers and tags, carrying the labels and choices from one step to the next,
-blanks, clearing outputs and attachments, keeping identifiers, reading Markdown, rewriting links and
-writing JSON. The tests compare whole editions of random lessons with a model, cut the power during
-a save, and split a notebook of 67 MB and 30,000 cells, which takes under a second. Links are found
-by the program's own reading of Markdown, which hasn't been compared with a real viewer's.
+Only tested:
+- Recognizing markers and tags, in generated spellings and among generated text and quotations.
+- That each solution gets one blank, and its indentation and language.
+- Reading Markdown. This is the program's own reading, which hasn't been compared with a viewer's.
+  A link can break with no report if it follows an unclosed `<!--` in its paragraph, if a region
+  removes half of it or of a code fence, or if a dead link's own words turn into a heading.
+- Removing attachments and widget state, and reading and writing JSON.
+- The options, and that each edition goes to the right place.
+
+The tests compare whole editions of random lessons with a model, including their blanks, links and
+reports. They also cut the power during a save, and split a notebook of 67 MB and 30,000 cells,
+which takes under a second.
