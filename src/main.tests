@@ -52,6 +52,21 @@ test "a solution that's marked inside a table's row isn't published" with scenar
   })
 }
 
+test "a solution whose two markers have the same slip isn't published" with scenarios {
+  with_tool(() => {
+    (begin, end, exit_code) = each(
+      ("# BeginSolution", "# EndSolution", 0),
+      ("# BEGIN SOLUTION1", "# END SOLUTION1", 1),
+      (`"""BEGIN SOLUTION"""`, `"""END SOLUTION"""`, 1),
+      ("**Begin Solution**", "**End Solution**", 1),
+      ("# Q1: begin solution", "# Q1: end solution", 1),
+    )
+    write_file("x", notebook_json([code("{begin}\nsecret\n{end}")]))
+    result = run_command("x")
+    expect result.exit_code == exit_code and not result.stdout.contains("secret")
+  })
+}
+
 test "a link to a removed section is reported, and the edition is still made" with scenarios {
   with_tool(() => {
     write_file("x", notebook_json([prose("[a](#Key)"), prose("# Key", ["solution"])]))
