@@ -48,6 +48,11 @@ test "ordinary text isn't a marker" {
     "# end optional arguments",
     "In the end, solutions differ.",
     "begin_solution = 0",
+    "solver.beginSolution()",
+    "endSolution = end_solution1",
+    "@time begin solution = solve(problem) end",
+    "## An end-to-end solution",
+    "# END2END SOLUTION",
     "-- BEGIN TRANSACTION",
     "# APPEND SOLUTION",
     "Write `# BEGIN SOLUTION` above it.",
@@ -87,6 +92,35 @@ test "every spelling of a marker is read" (marker: Marker, spelling: Spelling) {
   expect parse(each("", "  ", "\t") + spelling.write(marker)) == marker
 }
 
+// What an instructor might put around a marker's words, other than a bare comment.
+table Setting | opening: Str | closing: Str {
+  bare        | ""           | ""
+  bold        | "**"         | "**"
+  quotation   | "> "         | ":"
+  docstring   | `"""`        | `"""`
+  apostrophes | "''' "       | " '''"
+  basic       | "REM "       | ""
+  haskell     | `{- `        | ` -}`
+  labeled     | "# Q1: "     | ""
+}
+
+fn is_plain_text(line: Str) -> Bool {
+  (parse(line) is none) catch _ { false }
+}
+
+test "a line that says a solution begins is never plain text" (
+  spelling: Spelling,
+  setting: Setting,
+  number: u8,
+) {
+  noun = spelling.noun("solution")
+  numbered = "{noun}{each("", " ", "_")}{number}{each("", "a")}"
+  expect not is_plain_text(spelling.write(:begin(:solution)).replace(noun, numbered))
+
+  words = "{each("begin", "Begin", "BEGIN")} {noun}{each("", " {number}")}"
+  expect not is_plain_text("{setting.opening}{words}{setting.closing}")
+}
+
 // Text in which every quotation is closed.
 table Neighbor | text: Str {
   word         | "x "
@@ -122,4 +156,8 @@ test "a solution's marker among other text is refused, unless it's quoted itself
 expect kind_named("Solutions") == :solution
 expect kind_named("hint") == :hint
 expect kind_named("solution-free") is none
-expect kind_named(" solution\u{a0}") == :solution
+
+test "a tag means what it looks like" (kind: Kind, spelling: Spelling) {
+  unseen = each(" ", "\u{a0}", "\u{200b}", "\u{feff}")
+  expect kind_named("{unseen}{spelling.noun(kind.name)}{unseen}") == kind
+}

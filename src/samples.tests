@@ -61,6 +61,7 @@ pub table Gap | text: Str {
   no_break    | "\u{a0}"
   underscore  | "_"
   hyphen      | "-"
+  joined      | ""
 }
 
 pub type Case = upper | lower | title
