@@ -4,7 +4,7 @@
 - **Do learners see the outputs of cells that held no solution?** SPEC.md only forbids those of cells that held one. But a later cell's output can give the answer away, as a traceback does when it quotes a solution's lines. So learners get no output unless the instructor tags its cell `keep-output`.
 - **Who gets hints and optional sections?** SPEC.md doesn't say. Learners have them unless `--without` leaves them out, and the instructor always does.
 - **Does the instructor edition keep its markers?** It does, so that it shows what learners lack, and so that splitting it again can't expose a solution.
-- **Should `BeginSolution` or `BEGIN SOLUTION1` refuse a notebook?** SPEC.md doesn't spell the markers. Today they're plain text, so if both ends are written that way, learners see what's between them.
+- **Should other words mark a solution, or refuse the notebook?** SPEC.md doesn't spell the markers. A tag such as `answer`, or a pair such as `SOLUTION START` and `SOLUTION END`, is plain text, so learners see what it was meant to hide.
 
 ## Rules that must always hold
 1. A learner never sees text that I marked as a solution, however it's nested and however many cells it spans.
@@ -17,10 +17,11 @@
 
 ## Other rules
 Markers and tags
-- Markers and the three tags may be in any case, plural, and have white space around them. `keep-output` has to be exact.
+- Markers and the three tags may be in any case, plural, and have white space or invisible characters around them. A marker's words may be joined, as in `BeginSolution`. `keep-output` has to be exact.
 - A tag marks its whole cell, even if the cell also has markers. Tags neither open nor close regions.
 - Markers count in every type of cell, even inside a code fence or a string of several lines.
-- A marker's words on a line with other text refuse the notebook if they're in capitals, or if they name a solution and start a comment. Directly inside one pair of backticks or double quotes, they're plain text. That doesn't go for words between two quotations, or on a line where it's unclear which quotes are pairs.
+- A marker's words on a line with other text refuse the notebook if they're in capitals, or if they name a solution and start a comment. A number counts as other text, as in `SOLUTION1`. Even with no comment sign, a line is refused if its last words are `begin solution`, or its only ones are `end solution`, numbers aside.
+- Directly inside one pair of backticks or double quotes, a marker's words are plain text. That doesn't go for triple quotes, for words between two quotations, or on a line where it's unclear which quotes are pairs.
 - Anything after the `*/`, `-->` or `*)` that ends a marker's comment refuses the notebook.
 - Only the first mistake in each notebook is reported.
 - A hint or an optional section inside a solution is part of that solution.

@@ -33,8 +33,8 @@ A marker is `BEGIN` or `END` and then `SOLUTION`, `HINT` or `OPTIONAL`, alone in
 line. Other styles of comment work too, such as `//`, `--`, `%` and Markdown's `<!-- -->`. Regions
 can nest and span cells. A marker that's unclosed, crossed or on a line with other words is reported
 with its cell and line. To mention one in your text, put it directly inside backticks or double
-quotes. A tag or a pair of markers with other words, such as `answer`, `BeginSolution` or
-`BEGIN SOLUTION1`, marks nothing and isn't reported.
+quotes. A tag or a pair of markers with other words, such as `answer` or `SOLUTION START`, marks
+nothing and isn't reported.
 
 To show learners a cell's saved output, tag it `keep-output`. That has no effect on a cell that
 holds any solution. Look at such an output first, since it isn't searched for solution text.

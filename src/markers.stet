@@ -24,7 +24,8 @@ pub fn Marker.spelling(self) -> Text {
 
 // Reads a tag, or the second word of a marker, in any case and with or without a final s.
 pub fn kind_named(word: Str) -> Kind? {
-  Kind.from_name(unicode.trim(word).lower_ascii().trim_suffix("s"))
+  visible = unicode.trim_where(word, c => c.is_space() or unicode.is_default_ignorable(c))
+  Kind.from_name(visible.lower_ascii().trim_suffix("s"))
 }
 
 // A marker is a comment on a line of its own, with no words but the marker's two.
@@ -44,13 +45,15 @@ pub fn parse(line: Str) -> Marker? {
     }
 
     if is_quoted(first, second, quotations) { continue }
-    if is_meant_as_marker(first, second) { fail Malformed { meant: marker } }
+    if is_meant_as_marker(first, second) or announces_solution(marker, words, at - 1) {
+      fail Malformed { meant: marker }
+    }
   }
 
   none
 }
 
-// A run of letters and digits, with the spaces and signs on each side of it.
+// A word or a number, with the spaces and signs on each side of it.
 data Word { before: Str, text: Str, after: Str, span: Span }
 
 fn split_words(line: Str) -> List<Word> {
@@ -58,7 +61,7 @@ fn split_words(line: Str) -> List<Word> {
   start = unicode.split_prefix_where(line, c => not is_word_char(c))
   var before = start.0, rest = start.1
   while not rest.is_empty() {
-    (text, tail) = unicode.split_prefix_where(rest, is_word_char)
+    (text, tail) = split_first_word(rest)
     (after, next) = unicode.split_prefix_where(tail, c => not is_word_char(c))
     span = Span { start: line.size - rest.size, end: line.size - tail.size }
     words.push(Word { before, text, after, span })
@@ -67,6 +70,19 @@ fn split_words(line: Str) -> List<Word> {
   }
 
   words
+}
+
+// BeginSolution1 is read like Begin Solution 1.
+fn split_first_word(text: Str) -> (Str, Str) {
+  (word, rest) = unicode.split_prefix_where(text, c => c is 'a'..='z' | 'A'..='Z')
+  if word.is_empty() { return unicode.split_prefix_where(text, is_word_char) }
+  for size in ["begin".size, "end".size] {
+    if size < word.size and marker_named(word[..size], word[size..]) is not none {
+      return (text[..size], text[size..])
+    }
+  }
+
+  (word, rest)
 }
 
 fn is_word_char(c: Char) -> Bool { unicode.is_letter(c) or unicode.is_digit(c) }
@@ -102,4 +118,13 @@ fn is_meant_as_marker(first: Word, second: Word) -> Bool {
   is_in_capitals = [first.text, second.text].all(text => text == text.upper_ascii())
   starts_comment = comment_signs.any(sign => first.before.contains(sign))
   is_in_capitals or (starts_comment and kind_named(second.text) == :solution)
+}
+
+// "**Begin solution 2**" needs no comment sign or capitals to be meant as a marker. But a sentence
+// may finish with "end solution", and in Julia, code may follow "begin solution".
+fn announces_solution(marker: Marker, words: [Word], first: Size) -> Bool {
+  (marker == :begin(:solution) or (marker == :end(:solution) and first == 0))
+    and not words[first].after.is_empty()
+    and unicode.trim(words[first].after).is_empty()
+    and words[first + 2..].all(word => word.text[0].is_digit())
 }

@@ -34,7 +34,7 @@ fn pair_up(line: [u8], quote: u8) -> List<Span> {
     if open is none {
       open = Span { start: at, end: at + size }
     } else if open is some(opening) and opening.end - opening.start == size {
-      if stands_apart(line.get(opening.start - 1) else ' ', line.get(at + size) else ' ') {
+      if stands_apart(line.get(opening.start - 1) else ' ', line.get(at + size) else ' ', quote) {
         spans.push(Span { start: opening.end, end: at })
       }
 
@@ -48,6 +48,7 @@ fn pair_up(line: [u8], quote: u8) -> List<Span> {
 }
 
 // The quote in 5" opens nothing, though the one in f" does, and no word starts at a closing quote.
-fn stands_apart(before: u8, after: u8) -> Bool {
-  not (before.is_digit() or after.is_digit() or after.is_letter())
+// Three quotes make a docstring, which serves as a comment.
+fn stands_apart(before: u8, after: u8, quote: u8) -> Bool {
+  not (before.is_digit() or after.is_digit() or after.is_letter() or before == quote)
 }
