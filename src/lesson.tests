@@ -32,3 +32,11 @@ test "a mistake is reported with its place" {
   expect mistake_in([code("x = 1  # BEGIN SOLUTION")])
     == "cell 1, line 1: BEGIN SOLUTION has to be alone in a comment on its own line"
 }
+
+test "a line isn't taken for a marker if that could remove unmarked text" {
+  cell = each(
+    prose("## `BEGIN SOLUTION`\nIt opens a region.\n## `END SOLUTION`\nIt closes one."),
+    code("f(\n#= BEGIN SOLUTION =#\n1\n#= END SOLUTION =# )"),
+  )
+  expect mistake_in([cell]).ends_with("has to be alone in a comment on its own line")
+}
