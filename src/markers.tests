@@ -14,6 +14,7 @@ test "a marker can be in any style of comment" {
     "(* BEGIN SOLUTION *)",
     "! BEGIN SOLUTION",
     "=== BEGIN SOLUTION ===",
+    "#=== BEGIN SOLUTION ===#",
     "\u{a0}# BEGIN\u{a0}SOLUTION",
   )
   expect parse(line) == :begin(:solution)
@@ -119,6 +120,20 @@ test "a line that says a solution begins is never plain text" (
 
   words = "{each("begin", "Begin", "BEGIN")} {noun}{each("", " {number}")}"
   expect not is_plain_text("{setting.opening}{words}{setting.closing}")
+}
+
+test "words that are quoted, or whose comment has code after it, are never a marker" (
+  marker: Marker,
+  comment: samples.Comment,
+) {
+  quote = each("`", "``", "\"")
+  quoted = "{comment.opening}{quote}{marker.spelling()}{quote}{comment.closing}"
+  expect parse(quoted) fails Malformed { .. }
+
+  if not comment.closing.is_empty() and comment is not (:banner | :equals) {
+    followed = "{comment.opening}{marker.spelling()}{comment.closing}{each(")", " ]", ";")}"
+    expect parse(followed) fails Malformed { .. }
+  }
 }
 
 // Text in which every quotation is closed.

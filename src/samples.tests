@@ -51,6 +51,8 @@ pub table Comment | opening: Str | closing: Str {
   markup          | "<!-- "      | " --> "
   tight_markup    | "<!--"       | "-->"
   parentheses     | "(* "        | " *)"
+  julia           | "#= "        | " =#"
+  lisp            | "#| "        | " |#"
   exclamation     | "! "         | ""
   equals          | "=== "       | " ==="
 }
