@@ -13,6 +13,14 @@ pub data Malformed { meant: Marker }
 // Every style is accepted in every cell, since a magic or a code fence can change the language.
 const comment_signs: List<Text> = ["#", "//", "/*", "--", "%", ";", "<!--", "(*", "!", "==="]
 
+const block_comments: List<(Text, Text)> = [
+  ("/*", "*/"),
+  ("<!--", "-->"),
+  ("(*", "*)"),
+  ("#=", "=#"),
+  ("#|", "|#"),
+]
+
 pub fn Kind.marker_word(self) -> Text { @name.upper_ascii() }
 
 pub fn Marker.spelling(self) -> Text {
@@ -39,12 +47,14 @@ pub fn parse(line: Str) -> Marker? {
     first = words[at - 1]
     second = words[at]
     marker = marker_named(first.text, second.text) else continue
+    is_mention = is_quoted(first, second, quotations)
     if words.size == 2 and starts_with_comment(line) {
-      if goes_past_comment(line) { fail Malformed { meant: marker } }
+      // "## `END HINT`" could be a heading or a marker, and either guess could do harm.
+      if is_mention or goes_past_comment(line) { fail Malformed { meant: marker } }
       return marker
     }
 
-    if is_quoted(first, second, quotations) { continue }
+    if is_mention { continue }
     if is_meant_as_marker(first, second) or announces_solution(marker, words, at - 1) {
       fail Malformed { meant: marker }
     }
@@ -99,7 +109,7 @@ fn starts_with_comment(line: Str) -> Bool {
 
 // A marker's line is removed whole, which would lose the brace in "/* END SOLUTION */ }".
 fn goes_past_comment(line: Str) -> Bool {
-  [("/*", "*/"), ("<!--", "-->"), ("(*", "*)")].any(((opening, closing)) => {
+  block_comments.any(((opening, closing)) => {
     unicode.trim(line).strip_prefix(opening) is some(comment)
       and comment.cut_text(closing).1 is some(rest)
       and not rest.is_blank()

@@ -163,7 +163,12 @@ test "a solution's marker among other text is refused, unless it's quoted itself
     comment = spelling.write(meant)
     expect parse(among(before, "{comment} ", after)) fails Malformed { .. }
     for quote in ["`", "``", "\""] {
-      expect parse(among(before, " {quote}{comment}{quote} ", after)) is none
+      line = among(before, " {quote}{comment}{quote} ", after)
+      if comment.has('|') {
+        expect parse(line) fails Malformed { .. }  // The quotes could be in two cells of a table.
+      } else {
+        expect parse(line) is none
+      }
     }
   }
 }
