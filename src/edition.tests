@@ -129,3 +129,27 @@ test "learners don't get a solution's pictures or the state of widgets" {
   expect not text.contains("secret") and ["one", "two", "three"].all(kept => text.contains(kept))
   expect build(given, :instructor).notebook.format().count("secret") == 3
 }
+
+fn learner_attachments(source: Str, names: [Text]) -> List<Text> {
+  cell = json.from_members([
+    ("cell_type", :text("markdown")),
+    ("source", :text(source)),
+    ("attachments", json.from_members(names.map(name => (name, json.Tree.null)))),
+  ])
+  given = Lesson(notebook.parse(json.from_members([("cells", :list([cell]))]).json()))
+  built = build(given, learner).notebook
+  built.cells[0].members.at("attachments").entries().map(member => copy member.name)
+}
+
+fn with_solution(task: Str, answer: Str) -> Text {
+  "{task}\n<!-- BEGIN SOLUTION -->\n{answer}\n<!-- END SOLUTION -->"
+}
+
+test "a picture whose name is escaped is kept" {
+  expect learner_attachments(`![](attachment:plot\(1\).png)`, ["plot(1).png"]) == ["plot(1).png"]
+}
+
+test "a solution's picture is removed though another's name begins with its own" {
+  source = with_solution("![](attachment:plot%202)", "![](attachment:plot)")
+  expect learner_attachments(source, ["plot", "plot 2"]) == ["plot 2"]
+}
