@@ -153,3 +153,48 @@ test "a solution's picture is removed though another's name begins with its own"
   source = with_solution("![](attachment:plot%202)", "![](attachment:plot)")
   expect learner_attachments(source, ["plot", "plot 2"]) == ["plot 2"]
 }
+
+table Picture | file_name: Str | escaped: Str | encoded: Str | in_html: Str {
+  plain       | "a"            | "a"          | "a"          | "a"
+  longer      | "a.png"        | `a\.png`     | "a%2Epng"    | "a.png"
+  spaced      | "a b"          | "a%20b"      | "a%20b"      | "a b"
+  numbered    | "a(1)"         | `a\(1\)`     | "a(1)"       | "a(1)"
+  possessive  | "a's"          | "a's"        | "a%27s"      | "a&#39;s"
+  ampersand   | "a&é"          | "a&amp;é"    | "a%26%C3%A9" | "a&amp;é"
+  percent     | "b%20"         | "b%20"       | "b%2520"     | "b%2520"
+}
+
+type Embedding =
+  | escaped
+  | encoded
+  | titled
+  | angled
+  | reference
+  | double_quoted
+  | single_quoted
+  | unquoted
+
+fn embedded(pictures: [(Picture, Embedding)]) -> Text {
+  pictures
+    .map(((picture, embedding)) => match embedding {
+      :escaped => "(![](attachment:{picture.escaped}))"
+      :encoded => "![](attachment:{picture.encoded})"
+      :titled => "![](attachment:{picture.encoded} 'title')"
+      :angled => "![](<attachment:{picture.in_html}>)"
+      :reference => "![][r]\n\n[r]: attachment:{picture.escaped}"
+      :double_quoted => "<img src=\"attachment:{picture.in_html}\">"
+      :single_quoted => "<img src='attachment:{picture.in_html}'>"
+      :unquoted => "<img src=attachment:{picture.encoded}>"
+    })
+    .join("\n\n")
+}
+
+test "learners get exactly the pictures that their text shows" (
+  task: [(Picture, Embedding); 2],
+  answer: List<(Picture, Embedding)>,
+) {
+  source = with_solution(embedded(task), embedded(answer))
+  shown = Picture.all.filter(picture => task.any(use => use.0 == picture))
+  expect learner_attachments(source, Picture.all.map(picture => copy picture.file_name))
+    == shown.map(picture => copy picture.file_name)
+}
