@@ -149,6 +149,8 @@ test "a picture whose name is escaped is kept" {
   expect learner_attachments(`![](attachment:plot\(1\).png)`, ["plot(1).png"]) == ["plot(1).png"]
 }
 
+expect learner_attachments("![](attachment:a b)", ["a", "a b"]) == ["a b"]
+
 test "a solution's picture is removed though another's name begins with its own" {
   source = with_solution("![](attachment:plot%202)", "![](attachment:plot)")
   expect learner_attachments(source, ["plot", "plot 2"]) == ["plot 2"]

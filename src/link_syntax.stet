@@ -1,4 +1,5 @@
 // Finds the links in one cell's Markdown.
+import html
 import unicode
 import html/scan
 import ./markdown { Span }
@@ -20,6 +21,11 @@ pub fn find_links(text: Str) -> List<Link> {
   }
 
   links + definitions.values()
+}
+
+// Undoes the escapes of Markdown, HTML and URLs in a part of a destination.
+pub fn decoded(part: Str) -> Text {
+  html.unescape(markdown.unescape(part)).percent_decode_lenient().utf8_lossy()
 }
 
 // Returns the lines such as `[label]: destination "title"`, and covers them in the mask.

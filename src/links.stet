@@ -1,8 +1,7 @@
 // Repairs the links inside an edition, and reports those that it can't.
-import html
 import ./anchors { Anchors, TracedCell }
 import ./lesson { Place }
-import ./link_syntax { Link }
+import ./link_syntax { Link, decoded }
 import ./markdown { Span }
 import ./notebook { Cell }
 
@@ -143,10 +142,6 @@ fn fragment_name(destination: Str, file_name: Str) -> Text? {
   (path, fragment) = destination.cut('#')
   if not path.is_empty() and decoded(path).trim_prefix("./") != file_name { return none }
   decoded(try fragment)
-}
-
-fn decoded(part: Str) -> Text {
-  html.unescape(markdown.unescape(part)).percent_decode_lenient().utf8_lossy()
 }
 
 fn with_fragment(destination: Str, name: Str) -> Text { "{destination.cut('#').0}#{name}" }

@@ -1,6 +1,7 @@
 // Reads and writes Jupyter's notebook format, version 4. Whatever this module has no name for is
 // passed on as it came.
 import json { Tree }
+import ./attachments
 
 pub type CellType = code | markdown | raw
 
@@ -100,23 +101,14 @@ pub fn Cell.clear_outputs(edit self) {
 pub fn Cell.remove_unused_attachments(edit self) {
   claim @has_outputs_of(old self) and @is_version_of(old self) and @lines == old @lines
 
-  some(:object(attachments)) = @members.remove("attachments") else return
-  source = @source()
-  decoded = source.percent_decode_lenient().utf8_lossy()
+  some(:object(pictures)) = @members.remove("attachments") else return
+  names = attachments.used_in(@source(), pictures.names)
   var used = json.from_members([])
-  for at, name in attachments.names {
-    if refers_to(source, name) or refers_to(decoded, name) {
-      set(edit used, name, attachments.values[at])
-    }
+  for at, name in pictures.names {
+    if names.has(name) { set(edit used, name, pictures.values[at]) }
   }
 
   set(edit @members, "attachments", used)
-}
-
-fn refers_to(source: Str, attachment: Str) -> Bool {
-  source.split_text("attachment:{attachment}")[1..].any(rest => {
-    rest.get(0) is none | some(')' | '>' | '"' | '\'' | ' ' | '\t' | '\n')
-  })
 }
 
 // Jupyter keeps what widgets displayed in the notebook's metadata, and not with their cells.
