@@ -96,6 +96,10 @@ test "a blank is a comment in the cell's language" {
   expect learner_code("%%time\n{solution}") == "%%time\n...  # YOUR CODE HERE"
 }
 
+test "a blank isn't in the language of a magic that's removed" {
+  expect outline([code("%%sql\nselect 1", ["solution"])], learner) == ["c1: ...  # YOUR CODE HERE"]
+}
+
 test "each family of languages has its own blank" {
   (language, blank) = each(
     ("R", "# YOUR CODE HERE"),
