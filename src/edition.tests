@@ -1,4 +1,5 @@
 import json
+import ./markers { Kind }
 import ./samples { Sample, code, lesson_of, prose }
 
 const learner = Audience.learner([])
@@ -98,6 +99,22 @@ test "a blank is a comment in the cell's language" {
 
 test "a blank isn't in the language of a magic that's removed" {
   expect outline([code("%%sql\nselect 1", ["solution"])], learner) == ["c1: ...  # YOUR CODE HERE"]
+}
+
+test "a blank suits the cell that the learner runs" (top: [(Kind?, u8); 3], without: List<Kind>) {
+  lines = top.map(((kind, choice)) => {
+    text = ["%%sql", "%%sql\tdb", "", "x"][Int(choice) % 4]
+    if kind is some(region) {
+      "# BEGIN {region.name}\n{text}\n# END {region.name}"
+    } else {
+      copy text
+    }
+  })
+
+  source = lines.join("\n") + "\ngiven\n# BEGIN SOLUTION\n# END SOLUTION"
+  seen = build(lesson_of([code(source)]), :learner(without)).notebook.cells[0].source()
+  is_sql = seen.trim_start().starts_with("%%sql")
+  expect seen.count("YOUR CODE") == seen.count(if is_sql { "-- YOUR" } else { "...  # YOUR" })
 }
 
 test "each family of languages has its own blank" {
