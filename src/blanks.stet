@@ -1,5 +1,6 @@
 // Words the line that stands in for a solution, in the language of its cell.
 import ./lesson { Line }
+import ./selection { Fate }
 
 // Python's blank is a statement, so that a function whose whole body is a solution still parses.
 pub table Style | comment: Str | blank: Str {
@@ -34,13 +35,20 @@ fn style_of(language: Str) -> Style? {
 const version_chars = ascii_set("0123456789.")
 
 // A cell magic such as %%sql overrides the notebook's language.
-pub fn cell_style(lines: [Line], notebook_language: Str?) -> Style {
-  magic_style(lines) else style_of(notebook_language else "python") else :hash
+pub fn cell_style(lines: [Line], fates: [Fate], notebook_language: Str?) -> Style {
+  magic_style(lines, fates) else style_of(notebook_language else "python") else :hash
 }
 
-fn magic_style(lines: [Line]) -> Style? {
-  magic = try (try lines.first()).text.strip_prefix("%%")
-  style_of(magic.cut(' ').0)
+// A magic only counts if it's the first thing in the cell that the learner gets.
+fn magic_style(lines: [Line], fates: [Fate]) -> Style? {
+  for at, fate in fates {
+    if fate == :blank { return none }
+    if fate == :shown and lines[at].text.words().first() is some(word) {
+      return style_of(try word.strip_prefix("%%"))
+    }
+  }
+
+  none
 }
 
 // `lines` runs from the solution's first line in this cell to the cell's end. The blank is indented

@@ -59,7 +59,7 @@ fn build_cell(source: LabeledCell, choice: Selected, language: Str?) -> TracedCe
   claim has_chosen_lines(result.cell.lines, source.lines, choice.fates)
   claim has_chosen_members(result.cell, source.original, choice)
 
-  style = blanks.cell_style(source.lines, language)
+  style = blanks.cell_style(source.lines, choice.fates, language)
   var lines = List<Text>(), origins = List<Size>()
   for at, fate in choice.fates {
     invariant origins == range_list(0, at).filter(line => choice.fates.get(line) != :hidden)
