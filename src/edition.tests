@@ -83,6 +83,15 @@ test "a solution that spans cells gets one blank, in its first code cell" {
     == ["c1: task", "c2: ...  # YOUR CODE HERE", "c4: check()", "c5: ...  # YOUR CODE HERE"]
 }
 
+test "a tagged cell inside a solution is part of that solution" {
+  cells = [
+    code("# BEGIN SOLUTION"),
+    each(prose("secret", ["solution"]), code("secret", ["solution"])),
+    code("# END SOLUTION\ncheck()"),
+  ]
+  expect outline(cells, learner) == ["c1: ...  # YOUR CODE HERE", "c3: check()"]
+}
+
 test "a solution in a section that's left out gets no blank" {
   cells = [code("# BEGIN SOLUTION\nsecret\n# END SOLUTION", ["optional"]), code("a")]
   expect outline(cells, :learner([:optional])) == ["c2: a"]
