@@ -226,12 +226,11 @@ spec fn is_tagged(cell: Cell, kind: Kind) -> Bool {
   any tag in cell.tags { markers.kind_named(tag) == kind }
 }
 
+// A line starts a solution if it's in one, and none carries over from the line above.
 spec fn is_start(cell: Cell, at: Int, marker: Marker?, solution_depth: Int) -> Bool {
-  if is_tagged(cell, :solution) {
-    at == 0
-  } else {
-    marker == :begin(:solution) and solution_depth == 1
-  }
+  open_above = solution_depth - if marker == :begin(:solution) { 1 } else { 0 }
+  carries_over = open_above > 0 or (is_tagged(cell, :solution) and at > 0)
+  (is_tagged(cell, :solution) or solution_depth > 0) and not carries_over
 }
 
 // A cell's markers come directly after those of the cells above it.

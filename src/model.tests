@@ -65,7 +65,7 @@ fn Author.start_cell(
   @drafts.push(Draft { sample: Sample { cell_type: cell_type.name, source: "", tags } })
 
   @tag = tag
-  if tag == :solution { @owes_blank = true }
+  if tag == :solution and not @open.has(:solution) { @owes_blank = true }
 }
 
 fn Author.draft(self) -> edit Draft { @drafts[@drafts.size - 1] }
