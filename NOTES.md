@@ -27,7 +27,7 @@ Markers and tags
 - A hint or an optional section inside a solution is part of that solution.
 
 Editions
-- Each outermost solution gets one blank, in its first code cell, indented like its first line of code there. One that's only in Markdown, or in a section that's left out, gets none. A cell that's tagged `solution` counts as an outermost one, even inside a region.
+- Each outermost solution gets one blank, in its first code cell, indented like its first line of code there. One that's only in Markdown, or in a section that's left out, gets none. A cell that's tagged `solution` inside a solution is part of it.
 - A blank is `...  # YOUR CODE HERE` in Python, or if no language is named. Otherwise it's a comment in the language of the cell's magic or of the notebook, and `#` for an unknown one. A magic that's removed with its solution doesn't count.
 - A cell that loses a hint or an optional section loses its outputs too. Execution counts go with the outputs.
 - Learners get no saved widget state, and no attachment that their text doesn't refer to. Other metadata, tags included, is passed on.

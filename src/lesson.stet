@@ -132,10 +132,12 @@ fn label_lines(cell: Cell, found: [Marker?], depths: [regions.Depths]) -> List<L
     text: cell.lines[at],
     kinds: Kind.all.filter(kind => tagged.has(kind) or depths[at].of(kind) > 0),
     is_marker: found[at] is not none,
-    starts_solution: if tagged.has(:solution) {
-      at == 0
+    starts_solution: if at > 0 and tagged.has(:solution) {
+      false
+    } else if found[at] == :begin(:solution) {
+      depths[at].solution == 1
     } else {
-      found[at] == :begin(:solution) and depths[at].solution == 1
+      tagged.has(:solution) and depths[at].solution == 0
     },
   })
 }
@@ -229,7 +231,7 @@ spec fn is_tagged(cell: Cell, kind: Kind) -> Bool {
 // A line starts a solution if it's in one, and none carries over from the line above.
 spec fn is_start(cell: Cell, at: Int, marker: Marker?, solution_depth: Int) -> Bool {
   open_above = solution_depth - if marker == :begin(:solution) { 1 } else { 0 }
-  carries_over = open_above > 0 or (is_tagged(cell, :solution) and at > 0)
+  carries_over = open_above != 0 or (is_tagged(cell, :solution) and at > 0)
   (is_tagged(cell, :solution) or solution_depth > 0) and not carries_over
 }
 
