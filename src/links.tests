@@ -84,3 +84,15 @@ test "a link's name may be written with HTML's escapes" {
   found = repaired([prose(`<a href="#Q&amp;A">a</a>`), prose("# Q&A", ["solution"])])
   expect found.size == 2 and found[0] == "<a>a</a>"
 }
+
+test "a link is found after a block that has ended" {
+  before =
+    each("# The ` sign\n", "> ```\n> a\n\n", "```\n> ```\n```\n", "#1\n    ", "a|b\n-|-\n`|c\n")
+  found = repaired([prose("{before}[a](#Gone) `b`"), prose("# Gone", ["solution"])])
+  expect found.size == 2 and found[0] == "{before}a `b`"
+}
+
+test "indented code in a list is left alone" {
+  text = "- Write:\n\n      [a](#Gone)"
+  expect repaired([prose(text), prose("# Gone", ["solution"])]) == [text]
+}
