@@ -1,5 +1,6 @@
 // Works out where each #fragment leads in one version of a notebook.
 import html
+import ./blocks
 import ./headings
 import ./lesson { Lesson, Place }
 import ./link_syntax
@@ -61,7 +62,7 @@ fn Anchors.add(edit self, name: Str, target: Target) {
 
 // Adds the names from HTML such as <a id="name">.
 fn Anchors.add_elements(edit self, traced: TracedCell, text: Str) {
-  masked = markdown.mask(text)
+  masked = markdown.mask(text, blocks.find_blocks(text))
   lines = markdown.line_spans(masked)
   for at in 0..masked.size {
     tag = link_syntax.read_tag(masked, at) else continue

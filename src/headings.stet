@@ -1,54 +1,35 @@
 // Finds the headings in one cell's Markdown, and the names that viewers give them.
 import html
 import unicode
+import ./blocks
 import ./link_syntax
 import ./markdown
 
-// `line` counts from 0 within the text. `title` is what a reader sees.
+// `title` is what a reader sees. `line` is where it ends, counting from 0 within the text.
 pub data Heading { line: Size, title: Text }
 
 pub fn find_headings(text: Str) -> List<Heading> {
-  masked = markdown.mask(text)
-  lines = markdown.line_spans(masked)
-  var headings = List<Heading>()
-  for line, span in lines {
-    content = markdown.content(masked[span.start..span.end])
-    source = text[span.end - content.size..span.end].trim()
-    level = content.skip(0, "#")
-    if 1 <= level <= 6 and content.get(level) is none | some(' ' | '\t') {
-      headings.push(Heading { line, title: plain_text(without_closing_signs(source[level..])) })
-    } else if content.size == span.end - span.start
-        and has_words(content)
-        and lines.get(line + 1) is some(next)
-        and is_underline(masked[next.start..next.end]) {
-      headings.push(Heading { line, title: plain_text(source) })
-    }
-  }
-
-  headings
-}
-
-fn has_words(line: [u8]) -> Bool { not line.trim().is_empty() and not is_underline(line) }
-
-fn is_underline(line: [u8]) -> Bool {
-  signs = line.trim()
-  not signs.is_empty() and (signs.all(sign => sign == '=') or signs.all(sign => sign == '-'))
-}
-
-// "## Title ##" has the title "Title", but "## C#" has "C#".
-fn without_closing_signs(title: Str) -> Str {
-  bare = title.trim_end_chars("#")
-  (if bare.ends_with(" ") { bare } else { title }).trim()
-}
-
-fn plain_text(source: Str) -> Text {
-  var masked = markdown.mask(source)
-  for link in link_syntax.find_links(source) {
+  found = blocks.find_blocks(text)
+  var masked = markdown.mask(text, found)
+  for link in link_syntax.find_links(text) {
     for span in link.syntax {
       markdown.cover(edit masked[span.start..span.end], markdown.unseen)
     }
   }
 
+  lines = markdown.line_spans(text)
+  found.filter_map(block => {
+    if block.kind is not (:heading | :underlined_heading) { return none }
+    span = block.span()
+    Heading {
+      line: lines.partition_point(line => line.end < span.end),
+      title: plain_text(text[span.start..span.end], copy masked[span.start..span.end]),
+    }
+  })
+}
+
+fn plain_text(source: Str, take given_mask: List<u8>) -> Text {
+  var masked = given_mask
   for at in 0..masked.size {
     if link_syntax.read_tag(masked, at) is some(tag) {
       markdown.cover(edit masked[at..tag.end], markdown.unseen)
@@ -58,8 +39,9 @@ fn plain_text(source: Str) -> Text {
   for sign in "*_".bytes { cover_emphasis(edit masked, sign) }
 
   var seen = List<u8>()
-  for at, byte in source.bytes {
-    if masked[at] != markdown.unseen { seen.push(byte) }
+  for at in masked.size - masked.trim_start().size..masked.trim_end().size {
+    if masked[at] == markdown.unseen { continue }
+    seen.push(if masked[at] == markdown.literal { source[at] } else { masked[at] })
   }
 
   html.unescape(seen.utf8_lossy())

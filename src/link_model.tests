@@ -12,7 +12,7 @@ pub type Target = heading(Title, is_underlined: Bool) | element
 
 pub fn Target.lines(self) -> List<Text> {
   match self {
-    :heading(title, true) => [title.written, "==="]
+    :heading(title, true) => ["", title.written, "==="]
     :heading(title, false) => ["## {title.written}"]
     :element => [`<a id="spot"></a>`]
   }

@@ -2,6 +2,7 @@
 import html
 import unicode
 import html/scan
+import ./blocks { Block }
 import ./markdown { Span }
 
 // Deleting the `syntax` leaves the link's words as plain text.
@@ -13,11 +14,12 @@ pub data Attribute { name: Text, span: Span, value: Span }
 
 // No two links have a byte of syntax in common. A definition and all its uses count as one link.
 pub fn find_links(text: Str) -> List<Link> {
-  var masked = markdown.mask(text)
-  var definitions = take_definitions(edit masked, text)
+  found = blocks.find_blocks(text)
+  var masked = markdown.mask(text, found)
+  var definitions = take_definitions(edit masked, text, found)
   var links = List<Link>()
-  for span in markdown.paragraphs(masked) {
-    links.append(paragraph_links(masked[..span.end], span.start, text, edit definitions))
+  for block in found {
+    links.append(block_links(masked[..block.span().end], block, text, edit definitions))
   }
 
   links + definitions.values()
@@ -28,40 +30,45 @@ pub fn decoded(part: Str) -> Text {
   html.unescape(markdown.unescape(part)).percent_decode_lenient().utf8_lossy()
 }
 
-// Returns the lines such as `[label]: destination "title"`, and covers them in the mask.
-fn take_definitions(edit masked: [u8], text: Str) -> Map<Text, Link> {
+// Returns the lines such as `[label]: destination "title"`, and covers them in the mask. They only
+// count at the top of a paragraph.
+fn take_definitions(edit masked: [u8], text: Str, found: [Block]) -> Map<Text, Link> {
   var definitions = Map<Text, Link>()
-  for line in markdown.line_spans(masked) {
-    start = line.end - markdown.content(masked[line.start..line.end]).size
-    if masked.get(start) != '[' { continue }
-    close = start + (masked[start..line.end].find(']') else continue)
-    if masked.get(close + 1) != ':' { continue }
-    (destination, end) = read_defined(masked, close + 2) else continue
-    has_bullet_or_quote = masked.skip(line.start, indentation) < start
-    whole = Span { start: if has_bullet_or_quote { start } else { line.start }, end }
-
-    // Only the first definition counts, but a later one would take over if it were left behind.
-    edit link =
-      definitions.get_or_insert(label_key(text[start + 1..close]), Link { destination, syntax: [] })
-    link.syntax.push(whole)
-    markdown.cover(edit masked[whole.start..whole.end], ' ')
+  for block in found {
+    if block.kind is not (:paragraph | :underlined_heading) { continue }
+    span = block.span()
+    var start = span.start
+    while read_definition(masked[..span.end], start) is some((label, destination, end)) {
+      // Only the first definition counts, but a later one would take over if it were left behind.
+      key = label_key(text[label.start..label.end])
+      edit link = definitions.get_or_insert(key, Link { destination, syntax: [] })
+      link.syntax.push(Span { start, end })
+      markdown.cover(edit masked[start..end], ' ')
+      start = masked[..span.end].skip(end, spaces)
+    }
   }
 
   definitions
 }
 
-// Reads what follows a definition's colon, which has to fill the rest of that line or all of the
-// next. Returns the destination and where its line ends.
-fn read_defined(masked: [u8], from: Size) -> (Span, Size)? {
-  var line_end = from + masked[from..].find_or_end('\n')
-  if masked.skip(from, indentation) == line_end and line_end < masked.size {
-    next = masked[line_end + 1..].cut('\n').0
-    is_link_itself = next.has('[') or next.contains("<a ")
-    if next.has('#') and not is_link_itself { line_end += 1 + next.size }
+// Returns a definition's label and destination, and where its last line ends.
+fn read_definition(masked: [u8], start: Size) -> (Span, Span, Size)? {
+  if masked.get(start) != '[' { return none }
+  close = start + 1 + try masked[start + 1..].find_in(brackets)
+  if masked[start + 1..close].trim().is_empty() or not masked[close..].starts_with("]:") {
+    return none
   }
 
-  (destination, end) = try read_destination(masked[..line_end], from)
-  if end == line_end { (destination, end) } else { none }
+  (destination, after) = try read_destination(masked, close + 2)
+  if destination.start == masked.size { return none }
+  end = end_of_line(masked, skip_title(masked, after)) else try end_of_line(masked, after)
+  (Span { start: start + 1, end: close }, destination, end)
+}
+
+// Returns none if the line has more than white space left.
+fn end_of_line(masked: [u8], from: Size) -> Size? {
+  end = masked.skip(from, indentation)
+  if masked.get(end) is none | some('\n') { end } else { none }
 }
 
 const indentation = ascii_set(" \t")
@@ -94,14 +101,14 @@ fn attribute(masked: [u8], found: scan.Attribute) -> Attribute {
   }
 }
 
-// Returns the links from `from` on, except that a reference is added to its definition.
-fn paragraph_links(
+// Returns a block's links, except that a reference is added to its definition.
+fn block_links(
   masked: [u8],
-  from: Size,
+  block: Block,
   text: Str,
   edit definitions: Map<Text, Link>,
 ) -> List<Link> {
-  var links = List<Link>(), open = List<Size>(), at = from
+  var links = List<Link>(), open = List<Size>(), at = block.span().start
   while at < masked.size {
     if read_tag(masked, at) is some(tag) {
       if tag.attributes.first_where(attribute => attribute.name == "href") is some(href) {
@@ -114,7 +121,7 @@ fn paragraph_links(
 
     here = at
     at += 1
-    if masked[here] == '[' { open.push(here) }
+    if masked[here] == '[' and block.kind != :html { open.push(here) }
     if masked[here] != ']' { continue }
 
     start = open.pop() else continue
@@ -135,7 +142,8 @@ fn paragraph_links(
 // Reads `(destination "title")`, and returns the destination and where the whole ends.
 fn read_inline_target(masked: [u8], at: Size) -> (Span, Size)? {
   if masked.get(at) != '(' { return none }
-  (destination, end) = try read_destination(masked, at + 1)
+  (destination, after) = try read_destination(masked, at + 1)
+  end = masked.skip(skip_title(masked, after), spaces)
   if masked.get(end) == ')' { (destination, end + 1) } else { none }
 }
 
@@ -159,17 +167,17 @@ fn read_reference(masked: [u8], open: Size, close: Size) -> (Span, Size)? {
 
 const brackets = ascii_set("[]")
 
-// Returns the destination, and where what follows it and its title begins.
+// Returns the destination, and where what follows it begins.
 fn read_destination(masked: [u8], from: Size) -> (Span, Size)? {
   start = masked.skip(from, spaces)
   if masked.get(start) == '<' {
     end = start + 1 + try masked[start + 1..].find_in(angle_stops)
     if masked[end] != '>' { return none }
-    return (Span { start: start + 1, end }, skip_title(masked, end + 1))
+    return (Span { start: start + 1, end }, end + 1)
   }
 
   end = try bare_destination_end(masked, start)
-  (Span { start, end }, skip_title(masked, end))
+  (Span { start, end }, end)
 }
 
 const angle_stops = ascii_set("<>\n")
@@ -191,9 +199,9 @@ fn bare_destination_end(masked: [u8], start: Size) -> Size? {
 
 fn skip_title(masked: [u8], from: Size) -> Size {
   start = masked.skip(from, spaces)
-  quote = masked.get(start) else return start
-  if quote is not ('"' | '\'' | '(') { return start }
+  quote = masked.get(start) else return from
+  if quote is not ('"' | '\'' | '(') { return from }
   closing: u8 = if quote == '(' { ')' } else { quote }
-  size = masked[start + 1..].find_where(byte => byte == closing or byte == quote) else return start
-  masked.skip(start + size + 2, spaces)
+  size = masked[start + 1..].find_where(byte => byte == closing or byte == quote) else return from
+  start + size + 2
 }

@@ -30,6 +30,8 @@ test "a definition and its uses are one link" {
   expect without_syntax(text) == "a, the ref, the  ref, [b][other]\n\n"
 }
 
+expect without_syntax("[r]: #x\n  'title'\n[s]: #y\n'more' text") == "\n\n\n'more' text"
+
 test "an HTML link loses only its href" {
   text = "<a id=k HREF={each("#x", "'#x'", "\"#x\"")}>a</a>"
   expect destinations(text) == ["#x"] and without_syntax(text) == "<a id=k>a</a>"
@@ -65,5 +67,5 @@ test "links never overlap, whatever the text" (pieces: List<u8>) {
 
 test "a tag or a definition inside a link's parentheses isn't counted twice" {
   expect destinations("[a](#x '<a href=#y>')") == ["#x"]
-  expect destinations("[](\n[a]: #y\n)") == ["#y"]
+  expect destinations("[](\n[a]: #y\n)") == []
 }
