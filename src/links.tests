@@ -96,3 +96,15 @@ test "indented code in a list is left alone" {
   text = "- Write:\n\n      [a](#Gone)"
   expect repaired([prose(text), prose("# Gone", ["solution"])]) == [text]
 }
+
+test "a link is found among signs that only look like HTML" {
+  (before, after) = each(("If $a<b$ see", "unless $a>b$"), ("Type <!-- as in", "first"))
+  found = repaired([prose("{before} [a](#Gone) {after}"), prose("# Gone", ["solution"])])
+  expect found.size == 2 and found[0] == "{before} a {after}"
+}
+
+test "a link to a heading with a picture or an address in it is repaired" {
+  (title, name) = each(("![icon](a.png)Gone", "gone"), ("See <http://a.b>", "see-httpab"))
+  found = repaired([prose("[a](#{name})"), prose("# {title}", ["solution"])])
+  expect found.size == 2 and found[0] == "a"
+}
