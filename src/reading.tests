@@ -41,13 +41,39 @@ fn nested(piece: Piece, levels: [Nesting?]) -> Text {
   text
 }
 
+fn check_links(text: Str) {
+  destinations = link_syntax.find_links(text)
+    .map(link => copy text[link.destination.start..link.destination.end])
+  expect destinations.filter(destination => destination != "b.png")
+    == List.filled(text.count("#live"), "#live")
+}
+
+fn titles(text: Str) -> List<Text> { headings.find_headings(text).map(heading => heading.title) }
+
 test "the links and headings that are found are those that a viewer shows" (
   pieces: List<(Piece, [Nesting?; 3])>,
 ) {
   text = pieces.map(((piece, levels)) => nested(piece, levels)).join("\n\n")
-  destinations = link_syntax.find_links(text)
-    .map(link => copy text[link.destination.start..link.destination.end])
-  expect destinations == List.filled(text.count("#live"), "#live")
-  expect headings.find_headings(text).map(heading => heading.title)
-    == List.filled(text.count("Live"), "Live")
+  check_links(text)
+  expect titles(text) == List.filled(text.count("Live"), "Live")
+}
+
+table Phrase | written: Str                      | shown: Str {
+  link       | "[a](#live)"                      | "a"
+  element    | "<a title='b<c' href=#live>a</a>" | "a"
+  two_links  | "[a [b](#live)](#dead)"           | "[a b](#dead)"
+  picture    | "![a](b.png)c"                    | "c"
+  button     | "[![a](b.png)c](#live)"           | "c"
+  less       | "$a<b$"                           | "$a<b$"
+  bare_less  | "a<b ,"                           | "a<b ,"
+  more       | "a>b"                             | "a>b"
+  address    | "<http://a.b/[c](#dead)>"         | "http://a.b/[c](#dead)"
+  code_span  | "``[a](#dead)`b``"                | "[a](#dead)`b"
+  unclosed   | "<!-- a"                          | "<!-- a"
+}
+
+test "the phrases of a line are read as a viewer shows them" (phrases: List<Phrase>) {
+  text = "# Title" + phrases.map(phrase => " {phrase.written}").join("")
+  check_links(text)
+  expect titles(text) == ["Title" + phrases.map(phrase => " {phrase.shown}").join("")]
 }
