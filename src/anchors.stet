@@ -1,6 +1,5 @@
 // Works out where each #fragment leads in one version of a notebook.
 import html
-import ./blocks
 import ./headings
 import ./lesson { Lesson, Place }
 import ./link_syntax
@@ -62,14 +61,12 @@ fn Anchors.add(edit self, name: Str, target: Target) {
 
 // Adds the names from HTML such as <a id="name">.
 fn Anchors.add_elements(edit self, traced: TracedCell, text: Str) {
-  masked = markdown.mask(text, blocks.find_blocks(text))
-  lines = markdown.line_spans(masked)
-  for at in 0..masked.size {
-    tag = link_syntax.read_tag(masked, at) else continue
+  lines = markdown.line_spans(text)
+  for tag in link_syntax.Markup(text).tags {
     for attribute in tag.attributes {
       if attribute.name is "id" | "name" {
         name = html.unescape(text[attribute.value.start..attribute.value.end])
-        @add(name, :line(traced.place_of(lines, at)))
+        @add(name, :line(traced.place_of(lines, tag.span.start)))
       }
     }
   }

@@ -1,6 +1,6 @@
 // Divides one cell's Markdown into blocks, by the rules of CommonMark and GitHub's tables.
-import ./link_syntax
 import ./markdown { Span, run_size }
+import ./tags
 
 pub type Kind = paragraph | heading | underlined_heading | table_cell | html
 
@@ -261,7 +261,8 @@ fn html_opening(line: [u8], is_in_paragraph: Bool) -> Opening {
     return :html("</{name}>")
   }
 
-  is_lone_tag = link_syntax.read_tag(line, 0) is some(tag) and tag.end == line.size
+  is_lone_tag =
+    tags.read_tag(line, 0) is some(tag) and tag.is_well_formed and tag.span.end == line.size
   if block_elements.words().has(name) or (is_lone_tag and not is_in_paragraph) {
     :html(none)
   } else {

@@ -1,7 +1,6 @@
 // Finds the headings in one cell's Markdown, and the names that viewers give them.
 import html
 import unicode
-import ./blocks
 import ./link_syntax
 import ./markdown
 
@@ -9,16 +8,15 @@ import ./markdown
 pub data Heading { line: Size, title: Text }
 
 pub fn find_headings(text: Str) -> List<Heading> {
-  found = blocks.find_blocks(text)
-  var masked = markdown.mask(text, found)
-  for link in link_syntax.find_links(text) {
-    for span in link.syntax {
-      markdown.cover(edit masked[span.start..span.end], markdown.unseen)
-    }
+  markup = link_syntax.Markup(text)
+  var masked = copy markup.masked
+  hidden = markup.links.flat_map(link => link.syntax) + markup.tags.map(tag => tag.span)
+  for span in hidden + markup.pictures {
+    markdown.cover(edit masked[span.start..span.end], markdown.unseen)
   }
 
   lines = markdown.line_spans(text)
-  found.filter_map(block => {
+  markup.blocks.filter_map(block => {
     if block.kind is not (:heading | :underlined_heading) { return none }
     span = block.span()
     Heading {
@@ -30,12 +28,6 @@ pub fn find_headings(text: Str) -> List<Heading> {
 
 fn plain_text(source: Str, take given_mask: List<u8>) -> Text {
   var masked = given_mask
-  for at in 0..masked.size {
-    if link_syntax.read_tag(masked, at) is some(tag) {
-      markdown.cover(edit masked[at..tag.end], markdown.unseen)
-    }
-  }
-
   for sign in "*_".bytes { cover_emphasis(edit masked, sign) }
 
   var seen = List<u8>()

@@ -1,28 +1,32 @@
 // Finds the links in one cell's Markdown.
 import html
 import unicode
-import html/scan
 import ./blocks { Block }
 import ./markdown { Span }
+import ./tags { Tag }
 
 // Deleting the `syntax` leaves the link's words as plain text.
 pub data Link { destination: Span, syntax: List<Span> }
 
-// An HTML start or end tag.
-pub data Tag { end: Size, attributes: List<Attribute> }
-pub data Attribute { name: Text, span: Span, value: Span }
+// All the syntax in a cell.
+pub data Markup {
+  blocks: List<Block>,
+  masked: List<u8>,
+  links: List<Link> = [],
+  tags: List<Tag> = [],
+  pictures: List<Span> = [],
+}
 
 // No two links have a byte of syntax in common. A definition and all its uses count as one link.
-pub fn find_links(text: Str) -> List<Link> {
-  found = blocks.find_blocks(text)
-  var masked = markdown.mask(text, found)
-  var definitions = take_definitions(edit masked, text, found)
-  var links = List<Link>()
-  for block in found {
-    links.append(block_links(masked[..block.span().end], block, text, edit definitions))
-  }
+pub fn find_links(text: Str) -> List<Link> { Markup(text).links }
 
-  links + definitions.values()
+pub fn Markup.new(text: Str) -> Markup {
+  found = blocks.find_blocks(text)
+  var markup = Markup { blocks: found, masked: markdown.mask(text, found) }
+  var definitions = take_definitions(edit markup.masked, text, found)
+  for block in found { markup.read_block(block, text, edit definitions) }
+  markup.links.append(definitions.values())
+  markup
 }
 
 // Undoes the escapes of Markdown, HTML and URLs in a part of a destination.
@@ -76,67 +80,62 @@ const spaces = ascii_set(" \t\n")
 
 fn label_key(label: Str) -> Text { unicode.fold_simple(label.words().list().join(" ")) }
 
-// Reads the HTML tag that starts at `start`, if one does.
-pub fn read_tag(masked: [u8], start: Size) -> Tag? {
-  if masked.get(start) != '<' { return none }
-  name = start + if masked.get(start + 1) == '/' { 2 } else { 1 }
-  if not (try masked.get(name)).is_letter() { return none }
-
-  // A < that another follows before any > is just a sign, as in "a<b".
-  limit = name + masked[name..].find_or_end('<')
-  var attributes = List<scan.Attribute>()
-  tag = try scan.tag(masked[..limit], name, edit attributes)
-  Tag { end: tag.end, attributes: attributes.map(found => attribute(masked, found)) }
-}
-
-fn attribute(masked: [u8], found: scan.Attribute) -> Attribute {
-  is_quoted = masked.get(found.value_end) is some('"' | '\'')
-  Attribute {
-    name: masked[found.name_start..found.name_end].utf8_lossy().lower_ascii(),
-    span: Span {
-      start: masked[..found.name_start].trim_end().size,
-      end: max(found.name_end, found.value_end + if is_quoted { 1 } else { 0 }),
-    },
-    value: Span { start: found.value_start, end: found.value_end },
-  }
-}
-
-// Returns a block's links, except that a reference is added to its definition.
-fn block_links(
-  masked: [u8],
-  block: Block,
-  text: Str,
-  edit definitions: Map<Text, Link>,
-) -> List<Link> {
-  var links = List<Link>(), open = List<Size>(), at = block.span().start
-  while at < masked.size {
-    if read_tag(masked, at) is some(tag) {
-      if tag.attributes.first_where(attribute => attribute.name == "href") is some(href) {
-        links.push(Link { destination: href.value, syntax: [href.span] })
-      }
-
-      at = tag.end
-      continue
-    }
-
+// A reference is added to its definition, and not to the links.
+fn Markup.read_block(edit self, block: Block, text: Str, edit definitions: Map<Text, Link>) {
+  limit = block.span().end
+  var open = List<Size>(), at = block.span().start, latest_link = 0
+  while at < limit {
     here = at
-    at += 1
+    at = @read_angle_brackets(here, limit, block.kind == :html) else here + 1
+    masked = @masked[..limit]
     if masked[here] == '[' and block.kind != :html { open.push(here) }
     if masked[here] != ']' { continue }
 
     start = open.pop() else continue
-    opening = Span { start, end: start + 1 }
+    is_picture = masked.get(start - 1) == '!'
+    if start < latest_link and not is_picture { continue }  // A link can't hold another.
+
+    opening = Span { start: if is_picture { start - 1 } else { start }, end: start + 1 }
     if read_inline_target(masked, at) is some((destination, end)) {
-      links.push(Link { destination, syntax: [opening, Span { start: here, end }] })
+      @links.push(Link { destination, syntax: [opening, Span { start: here, end }] })
       at = end
-    } else if read_reference(masked, start, here) is some((label, end)) {
+    } else {
+      (label, end) = read_reference(masked, start, here) else continue
       edit link = definitions.get(label_key(text[label.start..label.end])) else continue
       link.syntax.extend([opening, Span { start: here, end }])
       at = end
     }
+
+    if is_picture {
+      @add_picture(Span { start: opening.start, end: at })
+    } else {
+      latest_link = start
+    }
+  }
+}
+
+// Reads the tag or the address at `start`, if there's one, and returns where it ends.
+fn Markup.read_angle_brackets(edit self, start: Size, limit: Size, is_in_html: Bool) -> Size? {
+  if not is_in_html and tags.read_address(@masked[..limit], start) is some(end) {
+    markdown.cover(edit @masked[start..end], markdown.unseen)
+    markdown.cover(edit @masked[start + 1..end - 1], markdown.literal)
+    return end
   }
 
-  links
+  tag = try tags.read_tag(@masked[..limit], start)
+  if not (is_in_html or tag.is_well_formed) { return none }
+  if tag.attributes.first_where(attribute => attribute.name == "href") is some(href) {
+    @links.push(Link { destination: href.value, syntax: [href.span] })
+  }
+
+  @tags.push(tag)
+  tag.span.end
+}
+
+// It replaces any that are inside it.
+fn Markup.add_picture(edit self, picture: Span) {
+  @pictures.truncate(@pictures.partition_point(earlier => earlier.start < picture.start))
+  @pictures.push(picture)
 }
 
 // Reads `(destination "title")`, and returns the destination and where the whole ends.

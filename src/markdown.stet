@@ -31,18 +31,23 @@ pub fn run_size(bytes: [u8], sign: u8) -> Size {
 
 // Masks the escapes, code spans and comments of one block. HTML has only the last.
 fn mask_inline(edit bytes: [u8], is_html: Bool) {
-  var at = 0
+  last_runs = last_backtick_runs(bytes)
+  var at = 0, may_have_comment = true
   while at < bytes.size {
     if not is_html and starts_with_escape(bytes[at..]) {
       bytes[at] = unseen
       bytes[at + 1] = literal
       at += 2
     } else if not is_html and bytes[at] == '`' {
-      at += mask_code_span(edit bytes[at..])
-    } else if bytes[at..].starts_with("<!--") {
-      size = bytes[at..].find_bytes("-->").map(end => end + 3) else bytes.size - at
-      cover(edit bytes[at..at + size], unseen)
-      at += size
+      ticks = run_size(bytes[at..], '`')
+      is_closed = last_runs.get(ticks) is some(last) and last > at
+      at += if is_closed { mask_code_span(edit bytes[at..], ticks) } else { ticks }
+    } else if may_have_comment and bytes[at..].starts_with("<!--") {
+      if bytes[at..].find_bytes("-->") is some(distance) {
+        cover(edit bytes[at..at + distance + 3], unseen)
+      } else {
+        may_have_comment = false
+      }
     } else {
       at += 1
     }
@@ -65,23 +70,29 @@ fn starts_with_escape(bytes: [u8]) -> Bool { bytes is ['\\', next, ..] and is_pu
 
 fn is_punctuation(byte: u8) -> Bool { byte is '!'..='/' | ':'..='@' | '['..='`' | '{'..='~' }
 
-// Returns how many bytes the span takes up, or just its backticks if nothing closes it.
-fn mask_code_span(edit bytes: [u8]) -> Size {
-  ticks = run_size(bytes, '`')
-  var at = ticks
-  while bytes[at..].find('`') is some(distance) {
-    at += distance
-    closing = run_size(bytes[at..], '`')
-    if closing == ticks {
-      cover(edit bytes[..at + ticks], unseen)
-      cover(edit bytes[ticks..at], literal)
-      return at + ticks
-    }
+// For each size that a run of backticks has, where the last such run starts.
+fn last_backtick_runs(bytes: [u8]) -> Map<Size, Size> {
+  var starts = Map<Size, Size>()
+  for at, byte in bytes {
+    if byte == '`' and bytes.get(at - 1) != '`' { starts[run_size(bytes[at..], '`')] = at }
+  }
 
+  starts
+}
+
+// Returns how many bytes the span takes up.
+fn mask_code_span(edit bytes: [u8], ticks: Size) -> Size {
+  var at = ticks
+  loop {
+    at += bytes[at..].find('`') else panic("a later run of backticks closes the span")
+    closing = run_size(bytes[at..], '`')
+    if closing == ticks { break }
     at += closing
   }
 
-  ticks
+  cover(edit bytes[..at + ticks], unseen)
+  cover(edit bytes[ticks..at], literal)
+  at + ticks
 }
 
 // Line breaks stay, so that the mask has the same lines as the text.

@@ -66,6 +66,8 @@ def unclosed_markdown(count):
     pieces = ["[", "[a](", "[a](b '", "[a][", "<a ", "`` `", "<!--", "_a ", "]", "<a x='", "# A\n"]
     pieces += ["`# BEGIN SOLUTION` ", '"END HINT", ', "> [a]:\n"]
     cells = [markdown(start + piece * count) for piece in pieces for start in ["", "# "]]
+    cells += [markdown(" ".join("`" * size for size in range(1, 3000)))]
+    cells += [markdown("![" * count + "](a)" * count), markdown("- " * count + "a" + "\n" * count)]
     kept, _ = split(cells)
     assert [cell["source"] for cell in kept] == [cell["source"] for cell in cells]
 
