@@ -108,3 +108,12 @@ test "a link to a heading with a picture or an address in it is repaired" {
   found = repaired([prose("[a](#{name})"), prose("# {title}", ["solution"])])
   expect found.size == 2 and found[0] == "a"
 }
+
+test "a link that's broken by removing the lines near it is reported" {
+  (above, hidden, below) = each(("", "[a", "b](#Here)"), ("```", "```", "[a](#Here)"))
+  text = "{above}\n// BEGIN SOLUTION\n{hidden}\n// END SOLUTION\n{below}"
+  expect repaired([prose(text), prose("# Here")]) == [
+    "{above}\n{below}",
+    "cell 1, line 5: the link to #Here is broken by removing other lines of its cell",
+  ]
+}
