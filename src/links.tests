@@ -117,3 +117,25 @@ test "a link that's broken by removing the lines near it is reported" {
     "cell 1, line 5: the link to #Here is broken by removing other lines of its cell",
   ]
 }
+
+fn destinations(text: Str) -> List<Text> {
+  link_syntax.find_links(text).map(link => copy destination_of(link, text))
+}
+
+test "whichever lines are removed, a link that's left still works or is reported" (
+  lines: List<(u8, Bool)>,
+) {
+  forms = ["[a](@)", "    [a](@)", "[a", "b](@)", "<a href=@", "b>", "```", "`", "<div>", "- a", ""]
+  var text = ""
+  for at, (form, is_hidden) in lines {
+    line = forms[Int(form) % forms.size].replace("@", "x{at}.html")
+    text += if is_hidden { "// BEGIN SOLUTION\n{line}\n// END SOLUTION\n" } else { "{line}\n" }
+  }
+
+  built = edition.build(lesson_of([prose("{text}end")]), :learner([]))
+  left = built.notebook.cells[0].source()
+  accounted_for = destinations(left) + built.reports.map(report => report.destination)
+  for destination in destinations(text) {
+    expect accounted_for.has(destination) or not left.contains(destination)
+  }
+}
