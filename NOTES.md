@@ -36,7 +36,7 @@ Links
 - A heading answers to Jupyter's name for it (`#Big-Idea`) and to GitHub's (`#big-idea`, then `#big-idea-1`).
 - A link to a removed heading never passes to another with the same title.
 - A link that names its own notebook, as `lesson.ipynb#notes` or `./lesson.ipynb#notes`, is treated like `#notes`. A bare `#` is always the top.
-- A link that led nowhere in the original is reported and left alone. So is a `[words][label]` whose definition is removed.
+- A link that led nowhere in the original is reported and left alone. So is a `[words][label]` whose definition is removed, and any link that stops being one because a region held half of it or of a code fence.
 
 Files
 - Only version 4 of the notebook format is read, as strict JSON: no NaN, repeated keys or nesting beyond 10,000 levels, and under 1 GiB. Half a surrogate pair becomes U+FFFD.

@@ -9,6 +9,7 @@ pub table Trouble    | message: Str {
   target_removed     | "leads to a removed section, so it's now plain text"
   never_worked       | "leads nowhere, even in the original"
   definition_removed | "was defined in a removed section"
+  syntax_cut         | "is broken by removing other lines of its cell"
 }
 
 pub data Report { place: Place, destination: Text, trouble: Trouble }
@@ -27,7 +28,7 @@ pub fn repair(original: [TracedCell], edit edition: [TracedCell], file_name: Str
   var reports = List<Report>()
   for edit traced in edition {
     if traced.cell.cell_type != :markdown { continue }
-    reports.append(lost_definitions(original[traced.index], traced))
+    reports.append(lost_links(original[traced.index], traced))
     reports.append(repair_cell(edit traced, file_name, before, after))
   }
 
@@ -162,17 +163,45 @@ fn apply(text: Str, edits: [Edit]) -> Text {
   edited + text[done..]
 }
 
-// A [words][label] that has lost its `[label]: destination` line is no longer a link at all.
-fn lost_definitions(original: TracedCell, traced: TracedCell) -> List<Report> {
-  text = original.cell.source()
-  lines = markdown.line_spans(text)
+// Text can stop being a link when other lines are removed, such as its `[label]: destination` or
+// the end of a code fence above it. So each piece that remains must still have its old destination.
+fn lost_links(original: TracedCell, traced: TracedCell) -> List<Report> {
+  if traced.origins == original.origins { return [] }
+
   kept = Set.of(traced.origins)
-  link_syntax.find_links(text).filter_map(link => {
-    if kept.has(original.place_of(lines, link.destination.start).line) { return none }
-    places = link.syntax.map(span => original.place_of(lines, span.start))
-    place = try places.first_where(place => kept.has(place.line))
-    Report { place, destination: destination_of(link, text), trouble: :definition_removed }
+  intact =
+    Set.of(trace_links(traced).flat_map(link => link.pieces.map(piece => (piece, link.written_at))))
+  trace_links(original).filter_map(link => {
+    lost = try link.pieces.first_where(piece => {
+      kept.has(piece.place.line) and not intact.has((piece, link.written_at))
+    })
+
+    Report {
+      place: lost.place,
+      destination: link.destination,
+      trouble: if kept.has(link.written_at.place.line) { :syntax_cut } else { :definition_removed },
+    }
   })
+}
+
+// A byte of the instructor's notebook.
+data Position { place: Place, column: Int }
+
+data TracedLink { destination: Text, written_at: Position, pieces: List<Position> }
+
+fn trace_links(traced: TracedCell) -> List<TracedLink> {
+  text = traced.cell.source()
+  lines = markdown.line_spans(text)
+  link_syntax.find_links(text).map(link => TracedLink {
+    destination: destination_of(link, text),
+    written_at: position_of(link.destination, traced, lines),
+    pieces: (link.syntax + [link.destination]).map(span => position_of(span, traced, lines)),
+  })
+}
+
+fn position_of(span: Span, traced: TracedCell, lines: [Span]) -> Position {
+  own_line = lines[lines.partition_point(line => line.end < span.start)]
+  Position { place: traced.place_of(lines, span.start), column: span.start - own_line.start }
 }
 
 spec fn is_dealt_with(
