@@ -139,3 +139,12 @@ test "whichever lines are removed, a link that's left still works or is reported
     expect accounted_for.has(destination) or not left.contains(destination)
   }
 }
+
+test "a dead link's words don't become a heading" {
+  found = repaired([
+    prose("[# Notes](#Gone)\n[a](#notes)"),
+    prose("# Gone", ["solution"]),
+    prose("# Notes"),
+  ])
+  expect found.size == 2 and found[0] == "<span></span># Notes<span></span>\n[a](#notes)"
+}
