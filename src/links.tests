@@ -1,4 +1,6 @@
+import arrays
 import ./edition
+import ./headings
 import ./samples { Sample, code, lesson_of, prose }
 
 // The learner edition's first cell, followed by the reports.
@@ -147,4 +149,15 @@ test "a dead link's words don't become a heading" {
     prose("# Notes"),
   ])
   expect found.size == 2 and found[0] == "<span></span># Notes<span></span>\n[a](#notes)"
+}
+
+test "whatever a dead link's words are, the cell keeps its headings and other links" (
+  choices: [u8; 3],
+) {
+  signs = ["", "#", " ", "    ", "=", "-", "~~~", ">", "1. ", "<pre", "<!--", "a", "[b]", "(c)"]
+  [before, first, second] = arrays.map(choices, choice => signs[Int(choice) % signs.size])
+  text = "d{each("\n", "\n\n")}{before}[{first}{second}](#Gone)\n# Notes\n[e](#notes)"
+  left = repaired([prose(text), prose("# Gone", ["solution"])])[0]
+  expect destinations(left) == destinations(text).filter(destination => destination != "#Gone")
+  expect headings.find_headings(left) == headings.find_headings(text)
 }
