@@ -35,6 +35,7 @@ Editions
 Links
 - A heading answers to Jupyter's name for it (`#Big-Idea`) and to GitHub's (`#big-idea`, then `#big-idea-1`).
 - A link to a removed heading never passes to another with the same title.
+- If a dead link's bare words would change its cell's headings or links, as `# Notes` would, the brackets of that cell's dead links become `<span></span>`, which shows nothing.
 - A link that names its own notebook, as `lesson.ipynb#notes` or `./lesson.ipynb#notes`, is treated like `#notes`. A bare `#` is always the top.
 - A link that led nowhere in the original is reported and left alone. So is a `[words][label]` whose definition is removed, and any link that stops being one because a region held half of it or of a code fence.
 

@@ -10,7 +10,7 @@ pub data Heading { line: Size, title: Text }
 pub fn find_headings(text: Str) -> List<Heading> {
   markup = link_syntax.Markup(text)
   var masked = copy markup.masked
-  hidden = markup.links.flat_map(link => link.syntax) + markup.tags.map(tag => tag.span)
+  hidden = markup.links.flat_map(link => link.syntax()) + markup.tags.map(tag => tag.span)
   for span in hidden + markup.pictures {
     markdown.cover(edit masked[span.start..span.end], markdown.unseen)
   }

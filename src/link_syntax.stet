@@ -5,8 +5,11 @@ import ./blocks { Block }
 import ./markdown { Span }
 import ./tags { Tag }
 
-// Deleting the `syntax` leaves the link's words as plain text.
-pub data Link { destination: Span, syntax: List<Span> }
+// Deleting the syntax leaves the link's words. It's the `brackets` on each side of them, and any
+// `declarations`, which are an href or the lines that define a reference.
+pub data Link { destination: Span, brackets: List<Span> = [], declarations: List<Span> = [] }
+
+pub fn Link.syntax(self) -> List<Span> { @brackets + @declarations }
 
 // All the syntax in a cell.
 pub data Markup {
@@ -45,8 +48,8 @@ fn take_definitions(edit masked: [u8], text: Str, found: [Block]) -> Map<Text, L
     while read_definition(masked[..span.end], start) is some((label, destination, end)) {
       // Only the first definition counts, but a later one would take over if it were left behind.
       key = label_key(text[label.start..label.end])
-      edit link = definitions.get_or_insert(key, Link { destination, syntax: [] })
-      link.syntax.push(Span { start, end })
+      edit link = definitions.get_or_insert(key, Link { destination })
+      link.declarations.push(Span { start, end })
       markdown.cover(edit masked[start..end], ' ')
       start = masked[..span.end].skip(end, spaces)
     }
@@ -97,12 +100,12 @@ fn Markup.read_block(edit self, block: Block, text: Str, edit definitions: Map<T
 
     opening = Span { start: if is_picture { start - 1 } else { start }, end: start + 1 }
     if read_inline_target(masked, at) is some((destination, end)) {
-      @links.push(Link { destination, syntax: [opening, Span { start: here, end }] })
+      @links.push(Link { destination, brackets: [opening, Span { start: here, end }] })
       at = end
     } else {
       (label, end) = read_reference(masked, start, here) else continue
       edit link = definitions.get(label_key(text[label.start..label.end])) else continue
-      link.syntax.extend([opening, Span { start: here, end }])
+      link.brackets.extend([opening, Span { start: here, end }])
       at = end
     }
 
@@ -125,7 +128,7 @@ fn Markup.read_angle_brackets(edit self, start: Size, limit: Size, is_in_html: B
   tag = try tags.read_tag(@masked[..limit], start)
   if not (is_in_html or tag.is_well_formed) { return none }
   if tag.attributes.first_where(attribute => attribute.name == "href") is some(href) {
-    @links.push(Link { destination: href.value, syntax: [href.span] })
+    @links.push(Link { destination: href.value, declarations: [href.span] })
   }
 
   @tags.push(tag)

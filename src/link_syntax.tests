@@ -5,7 +5,7 @@ fn destinations(text: Str) -> List<Text> {
 fn without_syntax(text: Str) -> Text {
   var bytes = copy text.bytes
   for link in find_links(text) {
-    for span in link.syntax { markdown.cover(edit bytes[span.start..span.end], 0) }
+    for span in link.syntax() { markdown.cover(edit bytes[span.start..span.end], 0) }
   }
 
   bytes.filter(byte => byte != 0).utf8_lossy()
@@ -58,7 +58,7 @@ test "links never overlap, whatever the text" (pieces: List<u8>) {
   ]
   text = pieces.map(piece => signs[Int(piece) % signs.size]).join("")
   links = find_links(text)
-  spans = links.flat_map(link => link.syntax).sorted_by(span => span.start)
+  spans = links.flat_map(link => link.syntax()).sorted_by(span => span.start)
   for at in 1..spans.size { expect spans[at - 1].end <= spans[at].start }
   for span in spans + links.map(link => link.destination) {
     expect text.slice(span.start, span.end) is not none

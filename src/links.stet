@@ -1,5 +1,6 @@
 // Repairs the links inside an edition, and reports those that it can't.
 import ./anchors { Anchors, TracedCell }
+import ./headings
 import ./lesson { Place }
 import ./link_syntax { Link, decoded }
 import ./markdown { Span }
@@ -92,8 +93,42 @@ fn repair_cell(
   })
 
   plan = plan_repairs(inner, before, after)
-  traced.cell.set_source(apply(text, plan.edits.sorted_by(change => change.span.start)))
+  edits = pad_if_needed(plan.edits.sorted_by(change => change.span.start), text, found)
+  traced.cell.set_source(apply(text, edits))
   plan.reports
+}
+
+// Viewers show nothing for this, and read the text on each side of it as they would a bracket's.
+const padding = "<span></span>"
+
+// Without its brackets, a link such as [# Notes](#gone) would become a heading.
+fn pad_if_needed(take edits: List<Edit>, text: Str, links: [Link]) -> List<Edit> {
+  brackets = Set.of(links.flat_map(link => link.brackets))
+  padded = edits.map(change => {
+    if brackets.has(change.span) {
+      Edit { span: change.span, replacement: padding }
+    } else {
+      change
+    }
+  })
+
+  if padded == edits or outline(apply(text, padded)) == outline(apply(text, edits)) {
+    edits
+  } else {
+    padded
+  }
+}
+
+// What a cell has that links depend on.
+data Outline { titles: List<Text>, links: List<(Text, Int)>, attribute_count: Int }
+
+fn outline(text: Str) -> Outline {
+  markup = link_syntax.Markup(text)
+  Outline {
+    titles: headings.find_headings(text).map(heading => heading.title),
+    links: markup.links.map(link => (copy destination_of(link, text), link.brackets.size)),
+    attribute_count: markup.tags.sum(tag => tag.attributes.size),
+  }
 }
 
 fn plan_repairs(links: [InnerLink], before: Anchors, after: Anchors) -> Plan {
@@ -122,7 +157,7 @@ fn plan_repairs(links: [InnerLink], before: Anchors, after: Anchors) -> Plan {
         replacement: with_fragment(destination, new_name),
       })
       :unlink => {
-        for span in link.syntax { edits.push(Edit { span, replacement: "" }) }
+        for span in link.syntax() { edits.push(Edit { span, replacement: "" }) }
         reports.push(Report { place, destination, trouble: :target_removed })
       }
       :already_broken => if not means_top(name) {
@@ -195,7 +230,7 @@ fn trace_links(traced: TracedCell) -> List<TracedLink> {
   link_syntax.find_links(text).map(link => TracedLink {
     destination: destination_of(link, text),
     written_at: position_of(link.destination, traced, lines),
-    pieces: (link.syntax + [link.destination]).map(span => position_of(span, traced, lines)),
+    pieces: (link.syntax() + [link.destination]).map(span => position_of(span, traced, lines)),
   })
 }
 
@@ -220,7 +255,7 @@ spec fn is_dealt_with(
 }
 
 spec fn is_repair_of(change: Edit, inner: InnerLink, before: Anchors, after: Anchors) -> Bool {
-  is_unlinking = inner.link.syntax.has(change.span) and change.replacement == ""
+  is_unlinking = inner.link.syntax().has(change.span) and change.replacement == ""
   before.target(inner.name) is not none
     and after.target(inner.name) != before.target(inner.name)
     and (is_unlinking or is_renaming(change, inner, before, after))
