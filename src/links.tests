@@ -161,3 +161,8 @@ test "whatever a dead link's words are, the cell keeps its headings and other li
   expect destinations(left) == destinations(text).filter(destination => destination != "#Gone")
   expect headings.find_headings(left) == headings.find_headings(text)
 }
+
+test "a form's field isn't taken for a link's target" {
+  found = repaired([prose("[a](#answer) <input name=answer>"), prose("# Answer", ["solution"])])
+  expect found.size == 2 and found[0] == "a <input name=answer>"
+}
