@@ -18,3 +18,15 @@ test "repeated headings are numbered, and the first keeps the plain name" {
   expect [0, 1, 2, 3].filter_map(at => anchors.slug(line(0, at)))
     == ["notes", "notes-1", "notes-2", "notes-3"]
 }
+
+test "as in a browser, a target is any element's id or an a's name" {
+  element = each("a", "A", "abbr", "input", "details", "img", "/a")
+  attribute = each("id", "ID", "name", "class")
+  is_target = match attribute {
+    "id" | "ID" => element != "/a"
+    "name" => element is "a" | "A"
+    else => false
+  }
+
+  expect (anchors_of([prose("<{element} {attribute}=x>")]).target("x") is not none) == is_target
+}
