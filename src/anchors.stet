@@ -63,8 +63,9 @@ fn Anchors.add(edit self, name: Str, target: Target) {
 fn Anchors.add_elements(edit self, traced: TracedCell, text: Str) {
   lines = markdown.line_spans(text)
   for tag in link_syntax.Markup(text).tags {
+    if tag.name.starts_with("/") { continue }
     for attribute in tag.attributes {
-      if attribute.name is "id" | "name" {
+      if attribute.name == "id" or (attribute.name == "name" and tag.name == "a") {
         name = html.unescape(text[attribute.value.start..attribute.value.end])
         @add(name, :line(traced.place_of(lines, tag.span.start)))
       }

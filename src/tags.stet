@@ -2,8 +2,9 @@
 import html/scan
 import ./markdown { Span }
 
-// An HTML start or end tag. Outside a block of HTML, one that isn't well formed is just text.
-pub data Tag { span: Span, attributes: List<Attribute>, is_well_formed: Bool }
+// An end tag's name begins with a slash. Outside a block of HTML, a tag that isn't well formed is
+// just text.
+pub data Tag { name: Text, span: Span, attributes: List<Attribute>, is_well_formed: Bool }
 pub data Attribute { name: Text, span: Span, value: Span }
 
 // A value may have a < in it. Giving up after this many keeps the search from being quadratic.
@@ -24,6 +25,7 @@ pub fn read_tag(masked: [u8], start: Size) -> Tag? {
   tag = try scan.tag(masked[..limit], name, edit found)
   attributes = found.map(scanned => attribute(masked, scanned))
   Tag {
+    name: masked[start + 1..tag.name_end].utf8_lossy().lower_ascii(),
     span: Span { start, end: tag.end },
     is_well_formed: is_name(masked[name..tag.name_end])
       and attributes.all(one => is_name(one.name)),
