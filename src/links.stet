@@ -24,6 +24,11 @@ pub fn repair(original: [TracedCell], edit edition: [TracedCell], file_name: Str
   claim edition.size == (old edition).size
   claim every at, traced in edition { is_relinked(traced.cell, (old edition)[at].cell) }
 
+  // Though this function can see the solutions, no text of theirs gets into the edition.
+  claim every at, traced in edition {
+    has_own_text(traced.cell.lines, (old edition)[at].cell, Anchors(old edition))
+  }
+
   before = Anchors(original)
   after = Anchors(edition)
   var reports = List<Report>()
@@ -79,6 +84,7 @@ fn repair_cell(
 ) -> List<Report> {
   require traced.cell.cell_type == :markdown
   claim is_relinked(traced.cell, old traced.cell)
+  claim has_own_text(traced.cell.lines, old traced.cell, after)
 
   text = traced.cell.source()
   found = link_syntax.find_links(text)
@@ -93,8 +99,16 @@ fn repair_cell(
   })
 
   plan = plan_repairs(inner, before, after)
+  prove every change in plan.edits { adds_nothing_new(change, text, after) }
   edits = pad_if_needed(plan.edits.sorted_by(change => change.span.start), text, found)
-  traced.cell.set_source(apply(text, edits))
+  prove every one in inner {
+    one.destination.bytes == part_of(text, one.link.destination.start, one.link.destination.end)
+  }
+
+  prove every change in edits { adds_nothing_new(change, text, after) }
+  repaired = apply(text, edits)
+  prove is_edited_by(edits, repaired, text, after)
+  traced.cell.set_source(repaired)
   plan.reports
 }
 
@@ -103,6 +117,8 @@ const padding = "<span></span>"
 
 // Without its brackets, a link such as [# Notes](#gone) would become a heading.
 fn pad_if_needed(take edits: List<Edit>, text: Str, links: [Link]) -> List<Edit> {
+  claim every change in result { change.replacement == padding or (old edits).has(change) }
+
   brackets = Set.of(links.flat_map(link => link.brackets))
   padded = edits.map(change => {
     if brackets.has(change.span) {
@@ -237,6 +253,26 @@ fn trace_links(traced: TracedCell) -> List<TracedLink> {
 fn position_of(span: Span, traced: TracedCell, lines: [Span]) -> Position {
   own_line = lines[lines.partition_point(line => line.end < span.start)]
   Position { place: traced.place_of(lines, span.start), column: span.start - own_line.start }
+}
+
+spec fn has_own_text(lines: [Text], earlier: Cell, edition: Anchors) -> Bool {
+  lines == earlier.lines or any repaired: Text {
+    lines == notebook.split_lines(repaired)
+      and any edits: List<Edit> { is_edited_by(edits, repaired, earlier.source(), edition) }
+  }
+}
+
+spec fn is_edited_by(edits: [Edit], repaired: Str, text: Str, edition: Anchors) -> Bool {
+  repaired.bytes == edited_part(text, edits) + part_of(text, end_of(edits), text.size)
+    and every change in edits { adds_nothing_new(change, text, edition) }
+}
+
+// An edit deletes, pads, or changes a fragment to the name of one of the edition's own headings.
+spec fn adds_nothing_new(change: Edit, text: Str, edition: Anchors) -> Bool {
+  path = part_of(text, change.span.start, change.span.end).cut('#').0
+  change.replacement == "" or change.replacement == padding or any target: anchors.Target {
+    edition.slug(target) is some(name) and change.replacement.bytes == path + ['#'] + name.bytes
+  }
 }
 
 spec fn is_dealt_with(

@@ -52,7 +52,7 @@ fn parse_source(source: json.Node) -> List<Text> {
   split_lines(text)
 }
 
-fn split_lines(text: Str) -> List<Text> {
+pub fn split_lines(text: Str) -> List<Text> {
   text.replace("\r\n", "\n").replace("\r", "\n").split('\n').map(line => copy line)
 }
 
