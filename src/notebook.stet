@@ -167,7 +167,11 @@ pub spec fn Cell.has_no_outputs(self) -> Bool {
 }
 
 spec fn is_tree_of(tree: Tree, cell: Cell) -> Bool {
-  every name: Text {
-    name == "source" or tree.member_named(name) == cell.members.member_named(name)
-  }
+  some(:list(pieces)) = tree.member_named("source") else return false
+  lines = cell.source().split_inclusive('\n')
+  pieces.size == lines.size
+    and (every at, piece in pieces { piece is :text(line) and line == lines[at] })
+    and every name: Text {
+      name == "source" or tree.member_named(name) == cell.members.member_named(name)
+    }
 }
