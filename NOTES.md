@@ -5,6 +5,10 @@
 - **Who gets hints and optional sections?** SPEC.md doesn't say. Learners have them unless `--without` leaves them out, and the instructor always does.
 - **Does the instructor edition keep its markers?** It does, so that it shows what learners lack, and so that splitting it again can't expose a solution.
 - **Should other words mark a solution, or refuse the notebook?** SPEC.md doesn't spell the markers. A tag such as `answer`, or a pair such as `SOLUTION START` and `SOLUTION END`, is plain text, so learners see what it was meant to hide.
+- **Should a solution cell's metadata be cleared too?** It's passed on, since tools keep identifiers and settings there. But a tool could keep part of an output there too, such as under `colab.resources`, and learners would get it. The alternative is to pass on only a list of known keys.
+- **Should the signs on a marker's line count as decoration?** They do, and are removed with it. So the heading `## End (optional)` is a marker, and so is `; // BEGIN SOLUTION`, which loses its semicolon. The alternative is a fixed list of decorations, with the rest refused.
+- **Should a refused notebook's earlier editions be deleted?** They stay, so a learner edition from before a solution was marked can still be handed out if the exit code is ignored.
+- **Should `learner/` and `instructor/` be refused if one is a link to the other?** They aren't, so the edition that's saved last is in both. That's the learner's, unless only the instructor's is asked for.
 
 ## Rules that must always hold
 1. A learner never sees text that I marked as a solution, however it's nested and however many cells it spans.
@@ -41,6 +45,7 @@ Links
 
 Files
 - Only version 4 of the notebook format is read, as strict JSON: no NaN, repeated keys or nesting beyond 10,000 levels, and under 1 GiB. Half a surrogate pair becomes U+FFFD.
+- JSON that's nested dozens of levels deep stops being indented further.
 - A source's line endings become LF. Cells that have no identifier aren't given one.
 - Each edition is replaced whole or not at all. If a notebook is refused, its editions from earlier runs stay as they were.
 - Nothing is saved if two notebooks have the same file name, ignoring case, or if an edition would replace one of them.

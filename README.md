@@ -17,6 +17,7 @@ Build it with `stet release -o out/nbsplit`, and put out/ on your PATH. Then:
 | 1 | A file has a bad marker, or isn't a notebook. It gets no edition, but the others do. |
 | 2 | The command line is wrong, or a file can't be read. |
 | 3 | An edition couldn't be written. |
+| 141 | The program that was reading the output stopped early, as `head` does. |
 
 ## Marking a lesson
 Tag a whole cell `solution`, `hint` or `optional`, or put markers around some lines:
@@ -42,7 +43,7 @@ holds any solution. Look at such an output first, since it isn't searched for so
 ## Links
 A link to a removed heading, HTML anchor or `#cell-id=` becomes plain text, and is reported. A link
 such as `#notes-2` is renumbered when an earlier "Notes" is removed. Links to other files aren't
-checked or changed.
+followed or changed. Any link is reported if removing other lines of its cell breaks its syntax.
 
 ## What's proved, and what's tested
 The proofs start at a notebook that has been read from JSON, and stop at the JSON tree that's about
@@ -57,6 +58,8 @@ Proved, for every input:
   markers and the sections that you left out. All that's added is blanks, each of which replaces a
   line of a solution in a code cell, and holds only white space and fixed words. For a Markdown
   cell with links, this describes its text before they're repaired.
+- Repairing links puts nothing into a cell but empty `<span>`s and the names of headings that are
+  found in the edition itself. That no later step changes such a cell's text is only tested.
 - Learners get no output or execution count from a cell that held any solution. They get those of
   just the cells that are tagged `keep-output` and have nothing withheld.
 - Cells keep their identifiers, their metadata and their order, and none is repeated. One is dropped
@@ -74,9 +77,10 @@ leads to its old target. The first check's own logic is only tested.
 Only tested:
 - Recognizing markers and tags, in generated spellings and among generated text and quotations.
 - That each solution gets one blank, and its indentation and language.
-- Reading Markdown. This is the program's own reading, which hasn't been compared with a viewer's.
-  A link can break with no report if it follows an unclosed `<!--` in its paragraph, if a region
-  removes half of it or of a code fence, or if a dead link's own words turn into a heading.
+- Reading Markdown, which follows CommonMark and GitHub's tables. It knows nothing of formulas or
+  footnotes, and hasn't been compared with Jupyter itself. Where a viewer reads a cell differently,
+  a link can break with no report.
+- Reporting a link that's cut by a region, and that removing one link leaves the others working.
 - Removing attachments and widget state, and reading and writing JSON.
 - The options, and that each edition goes to the right place.
 
