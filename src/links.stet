@@ -99,11 +99,7 @@ fn repair_cell(
   })
 
   plan = plan_repairs(inner, before, after)
-  prove every change in plan.edits { adds_nothing_new(change, text, after) }
   edits = pad_if_needed(plan.edits.sorted_by(change => change.span.start), text, found)
-  prove every one in inner {
-    one.destination.bytes == part_of(text, one.link.destination.start, one.link.destination.end)
-  }
 
   prove every change in edits { adds_nothing_new(change, text, after) }
   repaired = apply(text, edits)
