@@ -23,6 +23,18 @@ test "a notebook is printed" with scenarios {
   })
 }
 
+const example: [u8] = embed "../examples/averages.ipynb"
+
+// A thorough run damages this file too.
+test "the example lesson is split" with scenarios {
+  with_tool(() => {
+    write_file("averages.ipynb", example)
+    result = run_command("averages.ipynb")
+    expect result.exit_code == 0 and result.stderr.contains("#Why-it-works leads to a removed")
+    expect result.stdout.contains("YOUR CODE HERE") and not result.stdout.contains("sum(values)")
+  })
+}
+
 test "the options choose the edition, which is the learner's by default" with scenarios {
   with_tool(() => {
     learner = run_command("good.ipynb").stdout
