@@ -1,4 +1,3 @@
-import arrays
 import ./edition
 import ./headings
 import ./samples { Sample, code, lesson_of, prose }
@@ -155,8 +154,8 @@ test "whatever a dead link's words are, the cell keeps its headings and other li
   choices: [u8; 3],
 ) {
   signs = ["", "#", " ", "    ", "=", "-", "~~~", ">", "1. ", "<pre", "<!--", "a", "[b]", "(c)"]
-  [before, first, second] = arrays.map(choices, choice => signs[Int(choice) % signs.size])
-  text = "d{each("\n", "\n\n")}{before}[{first}{second}](#Gone)\n# Notes\n[e](#notes)"
+  drawn = choices.map(choice => signs[Int(choice) % signs.size])
+  text = "d{each("\n", "\n\n")}{drawn[0]}[{drawn[1]}{drawn[2]}](#Gone)\n# Notes\n[e](#notes)"
   left = repaired([prose(text), prose("# Gone", ["solution"])])[0]
   expect destinations(left) == destinations(text).filter(destination => destination != "#Gone")
   expect headings.find_headings(left) == headings.find_headings(text)

@@ -109,15 +109,18 @@ fn is_plain_text(line: Str) -> Bool {
   (parse(line) is none) catch _ { false }
 }
 
+test "a numbered marker is never plain text" (spelling: Spelling, number: u8) {
+  noun = spelling.noun("solution")
+  numbered = "{noun}{each("", " ", "_")}{number}{each("", "a")}"
+  expect not is_plain_text(spelling.write(:begin(:solution)).replace(noun, numbered))
+}
+
 test "a line that says a solution begins is never plain text" (
   spelling: Spelling,
   setting: Setting,
   number: u8,
 ) {
   noun = spelling.noun("solution")
-  numbered = "{noun}{each("", " ", "_")}{number}{each("", "a")}"
-  expect not is_plain_text(spelling.write(:begin(:solution)).replace(noun, numbered))
-
   words = "{each("begin", "Begin", "BEGIN")} {noun}{each("", " {number}")}"
   expect not is_plain_text("{setting.opening}{words}{setting.closing}")
 }
