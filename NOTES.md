@@ -21,7 +21,7 @@
 
 ## Other rules
 Markers and tags
-- Markers and the three tags may be in any case, plural, and have white space or invisible characters around them. A marker's words may be joined, as in `BeginSolution`. `keep-output` has to be exact.
+- Markers and the three tags may be in any case, plural, and have white space around them. A tag may have invisible characters there too. A marker's words may be joined, as in `BeginSolution`. `keep-output` has to be exact.
 - A tag marks its whole cell, even if the cell also has markers. Tags neither open nor close regions.
 - Markers count in every type of cell, even inside a code fence or a string of several lines.
 - A marker's words on a line with other text refuse the notebook if they're in capitals, or if they name a solution and start a comment. A number counts as other text, as in `SOLUTION1`. Even with no comment sign, a line is refused if its last words are `begin solution`, or its only ones are `end solution`, numbers aside.

@@ -33,7 +33,7 @@ Tag a whole cell `solution`, `hint` or `optional`, or put markers around some li
 A marker is `BEGIN` or `END` and then `SOLUTION`, `HINT` or `OPTIONAL`, alone in a comment on its own
 line. Other styles of comment work too, such as `//`, `--`, `%` and Markdown's `<!-- -->`. Regions
 can nest and span cells. A marker that's unclosed, crossed or on a line with other words is reported
-with its cell and line. To mention one in your text, put it directly inside backticks or double
+with its cell and line. To mention one in a sentence, put it directly inside backticks or double
 quotes. A tag or a pair of markers with other words, such as `answer` or `SOLUTION START`, marks
 nothing and isn't reported.
 
@@ -86,4 +86,4 @@ Only tested:
 
 The tests compare whole editions of random lessons with a model, including their blanks, links and
 reports. They also cut the power during a save, and split a notebook of 67 MB and 30,000 cells,
-which takes under a second.
+which takes about a second.
