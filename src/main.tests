@@ -79,6 +79,27 @@ test "a solution whose two markers have the same slip isn't published" with scen
   })
 }
 
+test "a solution's result isn't published in its cell's metadata" with scenarios {
+  with_tool(() => {
+    given = code("v = [40, 44]", metadata: `{"id":"k1","colab":{"height":35}}`)
+    settings = `{"id":"k2","slideshow":{"slide_type":"slide"}`
+    resources = `,"colab":{"resources":{"result.txt":{"data":"NDI="}}},"outputId":"o2"}`
+    answer = "<!-- BEGIN SOLUTION -->\nIt is \{eval}`sum(v) / len(v)`.\n<!-- END SOLUTION -->"
+    expressions = `{"user_expressions":[{"expression":"sum(v) / len(v)","result":{"data":{"text/plain":"42"}}}]}`
+    write_file("x", notebook_json([
+      given,
+      code("sum(v) / len(v)", ["solution"], settings + resources),
+      prose("What is the mean?\n{answer}", metadata: expressions),
+    ]))
+    stdout = samples.printed([
+      given,
+      code("...  # YOUR CODE HERE", ["solution"], settings + "}"),
+      prose("What is the mean?"),
+    ])
+    expect run_command("x") == CommandResult { stdout }
+  })
+}
+
 test "a link to a removed section is reported, and the edition is still made" with scenarios {
   with_tool(() => {
     write_file("x", notebook_json([prose("[a](#Key)"), prose("# Key", ["solution"])]))

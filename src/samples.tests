@@ -4,14 +4,14 @@ import ./lesson { Lesson }
 import ./markers { Marker }
 import ./notebook
 
-pub data Sample { cell_type: Text, source: Text, tags: List<Text> = [] }
+pub data Sample { cell_type: Text, source: Text, tags: List<Text> = [], metadata: Text = `{}` }
 
-pub fn code(source: Str, tags: List<Text> = []) -> Sample {
-  Sample { cell_type: "code", source, tags }
+pub fn code(source: Str, tags: List<Text> = [], metadata: Str = `{}`) -> Sample {
+  Sample { cell_type: "code", source, tags, metadata }
 }
 
-pub fn prose(source: Str, tags: List<Text> = []) -> Sample {
-  Sample { cell_type: "markdown", source, tags }
+pub fn prose(source: Str, tags: List<Text> = [], metadata: Str = `{}`) -> Sample {
+  Sample { cell_type: "markdown", source, tags, metadata }
 }
 
 // The cells have the ids c1, c2 and so on, and each code cell has an output such as "output of c1".
@@ -21,11 +21,16 @@ pub fn notebook_json(cells: [Sample], metadata: Str = `{}`) -> Text {
 }
 
 fn cell_json(cell: Sample, id: Str) -> Text {
+  var metadata = Tree.read_json(cell.metadata) else panic("a sample's metadata is JSON")
+  if not cell.tags.is_empty() {
+    _ = metadata.put("tags", :list(cell.tags.map(tag => Tree.text(tag))))
+  }
+
   var writer = json.object()
     .put("id", id)
     .put("cell_type", cell.cell_type)
     .put("source", cell.source)
-    .object("metadata", json.object().put("tags", cell.tags))
+    .put("metadata", metadata)
   if cell.cell_type == "code" {
     output =
       json.from_members([("output_type", :text("stream")), ("text", :text("output of {id}"))])
@@ -33,6 +38,13 @@ fn cell_json(cell: Sample, id: Str) -> Text {
   }
 
   writer.finish()
+}
+
+// The text of a learner edition that has these cells, and none of their outputs.
+pub fn printed(cells: [Sample], metadata: Str = `{}`) -> Text {
+  var expected = notebook.parse(notebook_json(cells, metadata))
+  for edit cell in expected.cells { cell.clear_outputs() }
+  expected.format()
 }
 
 pub fn lesson_of(cells: [Sample], metadata: Str = `{}`) -> Lesson {
