@@ -24,7 +24,17 @@ pub fn build(source: Lesson, audience: Audience, file_name: Str = "") -> Edition
   claim every at, choice in chosen {
     original = source.cells[choice.index].original
     result.notebook.cells[at].has_member_of(original, "id")
-      and result.notebook.cells[at].has_member_of(original, "metadata")
+      and result.notebook.cells[at].metadata_named("id") == original.metadata_named("id")
+  }
+
+  // Learners get just the settings of a cell that held any solution. All other metadata is kept.
+  claim every at, choice in chosen {
+    labeled = source.cells[choice.index]
+    if audience is :learner(_) and labeled.lines.any(line => line.kinds.has(:solution)) {
+      result.notebook.cells[at].has_just_settings_of(labeled.original)
+    } else {
+      result.notebook.cells[at].has_member_of(labeled.original, "metadata")
+    }
   }
 
   // Learners get no output from a cell that held any solution.

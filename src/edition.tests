@@ -54,6 +54,49 @@ test "learners only get the outputs of whole cells that ask to keep them" {
   expect formatted(cells, learner).contains("output of c4")
 }
 
+const listed_keys: List<Text> = [
+  "cell_id", "deletable", "editable", "format", "id", "name", "nbgrader", "raw_mimetype",
+  "slideshow", "vscode",
+]
+
+// The proofs take the reading of JSON as given, so this starts from text.
+test "learners get only the listed metadata of a cell that held any solution" (
+  other_key: Text,
+  value: json.Sample,
+  cell_type: notebook.CellType,
+) {
+  (source, tag, holds_solution) = each(
+    ("a", "slow", false),
+    ("a\n# BEGIN HINT\nb\n# END HINT", "slow", false),
+    ("a\n# BEGIN SOLUTION\nb\n# END SOLUTION", "keep-output", true),
+    ("a\n# BEGIN HINT\n# BEGIN SOLUTION\nb\n# END SOLUTION\n# END HINT", "slow", true),
+  )
+  keys = listed_keys + ["colab", "ID", "user_expressions", other_key]
+  metadata = json.from_members(keys.map(key => (key, value.tree()))).json()
+  given = lesson_of([Sample { cell_type: cell_type.name, source, tags: [tag], metadata }])
+
+  whole = metadata_of(given.cells[0].original)
+  listed = whole.filter(((key, _)) => key == "tags" or listed_keys.has(key))
+  expect metadata_of(build(given, :instructor).notebook.cells[0]) == whole
+  expect metadata_of(build(given, :learner([:hint])).notebook.cells[0])
+    == if holds_solution { listed } else { whole }
+}
+
+fn metadata_of(cell: Cell) -> List<(Text, json.Tree)> {
+  cell.members.at("metadata")
+    .entries()
+    .map(member => (copy member.name, member.value.tree()))
+    .sorted_by(member => copy member.0)
+}
+
+test "a solution's cell that has no metadata isn't given any" {
+  member = each("", `"metadata":null,`)
+  cell = "\{{member}" + `"cell_type":"code","source":"# BEGIN SOLUTION\n# END SOLUTION"}`
+  given = Lesson(notebook.parse(`{"cells":[` + cell + "]}"))
+  expect build(given, learner).notebook.cells[0].members.get("metadata")
+    == given.cells[0].original.members.get("metadata")
+}
+
 fn learner_code(source: Str, metadata: Str = `{}`) -> Text {
   build(lesson_of([code(source)], metadata), learner).notebook.cells[0].lines.join("\n")
 }

@@ -160,6 +160,21 @@ pub spec fn Cell.has_member_of(self, original: Cell, name: Str) -> Bool {
   @members.member_named(name) == original.members.member_named(name)
 }
 
+pub spec fn Cell.metadata_named(self, key: Str) -> Tree? {
+  (try @members.member_named("metadata")).member_named(key)
+}
+
+pub spec fn Cell.has_just_settings_of(self, original: Cell) -> Bool {
+  every key: Text {
+    @metadata_named(key) == if is_setting(key) { original.metadata_named(key) } else { none }
+  }
+}
+
+spec fn is_setting(key: Str) -> Bool {
+  key is "id" | "cell_id" | "name" | "tags" | "nbgrader" | "slideshow"
+    or key is "editable" | "deletable" | "vscode" | "format" | "raw_mimetype"
+}
+
 pub spec fn Cell.has_no_outputs(self) -> Bool {
   outputs = @members.member_named("outputs")
   (outputs is none or (outputs is some(:list(items)) and items.size == 0))
