@@ -5,7 +5,6 @@
 - **Who gets hints and optional sections?** SPEC.md doesn't say. Learners have them unless `--without` leaves them out, and the instructor always does.
 - **Does the instructor edition keep its markers?** It does, so that it shows what learners lack, and so that splitting it again can't expose a solution.
 - **Should other words mark a solution, or refuse the notebook?** SPEC.md doesn't spell the markers. A tag such as `answer`, or a pair such as `SOLUTION START` and `SOLUTION END`, is plain text, so learners see what it was meant to hide.
-- **Should a solution cell's metadata be cleared too?** It's passed on, since tools keep identifiers and settings there. But a tool could keep part of an output there too, such as under `colab.resources`, and learners would get it. The alternative is to pass on only a list of known keys.
 - **Should the signs on a marker's line count as decoration?** They do, and are removed with it. So the heading `## End (optional)` is a marker, and so is `; // BEGIN SOLUTION`, which loses its semicolon. The alternative is a fixed list of decorations, with the rest refused.
 - **Should a refused notebook's earlier editions be deleted?** They stay, so a learner edition from before a solution was marked can still be handed out if the exit code is ignored.
 - **Should `learner/` and `instructor/` be refused if one is a link to the other?** They aren't, so the edition that's saved last is in both. That's the learner's, unless only the instructor's is asked for.
@@ -18,6 +17,7 @@
 5. Nothing that I didn't mark is removed from a cell's text, apart from the syntax of a dead link.
 6. A link from one part of a notebook to another still leads where it did, or else I'm told about it.
 7. The notebooks that I name on the command line are never overwritten.
+8. From a cell that held any solution, learners get no metadata but `id`, `cell_id`, `name`, `tags`, `nbgrader`, `slideshow`, `editable`, `deletable`, `vscode`, `format` and `raw_mimetype`, each unchanged. Every other cell keeps all of its metadata.
 
 ## Other rules
 Markers and tags
@@ -34,7 +34,8 @@ Editions
 - Each outermost solution gets one blank, in its first code cell, indented like its first line of code there. One that's only in Markdown, or in a section that's left out, gets none. A cell that's tagged `solution` inside a solution is part of it.
 - A blank is `...  # YOUR CODE HERE` in Python, or if no language is named. Otherwise it's a comment in the language of the cell's magic or of the notebook, and `#` for an unknown one. A magic that's removed with its solution doesn't count.
 - A cell that loses a hint or an optional section loses its outputs too. Execution counts go with the outputs.
-- Learners get no saved widget state, and no attachment that their text doesn't refer to. Other metadata, tags included, is passed on.
+- Learners get no saved widget state, and no attachment that their text doesn't refer to. The rest of the notebook's own metadata is passed on.
+- A cell holds a solution even if it has only a marker of one.
 
 Links
 - A heading answers to Jupyter's name for it (`#Big-Idea`) and to GitHub's (`#big-idea`, then `#big-idea-1`).

@@ -40,6 +40,10 @@ nothing and isn't reported.
 To show learners a cell's saved output, tag it `keep-output`. That has no effect on a cell that
 holds any solution. Look at such an output first, since it isn't searched for solution text.
 
+Tools also save results in a cell's metadata. So from a cell that held any solution, learners get
+only the keys `id`, `cell_id`, `name`, `tags`, `nbgrader`, `slideshow`, `editable`, `deletable`,
+`vscode`, `format` and `raw_mimetype`. The rest go, with no report.
+
 ## Links
 A link to a removed heading, HTML anchor or `#cell-id=` becomes plain text, and is reported. A link
 such as `#notes-2` is renumbered when an earlier "Notes" is removed. Links to other files aren't
@@ -62,8 +66,10 @@ Proved, for every input:
   found in the edition itself. That no later step changes such a cell's text is only tested.
 - Learners get no output or execution count from a cell that held any solution. They get those of
   just the cells that are tagged `keep-output` and have nothing withheld.
-- Cells keep their identifiers, their metadata and their order, and none is repeated. One is dropped
-  only if something in it was hidden and nothing but white space is left.
+- From a cell that held any solution, learners get just the metadata that's listed above, unchanged.
+  Every other cell keeps all of its metadata, as does each of the instructor's.
+- Cells keep their identifiers and their order, and none is repeated. One is dropped only if
+  something in it was hidden and nothing but white space is left.
 - Of the links that were found, each one still leads to the same place, gets a new name that does,
   or is reported. Repairs are planned only for links that stopped working, and making them leaves
   the text between them as it was. Finding links and their targets is only tested, and so is

@@ -89,6 +89,7 @@ fn build_cell(source: LabeledCell, choice: Selected, language: Str?) -> TracedCe
 
   var cell = Cell { ..source.original, lines }
   if not choice.keeps_outputs { cell.clear_outputs() }
+  if not choice.keeps_metadata { cell.trim_metadata() }
   TracedCell { cell, index: choice.index, origins }
 }
 
@@ -97,7 +98,10 @@ fn remove_leftovers(edit built: Notebook) {
   claim built.cells.size == (old built.cells).size
   claim every at, cell in built.cells {
     earlier = (old built.cells)[at]
-    cell.lines == earlier.lines and cell.has_outputs_of(earlier) and cell.is_version_of(earlier)
+    cell.lines == earlier.lines
+      and cell.has_outputs_of(earlier)
+      and cell.is_version_of(earlier)
+      and cell.has_member_of(earlier, "metadata")
   }
 
   built.clear_widgets()
@@ -115,7 +119,12 @@ spec fn is_built_from(cell: Cell, source: LabeledCell, choice: Selected) -> Bool
 
 spec fn has_chosen_members(cell: Cell, original: Cell, choice: Selected) -> Bool {
   cell.is_version_of(original)
-    and if choice.keeps_outputs { cell.has_outputs_of(original) } else { cell.has_no_outputs() }
+    and (if choice.keeps_outputs { cell.has_outputs_of(original) } else { cell.has_no_outputs() })
+    and if choice.keeps_metadata {
+      cell.has_member_of(original, "metadata")
+    } else {
+      cell.has_just_settings_of(original)
+    }
 }
 
 spec fn kept_lines(fates: [Fate]) -> [Int] {

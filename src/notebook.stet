@@ -86,6 +86,7 @@ pub fn Cell.id(self) -> Str? {
 
 pub fn Cell.clear_outputs(edit self) {
   claim @has_no_outputs() and @is_version_of(old self) and @lines == old @lines
+  claim @has_member_of(old self, "metadata")
 
   if @cell_type == :code {
     set(edit @members, "outputs", :list([]))
@@ -97,9 +98,30 @@ pub fn Cell.clear_outputs(edit self) {
   }
 }
 
+// These say what a cell is and how it's shown. Under any other key, a tool may have saved a result.
+const setting_keys: List<Text> = [
+  "id", "cell_id", "name", "tags", "nbgrader", "slideshow", "editable", "deletable", "vscode",
+  "format", "raw_mimetype",
+]
+
+pub fn Cell.trim_metadata(edit self) {
+  claim @has_just_settings_of(old self)
+  claim @has_outputs_of(old self) and @is_version_of(old self) and @lines == old @lines
+
+  metadata = @members.get("metadata") else return
+  if metadata is :null { return }
+  var settings = json.from_members([])
+  for key in setting_keys {
+    if metadata.get(key) is some(value) { set(edit settings, key, value) }
+  }
+
+  set(edit @members, "metadata", settings)
+}
+
 // Removes the pasted pictures that the source doesn't refer to.
 pub fn Cell.remove_unused_attachments(edit self) {
   claim @has_outputs_of(old self) and @is_version_of(old self) and @lines == old @lines
+  claim @has_member_of(old self, "metadata")
 
   some(:object(pictures)) = @members.remove("attachments") else return
   names = attachments.used_in(@source(), pictures.names)
@@ -142,12 +164,13 @@ fn Cell.into_tree(take self) -> Tree {
   tree
 }
 
-// It has the same identifier, metadata and so on, which is all but what an edition may change.
+// It has the same type, identifier and so on, which is all but what an edition may change.
 pub spec fn Cell.is_version_of(self, original: Cell) -> Bool {
   @cell_type == original.cell_type and every name: Text {
     name == "outputs"
       or name == "execution_count"
       or name == "attachments"
+      or name == "metadata"
       or @has_member_of(original, name)
   }
 }

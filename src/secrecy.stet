@@ -31,7 +31,11 @@ spec fn is_safe_copy(cell: Cell, given: [Cell], index: Int) -> Bool {
   }
 
   cell.is_version_of(original)
-    and (cell.has_no_outputs() or not holds_solution)
+    and (if holds_solution {
+      cell.has_no_outputs() and cell.has_just_settings_of(original)
+    } else {
+      cell.has_member_of(original, "metadata")
+    })
     and any draft: Cell {
       draft.cell_type == cell.cell_type
         and (cell.lines == draft.lines or links.has_links(draft))

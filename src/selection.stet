@@ -1,4 +1,4 @@
-// Decides which cells, lines and outputs an audience gets.
+// Decides which cells, lines, outputs and metadata an audience gets.
 import ./lesson { LabeledCell, Line }
 import ./markers { Kind }
 
@@ -8,7 +8,7 @@ pub type Audience = instructor | learner(without: List<Kind>)
 pub type Fate = shown | hidden | blank
 
 // A cell that remains. `index` is its position in the lesson, and each of its lines has a fate.
-pub data Selected { index: Size, fates: List<Fate>, keeps_outputs: Bool }
+pub data Selected { index: Size, fates: List<Fate>, keeps_outputs: Bool, keeps_metadata: Bool }
 
 const keep_output_tag = "keep-output"
 
@@ -17,7 +17,7 @@ pub fn select(cells: [LabeledCell], audience: Audience) -> List<Selected> {
     cell.index < cells.size and follows_rules(cell, cells[cell.index], audience)
   }
 
-  // Learners get no line of a solution, and no output from a cell that has one.
+  // Learners get no line of a solution, nor the outputs or whole metadata of a cell that has one.
   claim if audience is :learner(_) {
     every cell in result { hides_solutions(cell, cells[cell.index]) }
   }
@@ -37,7 +37,12 @@ pub fn select(cells: [LabeledCell], audience: Audience) -> List<Selected> {
   for index, cell in cells {
     fates = decide_fates(cell, audience, edit owes_blank)
     if fates.has(:blank) or not is_emptied(cell, audience) {
-      selected.push(Selected { index, fates, keeps_outputs: audience.sees_outputs(cell) })
+      selected.push(Selected {
+        index,
+        fates,
+        keeps_outputs: audience.sees_outputs(cell),
+        keeps_metadata: audience.sees_metadata(cell),
+      })
     }
   }
 
@@ -93,6 +98,12 @@ fn Audience.sees_outputs(self, cell: LabeledCell) -> Bool {
   }
 }
 
+fn Audience.sees_metadata(self, cell: LabeledCell) -> Bool {
+  claim result == has_metadata_for(self, cell)
+
+  self is :instructor or not cell.lines.any(line => line.kinds.has(:solution))
+}
+
 fn asks_to_keep_outputs(cell: LabeledCell) -> Bool { cell.original.tags.has(keep_output_tag) }
 
 fn is_emptied(cell: LabeledCell, audience: Audience) -> Bool {
@@ -116,18 +127,31 @@ spec fn has_outputs_for(audience: Audience, source: LabeledCell) -> Bool {
   }
 }
 
+spec fn has_metadata_for(audience: Audience, source: LabeledCell) -> Bool {
+  audience is not :learner(_) or has_no_solution(source)
+}
+
+spec fn has_no_solution(source: LabeledCell) -> Bool {
+  every line in source.lines { not line.kinds.has(:solution) }
+}
+
 spec fn follows_rules(cell: Selected, source: LabeledCell, audience: Audience) -> Bool {
   cell.fates.size == source.lines.size
     and cell.keeps_outputs == has_outputs_for(audience, source)
+    and cell.keeps_metadata == has_metadata_for(audience, source)
     and every at in 0..source.lines.size {
       (cell.fates[at] == :shown) == is_for(audience, source.lines[at])
     }
 }
 
 pub spec fn hides_solutions(cell: Selected, source: LabeledCell) -> Bool {
-  cell.fates.size == source.lines.size and every at in 0..source.lines.size {
-    if source.lines[at].kinds.has(:solution) { cell.fates[at] != :shown and not cell.keeps_outputs }
-  }
+  cell.fates.size == source.lines.size
+    and cell.keeps_metadata == has_no_solution(source)
+    and every at in 0..source.lines.size {
+      if source.lines[at].kinds.has(:solution) {
+        cell.fates[at] != :shown and not cell.keeps_outputs
+      }
+    }
 }
 
 spec fn blanks_only_solutions(cell: Selected, source: LabeledCell) -> Bool {
