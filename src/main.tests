@@ -79,6 +79,37 @@ test "a solution whose two markers have the same slip isn't published" with scen
   })
 }
 
+test "a solution under a misremembered marker isn't published" with scenarios {
+  with_tool(() => {
+    (cell, line) = each(
+      (code("x = 1\n# SOLUTION START\ny = 42\n# SOLUTION END"), 2),
+      (code("# START SOLUTION\ny = 42\n# STOP SOLUTION"), 1),
+      (prose("Why?\n\n[//]: # \"BEGIN SOLUTION\"\n\nIt is even.\n\n[//]: # \"END SOLUTION\""), 3),
+    )
+    write_file("x", notebook_json([cell]))
+    stderr = "nbsplit: x: cell 1, line {line}: this isn't a marker: write BEGIN SOLUTION instead, "
+      + "alone in a comment (in Markdown, <!-- BEGIN SOLUTION -->)\n"
+    expect run_command("x") == CommandResult { exit_code: 1, stderr }
+  })
+}
+
+test "a solution whose tag runs into another isn't published" with scenarios {
+  with_tool(() => {
+    write_file("x", notebook_json([code("y = 42", ["solution, hint"])]))
+    stderr = `nbsplit: x: cell 1: the tag "solution, hint" marks nothing: `
+      + "write \"solution\" as a tag of its own instead\n"
+    expect run_command("x") == CommandResult { exit_code: 1, stderr }
+  })
+}
+
+test "other words mark nothing, and aren't refused" with scenarios {
+  with_tool(() => {
+    cell = code("# start from the last solution\nstart = solution[0]\nsolution.end()", ["answer"])
+    write_file("x", notebook_json([cell]))
+    expect run_command("x") == CommandResult { stdout: samples.printed([cell]) }
+  })
+}
+
 test "a solution's result isn't published in its cell's metadata" with scenarios {
   with_tool(() => {
     given = code("v = [40, 44]", metadata: `{"id":"k1","colab":{"height":35}}`)
