@@ -96,7 +96,7 @@ pub fn Spelling.noun(self, word: Str) -> Text {
   @in_case(word + if @is_plural { "s" } else { "" })
 }
 
-fn Spelling.in_case(self, word: Str) -> Text {
+pub fn Spelling.in_case(self, word: Str) -> Text {
   match @case {
     :upper => word.upper_ascii()
     :lower => word
