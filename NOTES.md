@@ -4,7 +4,6 @@
 - **Do learners see the outputs of cells that held no solution?** SPEC.md only forbids those of cells that held one. But a later cell's output can give the answer away, as a traceback does when it quotes a solution's lines. So learners get no output unless the instructor tags its cell `keep-output`.
 - **Who gets hints and optional sections?** SPEC.md doesn't say. Learners have them unless `--without` leaves them out, and the instructor always does.
 - **Does the instructor edition keep its markers?** It does, so that it shows what learners lack, and so that splitting it again can't expose a solution.
-- **Should other words mark a solution, or refuse the notebook?** SPEC.md doesn't spell the markers. A tag such as `answer`, or a pair such as `SOLUTION START` and `SOLUTION END`, is plain text, so learners see what it was meant to hide.
 - **Should the signs on a marker's line count as decoration?** They do, and are removed with it. So the heading `## End (optional)` is a marker, and so is `; // BEGIN SOLUTION`, which loses its semicolon. The alternative is a fixed list of decorations, with the rest refused.
 - **Should a refused notebook's earlier editions be deleted?** They stay, so a learner edition from before a solution was marked can still be handed out if the exit code is ignored.
 - **Should `learner/` and `instructor/` be refused if one is a link to the other?** They aren't, so the edition that's saved last is in both. That's the learner's, unless only the instructor's is asked for.
@@ -27,6 +26,8 @@ Markers and tags
 - A marker's words on a line with other text refuse the notebook if they're in capitals, or if they name a solution and start a comment. A number counts as other text, as in `SOLUTION1`. Even with no comment sign, a line is refused if its last words are `begin solution`, or its only ones are `end solution`, numbers aside.
 - Directly inside one pair of backticks or double quotes, a marker's words are plain text. That doesn't go for triple quotes, for words between two quotations, or on a line where it's unclear which quotes are pairs, as when a `|` is between them. A comment or heading with no words but the quoted two refuses the notebook.
 - Anything after the `*/`, `-->`, `*)`, `=#` or `|#` that ends a marker's comment refuses the notebook.
+- The words of a misremembered marker (see README.md) may be joined, as in `# SolutionStart`, and a number may have a suffix of one or two letters, as in `1a`. Headings and commented-out code count, such as `## Solution (start)` and `# solution.end()`.
+- The tag `solution,` is refused like `solution, hint`. A tag such as `hint, optional` marks nothing, and isn't refused.
 - Only the first mistake in each notebook is reported.
 - A hint or an optional section inside a solution is part of that solution.
 

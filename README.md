@@ -14,7 +14,7 @@ Build it with `stet release -o out/nbsplit`, and put out/ on your PATH. Then:
 | Exit code | Meaning |
 |-|-|
 | 0 | Every edition was made. Reports about links go to standard error. |
-| 1 | A file has a bad marker, or isn't a notebook. It gets no edition, but the others do. |
+| 1 | A file has a bad marker or tag, or isn't a notebook. It gets no edition, but the others do. |
 | 2 | The command line is wrong, or a file can't be read. |
 | 3 | An edition couldn't be written. |
 | 141 | The program that was reading the output stopped early, as `head` does. |
@@ -34,8 +34,16 @@ A marker is `BEGIN` or `END` and then `SOLUTION`, `HINT` or `OPTIONAL`, alone in
 line. Other styles of comment work too, such as `//`, `--`, `%` and Markdown's `<!-- -->`. Regions
 can nest and span cells. A marker that's unclosed, crossed or on a line with other words is reported
 with its cell and line. To mention one in a sentence, put it directly inside backticks or double
-quotes. A tag or a pair of markers with other words, such as `answer` or `SOLUTION START`, marks
-nothing and isn't reported.
+quotes.
+
+Two more slips refuse the notebook, in any case and with `solutions` too:
+- A comment on its own line that isn't a marker, but whose only words, numbers aside, are `solution`
+  and one of `begin`, `start`, `end` and `stop`, in either order, as in `# SOLUTION START`. That
+  includes Markdown's `[//]:` and `[comment]:`, which can't hold a marker.
+- A tag that has `solution` among pieces with commas or white space between, as in `solution, hint`.
+
+Other words, such as the tag `answer` or `# BEGIN ANSWER`, mark nothing and aren't reported, so
+learners get what they were meant to hide.
 
 To show learners a cell's saved output, tag it `keep-output`. That has no effect on a cell that
 holds any solution. Look at such an output first, since it isn't searched for solution text.
@@ -51,11 +59,12 @@ followed or changed. Any link is reported if removing other lines of its cell br
 
 ## What's proved, and what's tested
 The proofs start at a notebook that has been read from JSON, and stop at the JSON tree that's about
-to be written. They take as given which lines are markers, and what each tag means.
+to be written. They take as given which lines are markers, what each tag means, and which lines and
+tags are malformed.
 
 Proved, for every input:
-- A notebook is accepted exactly when none of its markers is malformed, and they nest and are all
-  closed. An edition is only saved once a notebook has been accepted.
+- A notebook is accepted exactly when none of its markers or tags is malformed, and its markers nest
+  and are all closed. An edition is only saved once a notebook has been accepted.
 - Each line counts as a solution, a hint or optional exactly when its cell has that tag or such a
   region is open there, however many cells back it began.
 - A cell of the learner edition has all of its lines, unchanged and in order, apart from solutions,
@@ -81,7 +90,8 @@ Checked on every run: no edition would replace a notebook that was given, and a 
 leads to its old target. The first check's own logic is only tested.
 
 Only tested:
-- Recognizing markers and tags, in generated spellings and among generated text and quotations.
+- Recognizing markers, tags and the slips in them, in generated spellings and among generated text
+  and quotations.
 - That each solution gets one blank, and its indentation and language.
 - Reading Markdown, which follows CommonMark and GitHub's tables. It knows nothing of formulas or
   footnotes, and hasn't been compared with Jupyter itself. Where a viewer reads a cell differently,

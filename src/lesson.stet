@@ -11,7 +11,18 @@ pub Place is Shown {
   fn text(self) -> Text { "cell {@cell + 1}, line {@line + 1}" }
 }
 
-pub data Mistake { place: Place, message: Text }
+pub data Mistake { place: MistakePlace, message: Text }
+
+pub type MistakePlace = line(Place) | tags(cell: Size)
+
+pub MistakePlace is Shown {
+  fn text(self) -> Text {
+    match self {
+      :line(place) => "{place}"
+      :tags(cell) => "cell {cell + 1}"
+    }
+  }
+}
 
 pub data Line {
   text: Text,
@@ -29,7 +40,7 @@ pub fn Lesson.new(take source: Notebook) -> Lesson {
   spec given = old source.cells
   claim if succeeds { regions.depths returned _ }
 
-  // A notebook is refused just if a marker is malformed, unclosed, unopened or crossed.
+  // A notebook is refused just if a tag or a marker is malformed, or the markers don't pair up.
   claim succeeds == (is_readable(given) and regions.is_nested(markers_in(given)))
 
   // Every cell is there, and each of its lines is labeled by the markers above that very line.
@@ -55,12 +66,20 @@ fn read_markers(cells: [Cell]) -> List<Marker?> {
   for index, cell in cells {
     invariant found == markers_in(cells[..index]) and is_readable(cells[..index])
 
+    if cell.tags.first_where(tag => markers.is_run_together(tag)) is some(tag) {
+      fail run_together(tag, index)
+    }
+
     for line, text in cell.lines {
       invariant found == markers_in(cells[..index]) + markers_on(cell.lines[..line])
       invariant every done in cell.lines[..line] { not is_malformed(done) }
 
       found.push(markers.parse(text) catch e {
-        fail malformed(e.meant, Place { cell: index, line })
+        place = Place { cell: index, line }
+        match e {
+          markers.Malformed(slip) => fail malformed(slip.meant, place)
+          markers.Misremembered(slip) => fail misremembered(slip.meant, place)
+        }
       })
     }
   }
@@ -152,21 +171,40 @@ fn line_places(cells: [Cell]) -> List<Place> {
 }
 
 fn malformed(meant: Marker, place: Place) -> Mistake {
-  Mistake { place, message: "{meant.spelling()} has to be alone in a comment on its own line" }
+  Mistake {
+    place: :line(place),
+    message: "{meant.spelling()} has to be alone in a comment on its own line",
+  }
+}
+
+fn misremembered(meant: Marker, place: Place) -> Mistake {
+  Mistake {
+    place: :line(place),
+    message: "this isn't a marker: write {meant.spelling()} instead, "
+      + "alone in a comment (in Markdown, <!-- {meant.spelling()} -->)",
+  }
+}
+
+fn run_together(tag: Str, cell: Size) -> Mistake {
+  Mistake {
+    place: :tags(cell),
+    message: "the tag {json.quote(tag)} marks nothing: "
+      + `write "solution" as a tag of its own instead`,
+  }
 }
 
 fn mismatched(mismatch: regions.Mismatch, places: [Place]) -> Mistake {
   match mismatch {
     :unclosed(begin) => Mistake {
-      place: places[begin.at],
+      place: :line(places[begin.at]),
       message: "BEGIN {begin.kind.marker_word()} is never closed",
     }
     :unopened(end) => Mistake {
-      place: places[end.at],
+      place: :line(places[end.at]),
       message: "END {end.kind.marker_word()} has no BEGIN",
     }
     :crossed(begin, end) => Mistake {
-      place: places[end.at],
+      place: :line(places[end.at]),
       message: "END {end.kind.marker_word()} crosses the BEGIN {begin.kind.marker_word()} at {places[begin.at]}",
     }
   }
@@ -185,7 +223,8 @@ fn is_malformed(text: Str) -> Bool {
 
 spec fn is_readable(cells: [Cell]) -> Bool {
   every cell in cells {
-    every text in cell.lines { not is_malformed(text) }
+    (every text in cell.lines { not is_malformed(text) })
+      and every tag in cell.tags { not markers.is_run_together(tag) }
   }
 }
 

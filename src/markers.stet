@@ -10,8 +10,14 @@ pub type Marker = begin(Kind) | end(Kind)
 // A line that was probably meant as a marker. Taking it for text could publish a solution.
 pub data Malformed { meant: Marker }
 
+// The same, where the words or the style of comment are what's wrong, as in "# SOLUTION START".
+pub data Misremembered { meant: Marker }
+
 // Every style is accepted in every cell, since a magic or a code fence can change the language.
 const comment_signs: List<Text> = ["#", "//", "/*", "--", "%", ";", "<!--", "(*", "!", "==="]
+
+// Markdown shows nothing for a link's definition, so people use one as a comment.
+const link_comment_signs: List<Text> = ["[//]:", "[comment]:"]
 
 const block_comments: List<(Text, Text)> = [
   ("/*", "*/"),
@@ -36,10 +42,22 @@ pub fn kind_named(word: Str) -> Kind? {
   Kind.from_name(visible.lower_ascii().trim_suffix("s"))
 }
 
+// A tag such as "solution, hint" was probably meant as two.
+pub fn is_run_together(tag: Str) -> Bool {
+  pieces = unicode.split_where(tag, c => c == ',' or c.is_space())
+  kind_named(tag) is none and pieces.any(piece => kind_named(piece) == :solution)
+}
+
 // A marker is a comment on a line of its own, with no words but the marker's two.
 pub fn parse(line: Str) -> Marker? {
   lower = line.lower_ascii()
   if not Kind.all.any(kind => lower.contains(kind.name)) { return none }
+
+  for sign in link_comment_signs {
+    if unicode.trim(lower).strip_prefix(sign) is some(comment) {
+      refuse_misremembered(split_words(comment))
+    }
+  }
 
   words = split_words(line)
   quotations = Quotations(line)
@@ -60,6 +78,7 @@ pub fn parse(line: Str) -> Marker? {
     }
   }
 
+  if starts_with_comment(line) { refuse_misremembered(words) }
   none
 }
 
@@ -137,4 +156,26 @@ fn announces_solution(marker: Marker, words: [Word], first: Size) -> Bool {
     and not words[first].after.is_empty()
     and unicode.trim(words[first].after).is_empty()
     and words[first + 2..].all(word => word.text[0].is_digit())
+}
+
+table Verb | meant: Marker {
+  begin    | :begin(:solution)
+  start    | :begin(:solution)
+  end      | :end(:solution)
+  stop     | :end(:solution)
+}
+
+// `words` are those of a comment that isn't a marker. Like a marker's, the two may be joined.
+fn refuse_misremembered(words: [Word]) {
+  phrase = words.flat_map(word => without_numbers(word.text)).join(" ").lower_ascii()
+  for verb in Verb.all {
+    noun = phrase.strip_prefix(verb.name) else phrase.strip_suffix(verb.name) else continue
+    if kind_named(noun) == :solution { fail Misremembered { meant: verb.meant } }
+  }
+}
+
+// A number's suffix goes with it, as in 1a and 2nd, but a word that's joined to it stays.
+fn without_numbers(word: Str) -> List<Str> {
+  pieces = unicode.split_where(word, unicode.is_digit)
+  if pieces == [word] { pieces } else { pieces.filter(piece => piece.size > "nd".size) }
 }
