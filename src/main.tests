@@ -1,7 +1,8 @@
 // These tests run the real main on a simulated machine.
+import file_details
 import server/scenarios {
-  CommandResult, check_all_or_nothing, check_concurrent, read_file, run_command, start_command,
-  write_file,
+  CommandResult, check_all_or_nothing, check_concurrent, main_host, read_file, run_command,
+  start_command, write_file,
 }
 import ./samples { code, notebook_json, prose }
 
@@ -245,6 +246,17 @@ test "names that differ only in case collide" with scenarios {
   with_tool(() => {
     write_file("other/GOOD.ipynb", `{"cells":[]}`)
     expect run_command("good.ipynb other/GOOD.ipynb --out o").exit_code == 2
+    expect read_file("o/learner/good.ipynb") is none
+  })
+}
+
+test "nothing is saved if the instructor's folder is a link to the learners'" with scenarios {
+  with_tool(() => {
+    write_file(each("o/learner/other", "o/other"), "")
+    main_host().run_function(() => file_details.make_symlink("learner", "o/instructor"))
+    stderr = "nbsplit: o/instructor and o/learner are one folder, so learners would get solutions\n"
+    expect run_command("good.ipynb --out o {each("--for instructor", "--for learner", "")}")
+      == CommandResult { exit_code: 2, stderr }
     expect read_file("o/learner/good.ipynb") is none
   })
 }
