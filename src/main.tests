@@ -261,6 +261,16 @@ test "nothing is saved if the instructor's folder is a link to the learners'" wi
   })
 }
 
+test "a link in another case is refused on a disk that ignores case" with scenarios {
+  with_tool(() => {
+    main_host().edit_disk(disk => { disk.ignores_case = true })
+    write_file("o/other", "")
+    main_host().run_function(() => file_details.make_symlink("Instructor", "o/learner"))
+    expect run_command("good.ipynb --out o").exit_code == 2
+    expect read_file("o/instructor/good.ipynb") is none
+  })
+}
+
 test "a notebook that's refused leaves its earlier editions as they were" with scenarios {
   with_tool(() => {
     expect run_command("good.ipynb --out o").exit_code == 0
