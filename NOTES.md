@@ -6,7 +6,7 @@
 - **Does the instructor edition keep its markers?** It does, so that it shows what learners lack, and so that splitting it again can't expose a solution.
 - **Should the signs on a marker's line count as decoration?** They do, and are removed with it. So the heading `## End (optional)` is a marker, and so is `; // BEGIN SOLUTION`, which loses its semicolon. The alternative is a fixed list of decorations, with the rest refused.
 - **Should a refused notebook's earlier editions be deleted?** They stay, so a learner edition from before a solution was marked can still be handed out if the exit code is ignored.
-- **Should `learner/` and `instructor/` be refused if one is a link to the other?** They aren't, so the edition that's saved last is in both. That's the learner's, unless only the instructor's is asked for.
+- **Is a folder below `learner/` part of the learners' folder?** I take it to be, since whoever hands out `learner/` hands out all that's in it. So rule 9 refuses to save the instructor edition there, though the two are different folders.
 
 ## Rules that must always hold
 1. A learner never sees text that I marked as a solution, however it's nested and however many cells it spans.
@@ -17,6 +17,7 @@
 6. A link from one part of a notebook to another still leads where it did, or else I'm told about it.
 7. The notebooks that I name on the command line are never overwritten.
 8. From a cell that held any solution, learners get no metadata but `id`, `cell_id`, `name`, `tags`, `nbgrader`, `slideshow`, `editable`, `deletable`, `vscode`, `format` and `raw_mimetype`, each unchanged. Every other cell keeps all of its metadata.
+9. An instructor edition is never saved in the learners' folder.
 
 ## Other rules
 Markers and tags
@@ -51,5 +52,6 @@ Files
 - A source's line endings become LF. Cells that have no identifier aren't given one.
 - Each edition is replaced whole or not at all. If a notebook is refused, its editions from earlier runs stay as they were.
 - Nothing is saved if two notebooks have the same file name, ignoring case, or if an edition would replace one of them.
+- Nothing is saved through a folder link that leaves the output folder, which counts as a failure to write. Such a link gets a line on standard error even if its edition isn't asked for. If it comes back to the other edition's folder by a second link, that only shows, with exit code 2, once that folder exists.
 - An edition isn't saved if its own file is a symbolic link. That counts as a failure to write.
 - If several notebooks fail, the exit code is the highest of theirs.

@@ -15,9 +15,14 @@ Build it with `stet release -o out/nbsplit`, and put out/ on your PATH. Then:
 |-|-|
 | 0 | Every edition was made. Reports about links go to standard error. |
 | 1 | A file has a bad marker or tag, or isn't a notebook. It gets no edition, but the others do. |
-| 2 | The command line is wrong, or a file can't be read. |
+| 2 | The command line is wrong, a file can't be read, or the editions would share a folder. |
 | 3 | An edition couldn't be written. |
 | 141 | The program that was reading the output stopped early, as `head` does. |
+
+learner/ and instructor/ may be symbolic links to two different folders in the output folder. If
+they're one folder, or would be once the missing one was made, no edition is saved, whichever you
+ask for. Nor is any if you ask for the instructor's, and its folder is inside the learners'. Links
+that you put inside learner/ aren't looked for, wherever they lead.
 
 ## Marking a lesson
 Tag a whole cell `solution`, `hint` or `optional`, or put markers around some lines:
@@ -83,11 +88,12 @@ Proved, for every input:
   or is reported. Repairs are planned only for links that stopped working, and making them leaves
   the text between them as it was. Finding links and their targets is only tested, and so is
   passing a cell's text and reports to and from these two steps.
-- Editions are saved only after the check for overwrites has passed for that folder. Apart from
-  making their folders, the program changes nothing else on the disk.
+- Editions are saved only after the checks for overwrites and for a shared folder have passed for
+  that output folder. Apart from making their folders, the program changes nothing else on the disk.
 
-Checked on every run: no edition would replace a notebook that was given, and a link's new name
-leads to its old target. The first check's own logic is only tested.
+Checked on every run: no edition would replace a notebook that was given, no instructor edition
+would be saved in the learners' folder, and a link's new name leads to its old target. The first two
+checks' own logic is only tested, and neither can see a symbolic link that's made during the save.
 
 Only tested:
 - Recognizing markers, tags and the slips in them, in generated spellings and among generated text
@@ -101,5 +107,5 @@ Only tested:
 - The options, and that each edition goes to the right place.
 
 The tests compare whole editions of random lessons with a model, including their blanks, links and
-reports. They also cut the power during a save, and split a notebook of 67 MB and 30,000 cells,
-which takes about a second.
+reports. They also try over 200 layouts of the two folders on a real disk, cut the power during a
+save, and split a notebook of 67 MB and 30,000 cells, which takes about a second.

@@ -1,5 +1,6 @@
 // The command line, and all reading and writing of files.
 import cli
+import file_details
 import io
 import system
 import unicode
@@ -8,6 +9,7 @@ import ./lesson { Lesson }
 import ./markers
 import ./notebook
 import ./selection { Audience }
+import ./symlinks
 
 // Makes learner and instructor editions of Jupyter notebooks.
 // It prints the learner edition of one notebook, or with --out saves both editions of each.
@@ -124,16 +126,57 @@ fn refuse_overwrites(options: Options, out: Path) {
   }
 }
 
+// The absolute path that a folder in `out` leads to, or would once it was made.
+fn location(out: Path, folder: Path) -> Text? {
+  io.real_path(folder) catch _ {
+    top = io.real_path(out) catch _ { return none }  // It's yet to be made, or a save will say why.
+    return symlinks.resolve("{top}/{try folder.name()}", path => link_target(out, path))
+  }
+}
+
+// The program may only read the links that are in `out`.
+fn link_target(out: Path, path: Str) -> Text? {
+  system.decode_file_name(file_details.link_target(out.resolve_inside(path))) catch _ { none }
+}
+
+// A folder is within itself too.
+fn is_within(out: Path, inner: Path, outer: Path) -> Bool {
+  location(out, inner) is some(below)
+    and location(out, outer) is some(above)
+    and "{below}/".starts_with("{above.trim_suffix("/")}/")
+}
+
+fn refuse_shared_folder(options: Options, out: Path) {
+  // Unlike a name from data, a literal one follows a link that leaves `out` and comes back.
+  instructor: Path = "{out}/instructor"
+  learner: Path = "{out}/learner"
+  is_inside = is_within(out, instructor, learner)
+
+  // A folder that's mounted twice has two locations, but one identity.
+  is_same = identity(learner) is some(folder) and identity(instructor) == folder
+  if is_same or (is_inside and is_within(out, learner, instructor)) {
+    report("{instructor} and {learner} are one folder, so learners would get solutions")
+    fail Failure.bad_usage
+  }
+
+  if is_inside and options.readers_to_save().has(:instructor) {
+    report("{instructor} is inside {learner}, so learners would get solutions")
+    fail Failure.bad_usage
+  }
+}
+
 fn save_editions(options: Options, out: Path, file: cli.File) {
   claim before io.save(_, _, _) { read_lesson returned _ }
+  claim before io.save(_, _, _) { last refuse_shared_folder(out: out) returned _ }
 
   source = read_lesson(file)
   for reader in options.readers_to_save() {
     text = make_edition(options, reader, file, source)
     {
       io.make_folders("{out}/{reader.name}")
+      refuse_shared_folder(options, out)  // Some links only show once their folder exists.
       io.save(destination(out, reader, file), text)
-    } catch e {
+    } catch io.Error(e) {
       report(e.unquoted())
       fail Failure.unwritable
     }
@@ -144,6 +187,7 @@ fn save_editions(options: Options, out: Path, file: cli.File) {
 fn save_all(options: Options, out: Path) -> u8 {
   claim before save_editions(_, folder, _) { refuse_overwrites(out: folder) returned _ }
 
+  refuse_shared_folder(options, out) catch failure { return failure.exit_code }
   refuse_overwrites(options, out) catch failure { return failure.exit_code }
 
   var exit_code: u8 = 0
