@@ -282,6 +282,18 @@ test "a notebook that's refused leaves its earlier editions as they were" with s
   })
 }
 
+test "a refused notebook's earlier edition is reported" with scenarios {
+  with_tool(() => {
+    earlier = samples.printed([code("y = 42")])
+    write_file("out/learner/a.ipynb", earlier)
+    write_file("a.ipynb", notebook_json([code("# BEGIN SOLUTION\ny = 42")]))
+    stderr = "nbsplit: a.ipynb: cell 1, line 1: BEGIN SOLUTION is never closed\n"
+      + "nbsplit: out/learner/a.ipynb is from an earlier run, and may be out of date\n"
+    expect run_command("a.ipynb --out out") == CommandResult { exit_code: 1, stderr }
+    expect read_file("out/learner/a.ipynb") == earlier
+  })
+}
+
 test "a folder that can't be made is reported" with scenarios {
   with_tool(() => {
     expect run_command("good.ipynb --out empty.ipynb").exit_code == 3
