@@ -294,6 +294,47 @@ test "a refused notebook's earlier edition is reported" with scenarios {
   })
 }
 
+test "each earlier edition that was asked for is named after its notebook's error" with scenarios {
+  with_tool(() => {
+    write_file("in/text", "not JSON")
+    write_file("tagged", notebook_json([code("secret", ["solution hint"])]))
+    (file, name) = each(
+      ("bad.ipynb", "bad.ipynb"),
+      ("tagged", "tagged"),
+      ("in/text", "text"),
+      ("in/missing", "missing"),
+    )
+    asked: List<Reader> = each([:instructor], [:learner], [:instructor, :learner])
+    existing: List<Reader> = each([], [:instructor], [:learner], [:instructor, :learner])
+    for reader in existing {
+      write_file("o/{reader.name}/{name}", "earlier")
+      write_file("o/{reader.name}/good.ipynb", "earlier")
+    }
+
+    var expected = run_command(file)
+    for reader in asked.filter(reader => existing.has(reader)) {
+      expected.stderr += "nbsplit: o/{reader.name}/{name} is from an earlier run, and may be out of date\n"
+    }
+
+    choices = asked.map(reader => "--for {reader.name}").join(" ")
+    expect run_command("{file} good.ipynb --out {each("o", "o/")} {choices}") == expected
+    for reader in existing { expect read_file("o/{reader.name}/{name}") == "earlier" }
+  })
+}
+
+test "a link to a file is an earlier edition, but a folder isn't" with scenarios {
+  with_tool(() => {
+    write_file("o/instructor/bad.ipynb/other", "")
+    write_file("o/learner/other", "")
+    write_file("o/kept", "earlier")
+    main_host().run_function(() => file_details.make_symlink("../kept", "o/learner/bad.ipynb"))
+    result = run_command("bad.ipynb --out o")
+    expect result.exit_code == 1
+    expect result.stderr.lines().filter(line => line.contains("earlier run"))
+      == ["nbsplit: o/learner/bad.ipynb is from an earlier run, and may be out of date"]
+  })
+}
+
 test "a folder that can't be made is reported" with scenarios {
   with_tool(() => {
     expect run_command("good.ipynb --out empty.ipynb").exit_code == 3
