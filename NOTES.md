@@ -5,7 +5,6 @@
 - **Who gets hints and optional sections?** SPEC.md doesn't say. Learners have them unless `--without` leaves them out, and the instructor always does.
 - **Does the instructor edition keep its markers?** It does, so that it shows what learners lack, and so that splitting it again can't expose a solution.
 - **Should the signs on a marker's line count as decoration?** They do, and are removed with it. So the heading `## End (optional)` is a marker, and so is `; // BEGIN SOLUTION`, which loses its semicolon. The alternative is a fixed list of decorations, with the rest refused.
-- **Should a refused notebook's earlier editions be deleted?** They stay, so a learner edition from before a solution was marked can still be handed out if the exit code is ignored.
 - **Is a folder below `learner/` part of the learners' folder?** I take it to be, since whoever hands out `learner/` hands out all that's in it. So rule 9 refuses to save the instructor edition there, though the two are different folders.
 
 ## Rules that must always hold
@@ -50,7 +49,7 @@ Files
 - Only version 4 of the notebook format is read, as strict JSON: no NaN, repeated keys or nesting beyond 10,000 levels, and under 1 GiB. Half a surrogate pair becomes U+FFFD.
 - JSON that's nested dozens of levels deep stops being indented further.
 - A source's line endings become LF. Cells that have no identifier aren't given one.
-- Each edition is replaced whole or not at all. If a notebook is refused, its editions from earlier runs stay as they were.
+- Each edition is replaced whole or not at all.
 - Nothing is saved if two notebooks have the same file name, ignoring case, or if an edition would replace one of them.
 - Nothing is saved through a folder link that leaves the output folder, which counts as a failure to write. Such a link gets a line on standard error even if its edition isn't asked for. If it comes back to the other edition's folder by a second link, that only shows, with exit code 2, once that folder exists.
 - An edition isn't saved if its own file is a symbolic link. That counts as a failure to write.

@@ -19,6 +19,9 @@ Build it with `stet release -o out/nbsplit`, and put out/ on your PATH. Then:
 | 3 | An edition couldn't be written. |
 | 141 | The program that was reading the output stopped early, as `head` does. |
 
+If a notebook is refused or can't be read, its editions from earlier runs stay as they were. Each one
+that you asked for is named on standard error, since it may be out of date.
+
 learner/ and instructor/ may be symbolic links to two different folders in the output folder. If
 they're one folder, or would be once the missing one was made, no edition is saved, whichever you
 ask for. Nor is any if you ask for the instructor's, and its folder is inside the learners'. Links
@@ -104,7 +107,7 @@ Only tested:
   a link can break with no report.
 - Reporting a link that's cut by a region, and that removing one link leaves the others working.
 - Removing attachments and widget state, and reading and writing JSON.
-- The options, and that each edition goes to the right place.
+- The options, that each edition goes to the right place, and the reports of earlier editions.
 
 The tests compare whole editions of random lessons with a model, including their blanks, links and
 reports. They also try over 200 layouts of the two folders on a real disk, cut the power during a

@@ -55,6 +55,9 @@ fn Options.readers_to_save(self) -> List<Reader> {
 
 fn report(message: Str) { Log.line("nbsplit: {system.unquoted_line(message)}") }
 
+// The user may have ended --out with a slash.
+fn shown(path: Path) -> Text { path.display().replace("//", "/") }
+
 fn read_lesson(file: cli.File) -> Lesson {
   claim if succeeds { Lesson.new returned _ }
 
@@ -155,13 +158,33 @@ fn refuse_shared_folder(options: Options, out: Path) {
   // A folder that's mounted twice has two locations, but one identity.
   is_same = identity(learner) is some(folder) and identity(instructor) == folder
   if is_same or (is_inside and is_within(out, learner, instructor)) {
-    report("{instructor} and {learner} are one folder, so learners would get solutions")
+    report(
+      "{shown(instructor)} and {shown(learner)} are one folder, so learners would get solutions"
+    )
     fail Failure.bad_usage
   }
 
   if is_inside and options.readers_to_save().has(:instructor) {
-    report("{instructor} is inside {learner}, so learners would get solutions")
+    report("{shown(instructor)} is inside {shown(learner)}, so learners would get solutions")
     fail Failure.bad_usage
+  }
+}
+
+// A link that the program may not follow could lead to a file too.
+fn may_be_file(path: Path) -> Bool {
+  stat = io.stat(path) catch _ {
+    return io.exists(path) catch _ { false }
+  }
+
+  stat?.kind == :file
+}
+
+fn report_earlier_editions(options: Options, out: Path, file: cli.File) {
+  for reader in options.readers_to_save() {
+    path = destination(out, reader, file)
+    if may_be_file(path) {
+      report("{shown(path)} is from an earlier run, and may be out of date")
+    }
   }
 }
 
@@ -169,7 +192,11 @@ fn save_editions(options: Options, out: Path, file: cli.File) {
   claim before io.save(_, _, _) { read_lesson returned _ }
   claim before io.save(_, _, _) { last refuse_shared_folder(out: out) returned _ }
 
-  source = read_lesson(file)
+  source = read_lesson(file) catch failure {
+    report_earlier_editions(options, out, file)
+    fail failure
+  }
+
   for reader in options.readers_to_save() {
     text = make_edition(options, reader, file, source)
     {
