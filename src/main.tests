@@ -132,6 +132,16 @@ test "a solution's result isn't published in its cell's metadata" with scenarios
   })
 }
 
+test "a blank in C is indented like the code below an opening comment" with scenarios {
+  with_tool(() => {
+    in_c = `{"kernelspec":{"language":"c"}}`
+    solution = "  // BEGIN SOLUTION\n/* Why this\n * works. */\n    return 1;\n  // END SOLUTION"
+    write_file("x", notebook_json([code("int f() \{\n{solution}\n}")], in_c))
+    stdout = samples.printed([code("int f() \{\n    // YOUR CODE HERE\n}")], in_c)
+    expect run_command("x") == CommandResult { stdout }
+  })
+}
+
 test "a link to a removed section is reported, and the edition is still made" with scenarios {
   with_tool(() => {
     write_file("x", notebook_json([prose("[a](#Key)"), prose("# Key", ["solution"])]))
