@@ -108,6 +108,73 @@ test "a blank is indented like the code that it replaces" {
     == "if a:\n  ...  # YOUR CODE HERE\nb"
 }
 
+// Lines of a language like C that hold no code.
+table Remark | text: Str {
+  empty      | " "
+  slashes    | "// a /* b"
+  block      | "/* it's */"
+  tight      | " /**/"
+  slanted    | "/*/ a */"
+  several    | "/* a */ /* \"b */ // c"
+  starred    | "/**\n * a // b\n */"
+  bare       | "/* a\nb = 1;\n\nc */"
+  chained    | "/* a\n*/ /* b\nc */"
+}
+
+// Lines that start with code, and leave no comment open.
+table Statement | text: Str {
+  plain         | "a = 1;"
+  pointer       | "*a = 1;"
+  after_comment | "/* a */ b = 1;"
+  between       | "/* a */ b = 1; /* c */"
+  annotated     | "a = 1; /* b\nc */"
+  string        | `a = "\"/*";`
+  character     | `a = '"' + "/*" + '/*';`
+  template      | "a = `\nb/*\n`;"
+  text_block    | "a = \"\"\"\nb/*\n\"\"\";"
+  lifetime      | "a: &'b c; /* d\ne */"
+}
+
+fn learner_code_in(language: Str, source: Str) -> Text {
+  learner_code(source, `{"kernelspec":{"language":` + json.quote(language) + "}}")
+}
+
+test "a // blank is indented like the first line that has more than comments" (
+  given: List<Statement>,
+  remarks: List<Remark>,
+  first: Statement,
+) {
+  begin = each(
+    "// BEGIN SOLUTION",
+    "/* BEGIN SOLUTION */",
+    "/* BEGIN SOLUTION\na */",
+    "f(); /* a\n// BEGIN SOLUTION\nb\n*/",
+  )
+  above = given.map(line => "{line.text}\n").join("")
+  opening = remarks.map(line => "{line.text}\n").join("")
+  source = "{above}{begin}\n{opening}    {first.text}\n\tlater();\n// END SOLUTION"
+  expect learner_code_in(each("c", "rust"), source).lines().last() == "    // YOUR CODE HERE"
+}
+
+test "what's a comment depends on the language" {
+  (language, opening, blank) = each(
+    ("c", "/* a /* b */", "  // YOUR CODE HERE"),
+    ("rust", "/* a /* b */\nc */", "  // YOUR CODE HERE"),
+    ("bash", "/* a */", "# YOUR CODE HERE"),
+  )
+  expect learner_code_in(language, "# BEGIN SOLUTION\n{opening}\n  x\n# END SOLUTION") == blank
+}
+
+test "a /* that's never closed opens no comment" {
+  expect learner_code_in("js", "!ls src/*\n// BEGIN SOLUTION\n  x\n// END SOLUTION")
+    == "!ls src/*\n  // YOUR CODE HERE"
+}
+
+test "a solution that's all comments gets its blank at the marker" {
+  expect learner_code("%%js\n  // BEGIN SOLUTION\n/* a */\n// END SOLUTION\n\tb")
+    == "%%js\n  // YOUR CODE HERE\n\tb"
+}
+
 test "adjacent solutions get a blank each, and nested ones share one" {
   inner = "  # BEGIN SOLUTION\n  # END SOLUTION"
   expect learner_code("{inner}\n# BEGIN SOLUTION\nx\n{inner}\n# END SOLUTION")
