@@ -34,6 +34,7 @@ Markers and tags
 Editions
 - Each outermost solution gets one blank, in its first code cell, indented like its first line of code there. One that's only in Markdown, or in a section that's left out, gets none. A cell that's tagged `solution` inside a solution is part of it.
 - A blank is `...  # YOUR CODE HERE` in Python, or if no language is named. Otherwise it's a comment in the language of the cell's magic or of the notebook, and `#` for an unknown one. A magic that's removed with its solution doesn't count.
+- Where the blank is a `//` comment, a line that holds only `/* */` comments, or part of one, isn't a line of code, even if the comment began above the solution. Such comments nest in Rust, Swift, Kotlin and Scala. A solution with no line of code gets its blank at its first line's indentation.
 - A cell that loses a hint or an optional section loses its outputs too. Execution counts go with the outputs.
 - Learners get no saved widget state, and no attachment that their text doesn't refer to. The rest of the notebook's own metadata is passed on.
 - A cell holds a solution even if it has only a marker of one.

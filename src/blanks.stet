@@ -1,5 +1,6 @@
 // Words the line that stands in for a solution, in the language of its cell.
-import ./lesson { Line }
+import ./comments
+import ./lesson { LabeledCell, Line }
 import ./selection { Fate }
 
 // Python's blank is a statement, so that a function whose whole body is a solution still parses.
@@ -7,6 +8,7 @@ pub table Style | comment: Str | blank: Str {
   python        | "#"          | "...  # YOUR CODE HERE"
   hash          | "#"          | "# YOUR CODE HERE"
   slashes       | "//"         | "// YOUR CODE HERE"
+  nesting       | "//"         | "// YOUR CODE HERE"  // Like slashes, but /* */ comments nest.
   dashes        | "--"         | "-- YOUR CODE HERE"
   percent       | "%"          | "% YOUR CODE HERE"
   semicolons    | ";"          | ";; YOUR CODE HERE"
@@ -20,8 +22,9 @@ fn style_of(language: Str) -> Style? {
   match language.lower_ascii().trim_end_chars(version_chars) {
     "python" | "ipython" => :python
     "bash" | "sh" | "r" | "julia" | "ruby" | "perl" => :hash
-    "c" | "c++" | "cpp" | "c#" | "csharp" | "f#" | "fsharp" | "go" | "rust" | "swift" => :slashes
-    "java" | "groovy" | "kotlin" | "scala" | "javascript" | "js" | "typescript" => :slashes
+    "c" | "c++" | "cpp" | "c#" | "csharp" | "f#" | "fsharp" | "go" => :slashes
+    "java" | "groovy" | "javascript" | "js" | "typescript" => :slashes
+    "rust" | "swift" | "kotlin" | "scala" => :nesting
     "sql" | "haskell" | "lua" => :dashes
     "matlab" | "octave" | "prolog" | "erlang" | "latex" => :percent
     "clojure" | "scheme" | "racket" | "lisp" | "common-lisp" => :semicolons
@@ -51,21 +54,36 @@ fn magic_style(lines: [Line], fates: [Fate]) -> Style? {
   none
 }
 
-// `lines` runs from the solution's first line in this cell to the cell's end. The blank is indented
-// like the solution's code, since a marker or a comment needn't be.
-pub fn blank(lines: [Line], style: Style) -> Text {
-  require lines.size > 0
+// For each of a cell's lines, whether it's a line of code.
+pub fn code_lines(cell: LabeledCell, style: Style) -> List<Bool> {
+  claim result.size == cell.lines.size
+
+  is_comment = if style is :slashes | :nesting {
+    comments.comment_lines(cell.original.lines, can_nest: style == :nesting)
+  } else {
+    List.filled(cell.lines.size, false)
+  }
+
+  List.filled_by(
+    cell.lines.size,
+    at => looks_like_code(cell.lines[at], style) and not is_comment[at],
+  )
+}
+
+// Both lists run from the solution's first line in this cell to the cell's end. The blank is
+// indented like the solution's code, since a marker or a comment needn't be.
+pub fn blank(lines: [Line], is_code: [Bool], style: Style) -> Text {
+  require lines.size > 0 and is_code.size == lines.size
   claim is_blank_in(result, style)
 
   var size = 1
   while size < lines.size and continues_solution(lines[size]) { size += 1 }
-  first_code = lines[..size].first_where(line => is_code(line, style))
-  indentation((first_code else lines[0]).text) + style.blank
+  indentation(lines[is_code[..size].find(true) else 0].text) + style.blank
 }
 
 fn continues_solution(line: Line) -> Bool { line.kinds.has(:solution) and not line.starts_solution }
 
-fn is_code(line: Line, style: Style) -> Bool {
+fn looks_like_code(line: Line, style: Style) -> Bool {
   not (line.is_marker or line.text.is_blank() or line.text.trim_start().starts_with(style.comment))
 }
 

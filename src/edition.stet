@@ -70,6 +70,7 @@ fn build_cell(source: LabeledCell, choice: Selected, language: Str?) -> TracedCe
   claim has_chosen_members(result.cell, source.original, choice)
 
   style = blanks.cell_style(source.lines, choice.fates, language)
+  is_code = blanks.code_lines(source, style)
   var lines = List<Text>(), origins = List<Size>()
   for at, fate in choice.fates {
     invariant origins == range_list(0, at).filter(line => choice.fates.get(line) != :hidden)
@@ -80,7 +81,7 @@ fn build_cell(source: LabeledCell, choice: Selected, language: Str?) -> TracedCe
 
     match fate {
       :shown => lines.push(source.lines[at].text)
-      :blank => lines.push(blanks.blank(source.lines[at..], style))
+      :blank => lines.push(blanks.blank(source.lines[at..], is_code[at..], style))
       :hidden => continue
     }
 

@@ -62,6 +62,13 @@ def deep_nesting(depth):
     assert kept[0]["source"] == ["...  # YOUR CODE HERE\n"]
 
 
+def many_comments(count):
+    solution = "// BEGIN SOLUTION\n/* secret\n */\n  secret\n// END SOLUTION\n"
+    given = ["%%js\n"] + [piece * count + "\n" for piece in ["'\\", '"\\"', "/**/"]]
+    kept, _ = split([code("".join(given) + solution * count)])
+    assert kept[0]["source"] == given + ["  // YOUR CODE HERE\n"] * count
+
+
 def unclosed_markdown(count):
     pieces = ["[", "[a](", "[a](b '", "[a][", "<a ", "`` `", "<!--", "_a ", "]", "<a x='", "# A\n"]
     pieces += ["`# BEGIN SOLUTION` ", '"END HINT", ', "> [a]:\n"]
@@ -74,4 +81,5 @@ def unclosed_markdown(count):
 
 many_exercises(10_000)
 deep_nesting(100_000)
+many_comments(50_000)
 unclosed_markdown(50_000)
