@@ -1,10 +1,6 @@
 # Notes
 
 ## Open questions
-- **Do learners see the outputs of cells that held no solution?** SPEC.md only forbids those of cells that held one. But a later cell's output can give the answer away, as a traceback does when it quotes a solution's lines. So learners get no output unless the instructor tags its cell `keep-output`.
-- **Who gets hints and optional sections?** SPEC.md doesn't say. Learners have them unless `--without` leaves them out, and the instructor always does.
-- **Does the instructor edition keep its markers?** It does, so that it shows what learners lack, and so that splitting it again can't expose a solution.
-- **Should the signs on a marker's line count as decoration?** They do, and are removed with it. So the heading `## End (optional)` is a marker, and so is `; // BEGIN SOLUTION`, which loses its semicolon. The alternative is a fixed list of decorations, with the rest refused.
 - **Is a folder below `learner/` part of the learners' folder?** I take it to be, since whoever hands out `learner/` hands out all that's in it. So rule 9 refuses to save the instructor edition there, though the two are different folders.
 
 ## Rules that must always hold
@@ -21,6 +17,7 @@
 ## Other rules
 Markers and tags
 - Markers and the three tags may be in any case, plural, and have white space around them. A tag may have invisible characters there too. A marker's words may be joined, as in `BeginSolution`. `keep-output` has to be exact.
+- Signs on a marker's line are decoration, and are removed with it. So the heading `## End (optional)` is a marker, and so is `; // BEGIN SOLUTION`.
 - A tag marks its whole cell, even if the cell also has markers. Tags neither open nor close regions.
 - Markers count in every type of cell, even inside a code fence or a string of several lines.
 - A marker's words on a line with other text refuse the notebook if they're in capitals, or if they name a solution and start a comment. A number counts as other text, as in `SOLUTION1`. Even with no comment sign, a line is refused if its last words are `begin solution`, or its only ones are `end solution`, numbers aside.
@@ -32,6 +29,9 @@ Markers and tags
 - A hint or an optional section inside a solution is part of that solution.
 
 Editions
+- Learners get a cell's outputs only if it's tagged `keep-output`.
+- Learners get hints and optional sections unless `--without` leaves them out. The instructor always gets them.
+- The instructor edition keeps its markers.
 - Each outermost solution gets one blank, in its first code cell, indented like its first line of code there. One that's only in Markdown, or in a section that's left out, gets none. A cell that's tagged `solution` inside a solution is part of it.
 - A blank is `...  # YOUR CODE HERE` in Python, or if no language is named. Otherwise it's a comment in the language of the cell's magic or of the notebook, and `#` for an unknown one. A magic that's removed with its solution doesn't count.
 - Where the blank is a `//` comment, a line that holds only `/* */` comments, or part of one, isn't a line of code, even if the comment began above the solution. Such comments nest in Rust, Swift, Kotlin and Scala. A solution with no line of code gets its blank at its first line's indentation.
