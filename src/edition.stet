@@ -70,7 +70,7 @@ fn build_cell(source: LabeledCell, choice: Selected, language: Str?) -> TracedCe
   claim has_chosen_members(result.cell, source.original, choice)
 
   style = blanks.cell_style(source.lines, choice.fates, language)
-  is_code = blanks.code_lines(source, style)
+  is_code: List<Bool> = if choice.fates.has(:blank) { blanks.code_lines(source, style) } else { [] }
   var lines = List<Text>(), origins = List<Size>()
   for at, fate in choice.fates {
     invariant origins == range_list(0, at).filter(line => choice.fates.get(line) != :hidden)
