@@ -109,6 +109,6 @@ Only tested:
 - Removing attachments and widget state, and reading and writing JSON.
 - The options, that each edition goes to the right place, and the reports of earlier editions.
 
-The tests compare whole editions of random lessons with a model, including their blanks, links and
-reports. They also try over 200 layouts of the two folders on a real disk, cut the power during a
-save, and split a notebook of 67 MB and 30,000 cells, which takes about a second.
+The tests compare whole editions of random lessons with a model, including their blanks, metadata,
+links and reports. They also try over 200 layouts of the two folders on a real disk, cut the power
+during a save, and split a notebook of 67 MB and 30,000 cells, which takes about a second.

@@ -37,7 +37,8 @@ data Draft {
   sample: Sample,
   size: Size = 0,
   expected_lines: List<Expected> = [],
-  is_cut: Bool = false,           // Whether it holds anything that's withheld.
+  is_cut: Bool = false,  // Whether it holds anything that's withheld.
+  holds_solution: Bool = false,
   unsettled_blank: Size? = none,  // A blank whose solution has had no line of code yet.
   undefined: List<Link> = [],
 }
@@ -62,7 +63,8 @@ fn Author.start_cell(
   var tags: List<Text> = ["slow"]
   if tag is some(kind) { tags.push(spelling.noun(kind.name)) }
   if keeps_output { tags.push("keep-output") }
-  @drafts.push(Draft { sample: Sample { cell_type: cell_type.name, source: "", tags } })
+  metadata = `{"colab":{},"editable":false}`
+  @drafts.push(Draft { sample: Sample { cell_type: cell_type.name, source: "", tags, metadata } })
 
   @tag = tag
   if tag == :solution and not @open.has(:solution) { @owes_blank = true }
@@ -101,6 +103,7 @@ fn Author.add_line(
   edit draft = @draft()
   draft.sample.source += if draft.size == 0 { copy text } else { "\n{text}" }
   draft.size += 1
+  if is_solution { draft.holds_solution = true }
   if is_solution or is_left_out {
     draft.is_cut = true
   } else if content is not none {
@@ -240,7 +243,13 @@ fn split(text: [u8], audience: Audience) -> Text {
   edition.build(Lesson(notebook.parse(text)), audience).notebook.format()
 }
 
-data Printed { id: Text, source: List<Text>, outputs: List<json.Tree> = [] }
+data Printed {
+  id: Text,
+  source: List<Text>,
+  metadata: Map<Text, json.Tree>,
+  outputs: List<json.Tree> = [],
+}
+
 Printed is json.Json
 
 // Ends the lesson with a cell that links to every name, so that no target goes untried.
@@ -258,13 +267,14 @@ fn check_learner_edition(steps: [Step], hints: Bool, optional: Bool) {
   var author = write_lesson(steps, without)
   author.finish()
 
-  var expected = List<(Text, Text, Bool)>()
+  var expected = List<(Text, Text, Bool, Text)>()
   for at, draft in author.drafts {
     has_output =
       draft.sample.cell_type == "code" and draft.sample.tags.has("keep-output") and not draft.is_cut
     if draft.remains() {
       source = draft.expected_lines.map(line => author.expected_text(line)).join("\n")
-      expected.push(("c{at + 1}", source, has_output))
+      keys = if draft.holds_solution { "editable tags" } else { "colab editable tags" }
+      expected.push(("c{at + 1}", source, has_output, keys))
     }
   }
 
@@ -274,7 +284,11 @@ fn check_learner_edition(steps: [Step], hints: Bool, optional: Bool) {
 
   text = built.notebook.format()
   printed = json.parse(text).at("cells").decode<List<Printed>>()
-  expect printed.map(cell => (cell.id, cell.source.join(""), cell.outputs.size > 0)) == expected
+  found = printed.map(cell => {
+    (cell.id, cell.source.join(""), cell.outputs.size > 0, cell.metadata.keys().join(" "))
+  })
+
+  expect found == expected
   expect not text.contains("secret")
 }
 
