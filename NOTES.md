@@ -1,7 +1,8 @@
 # Notes
 
 ## Open questions
-- **Is a folder below `learner/` part of the learners' folder?** I take it to be, since whoever hands out `learner/` hands out all that's in it. So rule 9 refuses to save the instructor edition there, though the two are different folders.
+- **Should a starter go when only its solution is left out?** I take it to stay, since it isn't in the section that's left out. Put both in the section to lose both.
+- **Is Lisp's comment sign `;` or `;;`?** Its blank has two, but one makes a comment. So a starter's line loses `;;` if it starts with that, and otherwise `;`.
 
 ## Rules that must always hold
 1. A learner never sees text that I marked as a solution, however it's nested and however many cells it spans.
@@ -12,11 +13,13 @@
 6. A link from one part of a notebook to another still leads where it did, or else I'm told about it.
 7. The notebooks that I name on the command line are never overwritten.
 8. From a cell that held any solution, learners get no metadata but `id`, `cell_id`, `name`, `tags`, `nbgrader`, `slideshow`, `editable`, `deletable`, `vscode`, `format` and `raw_mimetype`, each unchanged. Every other cell keeps all of its metadata.
-9. An instructor edition is never saved in the learners' folder.
+9. An instructor edition is never saved in the learners' folder, which includes its subfolders.
+10. In a solution's place, learners get only my starter or fixed words.
+11. Learners get a starter whole or not at all, and no solution gets more than one starter, blank or answer space in all.
 
 ## Other rules
 Markers and tags
-- Markers and the three tags may be in any case, plural, and have white space around them. A tag may have invisible characters there too. A marker's words may be joined, as in `BeginSolution`. `keep-output` has to be exact.
+- Markers and the four tags may be in any case, plural, and have white space around them. A tag may have invisible characters there too. A marker's words may be joined, as in `BeginSolution`. `keep-output` has to be exact.
 - Signs on a marker's line are decoration, and are removed with it. So the heading `## End (optional)` is a marker, and so is `; // BEGIN SOLUTION`.
 - A tag marks its whole cell, even if the cell also has markers. Tags neither open nor close regions.
 - Markers count in every type of cell, even inside a code fence or a string of several lines.
@@ -28,12 +31,28 @@ Markers and tags
 - Only the first mistake in each notebook is reported.
 - A hint or an optional section inside a solution is part of that solution.
 
+Starters
+- The markers of an optional section may come between a starter and its solution, but its text may not. Any line of a hint may, even if that hint holds the starter or the solution.
+- A cell that's tagged `starter` can't hold any marker, not even a starter's. Two such cells in a row are two starters. So are two of which one is left out.
+- A starter's comment sign is that of the magic on its cell's first line as I wrote it, passing over empty lines and markers, or else the notebook's. `--without` doesn't change it.
+- A closing sign is only removed from the end of a line, and a line needn't have one. White space outside the signs stays, and an empty line is passed on as it is.
+- A cell that's tagged `starter` stays even if learners get only white space in it, since none of its lines is hidden.
+
+Answer spaces
+- A solution that begins in a raw cell and reaches no code cell gets nothing. A solution reaches a code cell even if only its END marker is there, or that cell is left out.
+- A solution in Markdown counts as left out if all that it has in its first cell is.
+- The line above a solution is found in my notebook, so it may be in a hint or a starter that's left out. A line of a raw cell isn't a question.
+- In a cell that's tagged `solution`, the answer space isn't indented, even if the cell begins with a marker.
+- Two answer spaces in a row have one empty line between them. None is added around a blank in a code fence.
+- Code fences are found in the cell as I wrote it. So in a list, a marker has to be indented as far as its item's text to be inside the item's fence.
+- A fence's language is the first name after its signs, as in `sql`, `{r, echo=FALSE}` or `rust,ignore`. The short names `py`, `ts`, `rs`, `cs`, `kt`, `hs` and `tex` count there too.
+
 Editions
-- Learners get a cell's outputs only if it's tagged `keep-output`.
+- Learners get a cell's outputs only if it's tagged `keep-output`, and held no solution or starter.
 - Learners get hints and optional sections unless `--without` leaves them out. The instructor always gets them.
 - The instructor edition keeps its markers.
-- Each outermost solution gets one blank, in its first code cell, indented like its first line of code there. One that's only in Markdown, or in a section that's left out, gets none. A cell that's tagged `solution` inside a solution is part of it.
-- A blank is `...  # YOUR CODE HERE` in Python, or if no language is named. Otherwise it's a comment in the language of the cell's magic or of the notebook, and `#` for an unknown one. A magic that's removed with its solution doesn't count.
+- Each outermost solution that has no starter gets one blank, in its first code cell, indented like its first line of code there. One that reaches no code cell goes by README.md's rules for answer spaces, and one in a section that's left out gets nothing. A cell that's tagged `solution` inside a solution is part of it.
+- A blank is `...  # YOUR CODE HERE` in Python, or if no language is named. Otherwise it's a comment in the language of the cell's magic or of the notebook, and `#` for an unknown one. A magic that's removed with its solution doesn't count, but one that learners get from a starter does.
 - Where the blank is a `//` comment, a line that holds only `/* */` comments, or part of one, isn't a line of code, even if the comment began above the solution. Such comments nest in Rust, Swift, Kotlin and Scala. A solution with no line of code gets its blank at its first line's indentation.
 - A cell that loses a hint or an optional section loses its outputs too. Execution counts go with the outputs.
 - Learners get no saved widget state, and no attachment that their text doesn't refer to. The rest of the notebook's own metadata is passed on.
