@@ -84,7 +84,8 @@ pub fn blank(lines: [Line], is_code: [Bool], style: Style) -> Text {
 fn continues_solution(line: Line) -> Bool { line.kinds.has(:solution) and not line.starts_solution }
 
 fn looks_like_code(line: Line, style: Style) -> Bool {
-  not (line.is_marker or line.text.is_blank() or line.text.trim_start().starts_with(style.comment))
+  line.marker is none
+    and not (line.text.is_blank() or line.text.trim_start().starts_with(style.comment))
 }
 
 fn indentation(text: Str) -> Str {

@@ -1,6 +1,6 @@
 import json
 import ./markers { Kind }
-import ./samples { Sample, code, lesson_of, prose }
+import ./samples { Region, Sample, code, lesson_of, prose }
 
 const learner = Audience.learner([])
 
@@ -220,7 +220,7 @@ test "a blank isn't in the language of a magic that's removed" {
   expect outline([code("%%sql\nselect 1", ["solution"])], learner) == ["c1: ...  # YOUR CODE HERE"]
 }
 
-test "a blank suits the cell that the learner runs" (top: [(Kind?, u8); 3], without: List<Kind>) {
+test "a blank suits the cell that the learner runs" (top: [(Region?, u8); 3], without: List<Kind>) {
   lines = top.map(((kind, choice)) => {
     text = ["%%sql", "%%sql\tdb", "", "x"][Int(choice) % 4]
     if kind is some(region) {

@@ -3,6 +3,7 @@ import json
 import ./markers { Kind, Marker }
 import ./notebook { Cell, Notebook }
 import ./regions
+import ./starters
 
 // Both count from 0, in the instructor's own notebook.
 pub data Place { cell: Size, line: Size }
@@ -27,11 +28,15 @@ pub MistakePlace is Shown {
 pub data Line {
   text: Text,
   kinds: List<Kind>,
-  is_marker: Bool,
+  marker: Marker?,
   starts_solution: Bool,  // Nested solutions count as part of the outermost one.
 }
 
 pub data LabeledCell { original: Cell, lines: List<Line> }
+
+pub fn LabeledCell.is_tagged(self, kind: Kind) -> Bool {
+  @original.tags.any(tag => markers.kind_named(tag) == kind)
+}
 
 // Only `Lesson.new` can make one, so no edition comes from a notebook with a mistake.
 pub type Lesson { pub readonly cells: List<LabeledCell>, pub readonly members: json.Tree }
@@ -40,22 +45,27 @@ pub fn Lesson.new(take source: Notebook) -> Lesson {
   spec given = old source.cells
   claim if succeeds { regions.depths returned _ }
 
-  // A notebook is refused just if a tag or a marker is malformed, or the markers don't pair up.
-  claim succeeds == (is_readable(given) and regions.is_nested(markers_in(given)))
-
-  // Every cell is there, and each of its lines is labeled by the markers above that very line.
+  // A notebook is refused just if it can't be labeled, or a starter breaks the rules.
+  claim succeeds == (label(given) returns labeled and starters.are_sound(labeled))
   claim if succeeds {
-    result.cells.size == given.size and every index in 0..given.size {
-      is_labeled(result.cells[index], given[index], markers_in(given[..index]))
-    }
+    are_labeled(result.cells, given) and starters.are_sound(result.cells)
   }
 
-  found = read_markers(source.cells)
-  depths = regions.depths(found) catch mismatch {
-    fail mismatched(mismatch, line_places(source.cells))
-  }
+  cells = label(take source.cells)
+  starters.check(cells)
+  Lesson { cells, members: source.members }
+}
 
-  Lesson { cells: label_cells(take source.cells, found, depths), members: source.members }
+fn label(take cells: List<Cell>) -> List<LabeledCell> {
+  spec given = old cells
+
+  // It fails just if a tag or a marker is malformed, or the markers don't pair up.
+  claim succeeds == (is_readable(given) and regions.is_nested(markers_in(given)))
+  claim if succeeds { are_labeled(result, given) }
+
+  found = read_markers(cells)
+  depths = regions.depths(found) catch mismatch { fail mismatched(mismatch, line_places(cells)) }
+  label_cells(cells, found, depths)
 }
 
 fn read_markers(cells: [Cell]) -> List<Marker?> {
@@ -133,7 +143,7 @@ fn label_lines(cell: Cell, found: [Marker?], depths: [regions.Depths]) -> List<L
   require found.size == cell.lines.size and depths.size == cell.lines.size
   claim result.size == cell.lines.size
   claim every at in 0..result.size {
-    result[at].text == cell.lines[at] and result[at].is_marker == (found[at] is not none)
+    result[at].text == cell.lines[at] and result[at].marker == found[at]
   }
 
   claim every at in 0..result.size {
@@ -150,7 +160,7 @@ fn label_lines(cell: Cell, found: [Marker?], depths: [regions.Depths]) -> List<L
   List.filled_by(cell.lines.size, at => Line {
     text: cell.lines[at],
     kinds: Kind.all.filter(kind => tagged.has(kind) or depths[at].of(kind) > 0),
-    is_marker: found[at] is not none,
+    marker: found[at],
     starts_solution: if at > 0 and tagged.has(:solution) {
       false
     } else if found[at] == :begin(:solution) {
@@ -161,7 +171,7 @@ fn label_lines(cell: Cell, found: [Marker?], depths: [regions.Depths]) -> List<L
   })
 }
 
-fn line_places(cells: [Cell]) -> List<Place> {
+pub fn line_places(cells: [Cell]) -> List<Place> {
   var found = List<Place>()
   for index, cell in cells {
     for line in 0..cell.lines.size { found.push(Place { cell: index, line }) }
@@ -241,13 +251,20 @@ pub spec fn is_marked(cells: [Cell], index: Int, at: Int, kind: Kind) -> Bool {
       or depth(markers_in(cells[..index]), cells[index], at, kind) > 0)
 }
 
+// Every cell is there, and each of its lines is labeled by the markers above that very line.
+spec fn are_labeled(labeled: [LabeledCell], given: [Cell]) -> Bool {
+  labeled.size == given.size and every index in 0..given.size {
+    is_labeled(labeled[index], given[index], markers_in(given[..index]))
+  }
+}
+
 // `above` has the markers of all the earlier cells.
 pub spec fn is_labeled(labeled: LabeledCell, cell: Cell, above: [Marker?]) -> Bool {
   identical(labeled.original, cell)
     and labeled.lines.size == cell.lines.size
     and every at, line in labeled.lines {
       line.text == cell.lines[at]
-        and line.is_marker == (marker_on(cell.lines[at]) is not none)
+        and line.marker == marker_on(cell.lines[at])
         and line.starts_solution
           == is_start(cell, at, marker_on(cell.lines[at]), depth(above, cell, at, :solution))
         and every kind: Kind {

@@ -1,15 +1,10 @@
-import ./samples { Sample, Spelling, code, lesson_of, prose }
+import ./samples { Sample, Spelling, code, lesson_of, mistake_in, prose }
 
 // For each cell, the kinds that each of its lines is in.
 fn labels(cells: [Sample]) -> List<List<Text>> {
   lesson_of(cells).cells.map(cell => {
     cell.lines.map(line => line.kinds.map(kind => kind.name).join("+"))
   })
-}
-
-fn mistake_in(cells: [Sample]) -> Text {
-  _ = lesson_of(cells) catch Mistake(mistake) { return "{mistake.place}: {mistake.message}" }
-  "none"
 }
 
 test "a region spans cells of any type" {

@@ -3,7 +3,7 @@ import unicode
 import ./markdown { Span }
 import ./quotes { Quotations }
 
-pub type Kind = solution | hint | optional
+pub type Kind = solution | hint | optional | starter
 
 pub type Marker = begin(Kind) | end(Kind)
 

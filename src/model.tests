@@ -8,14 +8,14 @@ import ./link_model { Link, Name, Survivors, Syntax, Target }
 import ./links { Report }
 import ./markers { Kind, Marker }
 import ./notebook
-import ./samples { Sample, Spelling, notebook_json }
+import ./samples { Region, Sample, Spelling, notebook_json }
 import ./selection { Audience }
 
 type Step =
   | write(Indent, Content)
-  | begin(Kind, Indent, Spelling)
+  | begin(Region, Indent, Spelling)
   | end(Indent, Spelling)
-  | new_cell(notebook.CellType, tag: Kind?, Spelling, keeps_output: Bool)
+  | new_cell(notebook.CellType, tag: Region?, Spelling, keeps_output: Bool)
   | target(Target)
   | link(Syntax, Name)
   | define_references
@@ -141,7 +141,8 @@ fn Author.act(edit self, step: Step) {
 
       @add_line(indent, words, content)
     }
-    :begin(kind, indent, spelling) => {
+    :begin(region, indent, spelling) => {
+      kind = region.kind
       if kind == :solution and not @is_in(:solution) { @owes_blank = true }
       @open.push(kind)
       @add_line(indent, spelling.write(:begin(kind)), none)
@@ -153,7 +154,7 @@ fn Author.act(edit self, step: Step) {
     }
     :new_cell(cell_type, tag, spelling, keeps_output) => {
       @end_cell()
-      @start_cell(cell_type, tag, spelling, keeps_output)
+      @start_cell(cell_type, tag?.kind, spelling, keeps_output)
     }
     :target(target) => @add_target(target)
     :link(syntax, name) => {
@@ -303,7 +304,7 @@ test "the learner edition is what the author expects" (
 // Steps that are drawn one by one seldom close a region, so most of their lesson is withheld.
 // A section closes its own, which leaves kept and removed ones side by side.
 data Section {
-  kind: Kind?,
+  region: Region?,
   indent: Indent,
   target: Target,
   link: (Syntax, Name),
@@ -316,8 +317,8 @@ fn Section.steps(self, is_prose: Bool) -> List<Step> {
     steps.extend([Step.define_references, :target(@target), :link(@link.0, @link.1)])
   }
 
-  kind = @kind else return steps
-  [Step.begin(kind, @indent, usual)] + steps + [Step.end(@indent, usual)]
+  region = @region else return steps
+  [Step.begin(region, @indent, usual)] + steps + [Step.end(@indent, usual)]
 }
 
 test "a long cell of sections has the links and blanks that its author expects" (
@@ -339,7 +340,8 @@ test "the instructor edition is as good as the original" (steps: List<Step>) {
 }
 
 test "a lesson that's left open is refused" (steps: List<Step>, kind: Kind) {
-  author = write_lesson(steps + [:begin(kind, :flush, usual)])
+  var author = write_lesson(steps)
+  author.add_line(:flush, usual.write(:begin(kind)), none)
   expect split(author.json(), :instructor) fails lesson.Mistake { .. }
 }
 

@@ -2,13 +2,14 @@
 import ./markers { Kind, Marker }
 
 // How many regions of each kind a line is in. A marker is inside its own region.
-pub data Depths { solution: Int = 0, hint: Int = 0, optional: Int = 0 }
+pub data Depths { solution: Int = 0, hint: Int = 0, optional: Int = 0, starter: Int = 0 }
 
 pub fn Depths.of(self, kind: Kind) -> Int {
   match kind {
     :solution => @solution
     :hint => @hint
     :optional => @optional
+    :starter => @starter
   }
 }
 
@@ -17,6 +18,7 @@ fn Depths.add(edit self, kind: Kind, change: Int) {
     :solution => @solution += change
     :hint => @hint += change
     :optional => @optional += change
+    :starter => @starter += change
   }
 }
 

@@ -1,7 +1,7 @@
 // Builds notebooks for tests.
 import json { Tree }
 import ./lesson { Lesson }
-import ./markers { Marker }
+import ./markers { Kind, Marker }
 import ./notebook
 
 pub data Sample { cell_type: Text, source: Text, tags: List<Text> = [], metadata: Text = `{}` }
@@ -49,6 +49,18 @@ pub fn printed(cells: [Sample], metadata: Str = `{}`) -> Text {
 
 pub fn lesson_of(cells: [Sample], metadata: Str = `{}`) -> Lesson {
   Lesson(notebook.parse(notebook_json(cells, metadata)))
+}
+
+pub fn mistake_in(cells: [Sample]) -> Text {
+  _ = lesson_of(cells) catch lesson.Mistake(mistake) { return "{mistake.place}: {mistake.message}" }
+  "none"
+}
+
+// A starter can't go just anywhere, as these can.
+pub table Region | kind: Kind {
+  solution       | :solution
+  hint           | :hint
+  optional       | :optional
 }
 
 pub table Comment | opening: Str | closing: Str {

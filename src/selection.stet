@@ -80,7 +80,7 @@ fn Audience.sees(self, line: Line) -> Bool {
 
   match self {
     :instructor => true
-    :learner(_) => not line.is_marker and not @withholds(line)
+    :learner(_) => line.marker is none and not @withholds(line)
   }
 }
 
@@ -115,7 +115,7 @@ fn is_emptied(cell: LabeledCell, audience: Audience) -> Bool {
 
 spec fn is_for(audience: Audience, line: Line) -> Bool {
   :learner(without) = audience else return true
-  not line.is_marker
+  line.marker is none
     and not line.kinds.has(:solution)
     and every kind in without { not line.kinds.has(kind) }
 }

@@ -1,0 +1,73 @@
+import ./samples { Sample, Spelling, code, mistake_in, prose }
+
+const starter = "# BEGIN STARTER\n# y = ____\n# END STARTER"
+const solution = "# BEGIN SOLUTION\ny = 42\n# END SOLUTION"
+
+test "a starter is spelled as freely as a hint" (spelling: Spelling) {
+  marked = "{spelling.write(:begin(:starter))}\n{spelling.write(:end(:starter))}"
+  cell = each(prose(marked), prose("", [spelling.noun("starter")]))
+  expect mistake_in([cell, code(solution)]) == "none"
+  expect mistake_in([cell]).ends_with("this starter has no solution after it")
+}
+
+test "empty lines, hints and markers may come between a starter and its solution" {
+  between = each("", " \t\u{a0}", "# BEGIN HINT\nx\n# END HINT", "# BEGIN OPTIONAL\n# END OPTIONAL")
+  expect mistake_in([code("{starter}\n{between}\n{solution}")]) == "none"
+  expect mistake_in([code(starter), code(between), prose("x", ["hint"]), code("y", ["solution"])])
+    == "none"
+}
+
+test "a starter inside a solution is refused" {
+  (cells, place): (List<Sample>, Str) = each(
+    ([code("# BEGIN SOLUTION\n{starter}\ny = 42\n# END SOLUTION")], "cell 1, line 2"),
+    ([code(starter, ["solution"])], "cell 1, line 1"),
+    ([code("# y", ["starter", "solution"])], "cell 1"),
+    ([code("# BEGIN SOLUTION"), code("# y", ["starter"]), code("# END SOLUTION")], "cell 2"),
+  )
+  expect mistake_in(cells + [code(solution)]) == "{place}: this starter is inside a solution"
+}
+
+test "a starter that spans cells is refused" {
+  expect mistake_in([
+    code("x\n# BEGIN STARTER{each("", "\n# y")}"),
+    code("# END STARTER\n{solution}"),
+  ]) == "cell 1, line 2: this starter has to end in its cell"
+}
+
+test "a starter that holds another marker is refused" {
+  inner = each(solution, "# BEGIN HINT\n# END HINT", "# BEGIN OPTIONAL\n# END OPTIONAL")
+  cell = each(code("# BEGIN STARTER\n{inner}\n# END STARTER"), code("# y\n{inner}", ["starter"]))
+  expect mistake_in([cell, code(solution)]) == "cell 1, line 2: a starter can't hold another marker"
+}
+
+expect mistake_in([code(starter, ["starter"]), code(solution)])
+  == "cell 1, line 1: a starter can't hold another marker"
+
+test "a starter with no solution after it is refused" {
+  expect mistake_in([code("{solution}\n{starter}\n")])
+    == "cell 1, line 4: this starter has no solution after it"
+  expect mistake_in([code(solution), code("# y", ["starter"])])
+    == "cell 2: this starter has no solution after it"
+}
+
+test "a starter with other text before its solution is refused" {
+  (cells, place): (List<Sample>, Str) = each(
+    ([code("{starter}\ny = 42")], "cell 1, line 4"),
+    ([code(starter), prose("\nNow:")], "cell 2, line 2"),
+    ([code(starter), code("# why", ["optional"])], "cell 2, line 1"),
+  )
+  expect mistake_in(cells + [code("z = 7", ["solution"])])
+    == "cell 1, line 1: only empty lines and hints may come between this starter and its solution, "
+      + "but {place} isn't marked as a hint or a solution"
+}
+
+test "a second starter for one solution is refused" {
+  (cells, second, first): (List<Sample>, Str, Str) = each(
+    ([code("{starter}\n{starter}")], "cell 1, line 4", "cell 1, line 1"),
+    ([code("# BEGIN STARTER\n{starter}\n# END STARTER")], "cell 1, line 2", "cell 1, line 1"),
+    ([code(starter), code(starter, ["hint"])], "cell 2, line 1", "cell 1, line 1"),
+    ([code("# a", ["starter"]), code("# b", ["starter"])], "cell 2", "cell 1"),
+  )
+  expect mistake_in(cells + [code(solution)])
+    == "{second}: this starter is for the same solution as the one at {first}"
+}
