@@ -207,6 +207,39 @@ test "a solution in a section that's left out gets no blank" {
   expect outline(cells, :learner([:optional])) == ["c2: a"]
 }
 
+test "a starter takes the place of the next solution's blank, even if it's empty" {
+  (starter, given) = each(
+    (prose("a\n<!-- BEGIN STARTER -->\n# b\n<!-- END STARTER -->"), "c1: a\n# b"),
+    (prose("# b", ["starter"]), "c1: # b"),
+    (code("a\n# BEGIN STARTER\n# END STARTER"), "c1: a"),
+    (code("", ["starter"]), "c1: "),
+  )
+  cells = [starter, code("# BEGIN SOLUTION"), code("# END SOLUTION"), code("secret", ["solution"])]
+  expect outline(cells, learner) == [given, "c4: ...  # YOUR CODE HERE"]
+}
+
+test "a solution whose starter is left out gets its blank" {
+  kind = each(Kind.hint, :optional)
+  marked = "# BEGIN {kind.name}\n# BEGIN STARTER\na\n# END STARTER\n# END {kind.name}"
+  cells = [each(prose(marked), prose("a", ["starter", kind.name])), code("secret", ["solution"])]
+  expect outline(cells, learner) == ["c1: a"]
+  expect outline(cells, :learner([kind])) == ["c2: ...  # YOUR CODE HERE"]
+}
+
+test "a starter whose solution is left out doesn't pass to the next one" {
+  cells = [prose("a", ["starter"]), code("b", ["solution", "optional"]), code("c", ["solution"])]
+  expect outline(cells, :learner([:optional])) == ["c1: a", "c3: ...  # YOUR CODE HERE"]
+}
+
+test "a cell that held a starter loses its outputs, but not its metadata" {
+  (source, tag) = each(("# a", "starter"), ("a\n# BEGIN STARTER\n# END STARTER", "slow"))
+  cells = [code(source, [tag, "keep-output"], `{"scrolled":true}`), code("b", ["solution"])]
+  text = formatted(cells, learner)
+  expect not text.contains("output of") and text.contains(`"execution_count": null`)
+  expect text.contains(`"scrolled": true`)
+  expect formatted(cells, :instructor) == notebook.parse(samples.notebook_json(cells)).format()
+}
+
 test "a blank is a comment in the cell's language" {
   solution = "// BEGIN SOLUTION\n// END SOLUTION"
   expect learner_code(solution, `{"kernelspec":{"language":"C++17"}}`) == "// YOUR CODE HERE"

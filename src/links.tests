@@ -165,3 +165,11 @@ test "a form's field isn't taken for a link's target" {
   found = repaired([prose("[a](#answer) <input name=answer>"), prose("# Answer", ["solution"])])
   expect found.size == 2 and found[0] == "a <input name=answer>"
 }
+
+test "a starter's headings and links count like any others" {
+  starter = prose("# Result\n[a](#Result) [b](#result-1)", ["starter"])
+  expect repaired([starter, prose("# Result", ["solution"])]) == [
+    "# Result\n[a](#Result) b",
+    "cell 1, line 2: the link to #result-1 leads to a removed section, so it's now plain text",
+  ]
+}

@@ -33,9 +33,9 @@ pub fn select(cells: [LabeledCell], audience: Audience) -> List<Selected> {
     may_remove(cells[index], audience) or any cell in result { cell.index == index }
   }
 
-  var selected = List<Selected>(), owes_blank = false
+  var selected = List<Selected>(), progress = Progress {}
   for index, cell in cells {
-    fates = decide_fates(cell, audience, edit owes_blank)
+    fates = decide_fates(cell, audience, edit progress)
     if fates.has(:blank) or not is_emptied(cell, audience) {
       selected.push(Selected {
         index,
@@ -49,17 +49,25 @@ pub fn select(cells: [LabeledCell], audience: Audience) -> List<Selected> {
   selected
 }
 
-// Each solution gets one blank, in its first code cell. It may have begun in an earlier cell, so
-// `owes_blank` says whether the latest solution is still waiting for its blank.
-fn decide_fates(cell: LabeledCell, audience: Audience, edit owes_blank: Bool) -> List<Fate> {
+// Solutions are numbered from 1. `begun` is the latest to have begun, and `served` the latest that
+// learners have been given something for. A starter serves one that's yet to begin.
+data Progress { begun: Int = 0, served: Int = 0 }
+
+// A solution with no starter gets one blank, in its first code cell, which may not be its first.
+fn decide_fates(cell: LabeledCell, audience: Audience, edit progress: Progress) -> List<Fate> {
   var fates = List<Fate>()
   for line in cell.lines {
-    if line.starts_solution { owes_blank = true }
+    if line.starts_solution { progress.begun += 1 }
+    if line.kinds.has(:starter) and not audience.withholds(line) {
+      progress.served = progress.begun + 1
+    }
+
+    is_owed = progress.served < progress.begun
     if audience.sees(line) {
       fates.push(:shown)
-    } else if owes_blank and cell.original.cell_type == :code and audience.has_to_write(line) {
+    } else if is_owed and cell.original.cell_type == :code and audience.has_to_write(line) {
       fates.push(:blank)
-      owes_blank = false
+      progress.served = progress.begun
     } else {
       fates.push(:hidden)
     }
@@ -94,7 +102,8 @@ fn Audience.sees_outputs(self, cell: LabeledCell) -> Bool {
 
   match self {
     :instructor => true
-    :learner(_) => asks_to_keep_outputs(cell) and not cell.lines.any(line => @withholds(line))
+    :learner(_) => asks_to_keep_outputs(cell)
+      and not cell.lines.any(line => @withholds(line) or line.kinds.has(:starter))
   }
 }
 
@@ -123,7 +132,9 @@ spec fn is_for(audience: Audience, line: Line) -> Bool {
 spec fn has_outputs_for(audience: Audience, source: LabeledCell) -> Bool {
   :learner(without) = audience else return true
   source.original.tags.has("keep-output") and every line in source.lines {
-    not line.kinds.has(:solution) and every kind in without { not line.kinds.has(kind) }
+    not line.kinds.has(:solution)
+      and not line.kinds.has(:starter)
+      and every kind in without { not line.kinds.has(kind) }
   }
 }
 
