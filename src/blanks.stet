@@ -4,17 +4,17 @@ import ./lesson { LabeledCell, Line }
 import ./selection { Fate }
 
 // Python's blank is a statement, so that a function whose whole body is a solution still parses.
-pub table Style | comment: Str | blank: Str {
-  python        | "#"          | "...  # YOUR CODE HERE"
-  hash          | "#"          | "# YOUR CODE HERE"
-  slashes       | "//"         | "// YOUR CODE HERE"
-  nesting       | "//"         | "// YOUR CODE HERE"  // Like slashes, but /* */ comments nest.
-  dashes        | "--"         | "-- YOUR CODE HERE"
-  percent       | "%"          | "% YOUR CODE HERE"
-  semicolons    | ";"          | ";; YOUR CODE HERE"
-  exclamation   | "!"          | "! YOUR CODE HERE"
-  parentheses   | "(*"         | "(* YOUR CODE HERE *)"
-  markup        | "<!--"       | "<!-- YOUR CODE HERE -->"
+pub table Style | comment: Str | closing: Str | blank: Str {
+  python        | "#"          | ""           | "...  # YOUR CODE HERE"
+  hash          | "#"          | ""           | "# YOUR CODE HERE"
+  slashes       | "//"         | ""           | "// YOUR CODE HERE"
+  nesting       | "//"         | ""           | "// YOUR CODE HERE"  // Like slashes, but /* */ comments nest.
+  dashes        | "--"         | ""           | "-- YOUR CODE HERE"
+  percent       | "%"          | ""           | "% YOUR CODE HERE"
+  semicolons    | ";"          | ""           | ";; YOUR CODE HERE"
+  exclamation   | "!"          | ""           | "! YOUR CODE HERE"
+  parentheses   | "(*"         | "*)"         | "(* YOUR CODE HERE *)"
+  markup        | "<!--"       | "-->"        | "<!-- YOUR CODE HERE -->"
 }
 
 // A name may end in a version, as python3 and C++17 do.
@@ -37,21 +37,32 @@ fn style_of(language: Str) -> Style? {
 
 const version_chars = ascii_set("0123456789.")
 
-// A cell magic such as %%sql overrides the notebook's language.
-pub fn cell_style(lines: [Line], fates: [Fate], notebook_language: Str?) -> Style {
-  magic_style(lines, fates) else style_of(notebook_language else "python") else :hash
-}
-
 // A magic only counts if it's the first thing in the cell that the learner gets.
-fn magic_style(lines: [Line], fates: [Fate]) -> Style? {
+pub fn cell_style(cell: LabeledCell, fates: [Fate], notebook_language: Str?) -> Style {
   for at, fate in fates {
-    if fate == :blank { return none }
-    if fate == :shown and lines[at].text.words().first() is some(word) {
-      return style_of(try word.strip_prefix("%%"))
+    if fate == :blank { break }
+    if selection.text_of(cell, at, fate) is some(text) and not text.trim().is_empty() {
+      return style_below(text, notebook_language)
     }
   }
 
-  none
+  style_below("", notebook_language)
+}
+
+// The style of a cell from which nothing but markers has been removed.
+pub fn written_style(lines: [Line], notebook_language: Str?) -> Style {
+  first = lines.first_where(line => line.marker is none and not line.text.is_blank())
+  style_below(first?.text else "", notebook_language)
+}
+
+// A cell magic such as %%sql overrides the notebook's language.
+fn style_below(first_line: Str, notebook_language: Str?) -> Style {
+  magic_style(first_line) else style_of(notebook_language else "python") else :hash
+}
+
+fn magic_style(line: Str) -> Style? {
+  word = try line.words().first()
+  style_of(try word.strip_prefix("%%"))
 }
 
 // For each of a cell's lines, whether it's a line of code.
@@ -88,7 +99,7 @@ fn looks_like_code(line: Line, style: Style) -> Bool {
     and not (line.text.is_blank() or line.text.trim_start().starts_with(style.comment))
 }
 
-fn indentation(text: Str) -> Str {
+pub fn indentation(text: Str) -> Str {
   claim every byte in result.bytes { byte.is_space() }
 
   text[..text.size - text.trim_start().size]

@@ -7,6 +7,7 @@ import ./lesson { LabeledCell, Lesson, Line }
 import ./links
 import ./notebook { Cell, Notebook }
 import ./selection { Audience, Fate, Selected }
+import ./starters
 
 pub data Edition { notebook: Notebook, reports: List<links.Report> }
 
@@ -54,7 +55,7 @@ pub fn build(source: Lesson, audience: Audience, file_name: Str = "") -> Edition
   var built = Notebook { cells: cells.map(traced => traced.cell), members: source.members }
   if audience is :learner(_) { remove_leftovers(edit built) }
   prove every at, choice in chosen {
-    has_chosen_lines(drafts[at].cell.lines, source.cells[choice.index].lines, choice.fates)
+    has_chosen_lines(drafts[at].cell.lines, source.cells[choice.index], choice.fates)
       and (built.cells[at].lines == drafts[at].cell.lines or links.has_links(drafts[at].cell))
   }
 
@@ -66,21 +67,23 @@ fn build_cell(source: LabeledCell, choice: Selected, language: Str?) -> TracedCe
 
   // It has each line that was chosen, in order, and no other.
   claim result.origins == kept_lines(choice.fates)
-  claim has_chosen_lines(result.cell.lines, source.lines, choice.fates)
+  claim has_chosen_lines(result.cell.lines, source, choice.fates)
   claim has_chosen_members(result.cell, source.original, choice)
 
-  style = blanks.cell_style(source.lines, choice.fates, language)
+  style = blanks.cell_style(source, choice.fates, language)
   is_code: List<Bool> = if choice.fates.has(:blank) { blanks.code_lines(source, style) } else { [] }
   var lines = List<Text>(), origins = List<Size>()
   for at, fate in choice.fates {
     invariant origins == range_list(0, at).filter(line => choice.fates.get(line) != :hidden)
     invariant lines.size == origins.size
     invariant every done, origin in origins {
-      origin < at and stands_for(lines[done], source.lines[origin], choice.fates[origin])
+      origin < at
+        and stands_for(lines[done], source.lines[origin], choice.fates[origin], source.style)
     }
 
     match fate {
       :shown => lines.push(source.lines[at].text)
+      :uncommented => lines.push(starters.uncomment(source.lines[at].text, source.style))
       :blank => lines.push(blanks.blank(source.lines[at..], is_code[at..], style))
       :hidden => continue
     }
@@ -112,7 +115,7 @@ fn remove_leftovers(edit built: Notebook) {
 // Only in Markdown that has links can the lines differ from those that were chosen.
 spec fn is_built_from(cell: Cell, source: LabeledCell, choice: Selected) -> Bool {
   has_chosen_members(cell, source.original, choice) and any draft: Cell {
-    has_chosen_lines(draft.lines, source.lines, choice.fates)
+    has_chosen_lines(draft.lines, source, choice.fates)
       and draft.cell_type == cell.cell_type
       and (cell.lines == draft.lines or links.has_links(draft))
   }
@@ -132,16 +135,18 @@ spec fn kept_lines(fates: [Fate]) -> [Int] {
   range_list(0, fates.size).filter(line => fates.get(line) != :hidden)
 }
 
-spec fn has_chosen_lines(lines: [Text], source: [Line], fates: [Fate]) -> Bool {
+spec fn has_chosen_lines(lines: [Text], source: LabeledCell, fates: [Fate]) -> Bool {
   kept = kept_lines(fates)
-  fates.size == source.size and lines.size == kept.size and every at, origin in kept {
-    0 <= origin < source.size and stands_for(lines[at], source[origin], fates[origin])
+  fates.size == source.lines.size and lines.size == kept.size and every at, origin in kept {
+    0 <= origin < fates.size
+      and stands_for(lines[at], source.lines[origin], fates[origin], source.style)
   }
 }
 
-spec fn stands_for(text: Str, line: Line, fate: Fate) -> Bool {
+spec fn stands_for(text: Str, line: Line, fate: Fate, style: blanks.Style) -> Bool {
   match fate {
     :shown => text == line.text
+    :uncommented => text == starters.uncomment(line.text, style)
     :blank => blanks.is_a_blank(text)
     :hidden => false
   }

@@ -240,6 +240,26 @@ test "a cell that held a starter loses its outputs, but not its metadata" {
   expect formatted(cells, :instructor) == notebook.parse(samples.notebook_json(cells)).format()
 }
 
+test "a starter is commented out in the language of its cell as it was written" {
+  solution = "# BEGIN SOLUTION\n# END SOLUTION"
+  expect learner_code_in("c", "# BEGIN STARTER\n // a\n# END STARTER\n{solution}") == " a"
+
+  cell = code("# BEGIN HINT\n%%sql\n# END HINT\n# BEGIN STARTER\n-- a\n# END STARTER\n{solution}")
+  expect outline([cell], learner) == ["c1: %%sql\na"]
+  expect outline([cell], :learner([:hint])) == ["c1: a"]
+}
+
+test "a starter's magic sets the language of a later blank, but not of a later starter" {
+  solution = "# BEGIN SOLUTION\n# END SOLUTION"
+  exercises = ["%%sql", "a"].map(line => "# BEGIN STARTER\n# {line}\n# END STARTER\n{solution}\n")
+  expect learner_code(exercises.join("") + solution) == "%%sql\na\n-- YOUR CODE HERE"
+}
+
+test "a cell is removed if its starter comes to nothing but white space" {
+  cells = [code("# BEGIN STARTER\n#\n# END STARTER"), code("secret", ["solution"])]
+  expect outline(cells, learner) == []
+}
+
 test "a blank is a comment in the cell's language" {
   solution = "// BEGIN SOLUTION\n// END SOLUTION"
   expect learner_code(solution, `{"kernelspec":{"language":"C++17"}}`) == "// YOUR CODE HERE"

@@ -1,5 +1,6 @@
 // A notebook whose markers are in order, with every line labeled by the tags and regions it's in.
 import json
+import ./blanks { Style }
 import ./markers { Kind, Marker }
 import ./notebook { Cell, Notebook }
 import ./regions
@@ -32,7 +33,8 @@ pub data Line {
   starts_solution: Bool,  // Nested solutions count as part of the outermost one.
 }
 
-pub data LabeledCell { original: Cell, lines: List<Line> }
+// `style` is that of the cell as it was written, which may not be that of the learner's.
+pub data LabeledCell { original: Cell, lines: List<Line>, style: Style }
 
 pub fn LabeledCell.is_tagged(self, kind: Kind) -> Bool {
   @original.tags.any(tag => markers.kind_named(tag) == kind)
@@ -43,20 +45,21 @@ pub type Lesson { pub readonly cells: List<LabeledCell>, pub readonly members: j
 
 pub fn Lesson.new(take source: Notebook) -> Lesson {
   spec given = old source.cells
+  spec language = notebook.language(old source.members)
   claim if succeeds { regions.depths returned _ }
 
   // A notebook is refused just if it can't be labeled, or a starter breaks the rules.
-  claim succeeds == (label(given) returns labeled and starters.are_sound(labeled))
+  claim succeeds == (label(given, language) returns labeled and starters.are_sound(labeled))
   claim if succeeds {
     are_labeled(result.cells, given) and starters.are_sound(result.cells)
   }
 
-  cells = label(take source.cells)
+  cells = label(take source.cells, notebook.language(source.members))
   starters.check(cells)
   Lesson { cells, members: source.members }
 }
 
-fn label(take cells: List<Cell>) -> List<LabeledCell> {
+fn label(take cells: List<Cell>, language: Str?) -> List<LabeledCell> {
   spec given = old cells
 
   // It fails just if a tag or a marker is malformed, or the markers don't pair up.
@@ -65,7 +68,7 @@ fn label(take cells: List<Cell>) -> List<LabeledCell> {
 
   found = read_markers(cells)
   depths = regions.depths(found) catch mismatch { fail mismatched(mismatch, line_places(cells)) }
-  label_cells(cells, found, depths)
+  label_cells(cells, found, depths, language)
 }
 
 fn read_markers(cells: [Cell]) -> List<Marker?> {
@@ -101,6 +104,7 @@ fn label_cells(
   take given: List<Cell>,
   found: [Marker?],
   depths: [regions.Depths],
+  language: Str?,
 ) -> List<LabeledCell> {
   proved require found == markers_in(given) and depths.size == found.size
   proved require every at in 0..found.size { regions.is_depth_at(depths[at], found, at) }
@@ -132,7 +136,8 @@ fn label_cells(
     }
 
     lines = label_lines(cell, found[start..end], depths[start..end])
-    cells.push(LabeledCell { original: cell, lines })
+    style = blanks.written_style(lines, language)
+    cells.push(LabeledCell { original: cell, lines, style })
     start = end
   }
 

@@ -142,6 +142,100 @@ test "a blank in C is indented like the code below an opening comment" with scen
   })
 }
 
+test "learners get a starter for one solution, and a blank for the next" with scenarios {
+  with_tool(() => {
+    source = """
+      def total(v):
+          # BEGIN STARTER
+          # # Add them up.
+          # t = ____
+
+          # for x in v:
+          #     t += ____
+          #return t
+          # END STARTER
+          # BEGIN HINT
+          # Start from nothing.
+          # END HINT
+          # BEGIN SOLUTION
+          return sum(v)
+          # END SOLUTION
+
+      def mean(v):
+          # BEGIN SOLUTION
+          return total(v) / len(v)
+          # END SOLUTION
+      """
+    given = """
+      def total(v):
+          # Add them up.
+          t = ____
+
+          for x in v:
+              t += ____
+          return t
+          # Start from nothing.
+
+      def mean(v):
+          ...  # YOUR CODE HERE
+      """
+    write_file("x", notebook_json([code(source)]))
+    expect run_command("x") == CommandResult { stdout: samples.printed([code(given)]) }
+  })
+}
+
+test "a starter's cell can be linked to, and its solution's can't" with scenarios {
+  with_tool(() => {
+    tags: List<Text> = ["Starter", "keep-output"]
+    hint = prose("Use COUNT.", ["hint"])
+    write_file("x", notebook_json([
+      prose("Write [the query](#cell-id=c2), then see [mine](#cell-id=c4)."),
+      code("# %%sql\n# SELECT ____ FROM birds", tags, `{"scrolled":true}`),
+      hint,
+      code("%%sql\nSELECT COUNT(*) FROM birds", ["solution"]),
+    ]))
+    result = run_command("x")
+    expect result.exit_code == 0 and result.stderr.contains("#cell-id=c4 leads to a removed")
+    expect result.stdout == samples.printed([
+      prose("Write [the query](#cell-id=c2), then see mine."),
+      code("%%sql\nSELECT ____ FROM birds", tags, `{"scrolled":true}`),
+      hint,
+    ])
+  })
+}
+
+test "a starter in a hint goes with the hints" with scenarios {
+  with_tool(() => {
+    in_cpp = `{"kernelspec":{"language":"C++17"}}`
+    hint = "    // BEGIN HINT\n    // BEGIN STARTER\n    // return ____;\n    // END STARTER\n    // END HINT"
+    solution = "    // BEGIN SOLUTION\n    return 1;\n    // END SOLUTION"
+    starter = "// BEGIN STARTER\n// #include <____>\n// END STARTER"
+    cells = [
+      code("int f() \{\n{hint}\n{solution}\n}"),
+      code("{starter}\n// BEGIN SOLUTION\n#include <cmath>\n// END SOLUTION"),
+    ]
+    write_file("x", notebook_json(cells, in_cpp))
+    given = [code("int f() \{\n    // YOUR CODE HERE\n}"), code("#include <____>")]
+    expect run_command("x --without hints")
+      == CommandResult { stdout: samples.printed(given, in_cpp) }
+  })
+}
+
+test "a bad starter refuses the notebook, whichever edition is asked for" with scenarios {
+  with_tool(() => {
+    opening = "# BEGIN STARTER\n# y = ____"
+    (cells, line): (List<samples.Sample>, Int) = each(
+      ([code("{opening}\n# END STARTER\ny = 42"), code("z = 7", ["solution"])], 1),
+      ([code("{opening}\nprint(y)\n# END STARTER\n# BEGIN SOLUTION\ny = 42\n# END SOLUTION")], 3),
+      ([code("# BEGIN SOLUTION\n{opening}\n# END STARTER\ny = 42\n# END SOLUTION")], 2),
+    )
+    write_file("x", notebook_json(cells))
+    result = run_command(each("x", "x --for instructor", "x --out o"))
+    expect result.exit_code == 1 and result.stdout == "" and read_file("o/instructor/x") is none
+    expect result.stderr.starts_with("nbsplit: x: cell 1, line {line}: ")
+  })
+}
+
 test "a link to a removed section is reported, and the edition is still made" with scenarios {
   with_tool(() => {
     write_file("x", notebook_json([prose("[a](#Key)"), prose("# Key", ["solution"])]))

@@ -48,7 +48,10 @@ spec fn is_safe_copy(cell: Cell, given: [Cell], index: Int) -> Bool {
 spec fn is_unmarked_line(text: Str, given: [Cell], index: Int) -> Bool {
   original = given.get(index) else return false
   any at, line in original.lines {
-    line == text and not lesson.is_marked(given, index, at, :solution)
+    not lesson.is_marked(given, index, at, :solution)
+      and (text == line
+        or (lesson.is_marked(given, index, at, :starter)
+          and any style: blanks.Style { text == starters.uncomment(line, style) }))
   }
 }
 
@@ -83,6 +86,8 @@ proof fn chosen_cell_is_safe(cell: Cell, given: [Cell], labeled: LabeledCell, ch
   claim is_safe_copy(cell, given, choice.index)
 
   prove every at, line in labeled.lines {
-    if choice.fates[at] == :shown { is_unmarked_line(line.text, given, choice.index) }
+    if choice.fates[at] is :shown | :uncommented {
+      is_unmarked_line(line.text, given, choice.index)
+    }
   }
 }

@@ -1,11 +1,21 @@
 // Decides which cells, lines, outputs and metadata an audience gets.
 import ./lesson { LabeledCell, Line }
 import ./markers { Kind }
+import ./starters
 
 pub type Audience = instructor | learner(without: List<Kind>)
 
 // What becomes of a line. A blank takes the place of a hidden line.
-pub type Fate = shown | hidden | blank
+pub type Fate = shown | uncommented | hidden | blank
+
+// What the audience gets of a line's own text.
+pub fn text_of(cell: LabeledCell, at: Size, fate: Fate) -> Text? {
+  match fate {
+    :shown => cell.lines[at].text
+    :uncommented => starters.uncomment(cell.lines[at].text, cell.style)
+    :hidden | :blank => none
+  }
+}
 
 // A cell that remains. `index` is its position in the lesson, and each of its lines has a fate.
 pub data Selected { index: Size, fates: List<Fate>, keeps_outputs: Bool, keeps_metadata: Bool }
@@ -36,7 +46,7 @@ pub fn select(cells: [LabeledCell], audience: Audience) -> List<Selected> {
   var selected = List<Selected>(), progress = Progress {}
   for index, cell in cells {
     fates = decide_fates(cell, audience, edit progress)
-    if fates.has(:blank) or not is_emptied(cell, audience) {
+    if not is_emptied(cell, fates) {
       selected.push(Selected {
         index,
         fates,
@@ -64,7 +74,7 @@ fn decide_fates(cell: LabeledCell, audience: Audience, edit progress: Progress) 
 
     is_owed = progress.served < progress.begun
     if audience.sees(line) {
-      fates.push(:shown)
+      fates.push(if audience.uncomments(cell, line) { :uncommented } else { :shown })
     } else if is_owed and cell.original.cell_type == :code and audience.has_to_write(line) {
       fates.push(:blank)
       progress.served = progress.begun
@@ -92,6 +102,10 @@ fn Audience.sees(self, line: Line) -> Bool {
   }
 }
 
+fn Audience.uncomments(self, cell: LabeledCell, line: Line) -> Bool {
+  self is :learner(_) and cell.original.cell_type == :code and line.kinds.has(:starter)
+}
+
 fn Audience.withholds(self, line: Line) -> Bool {
   self is :learner(without) and line.kinds.any(kind => kind == :solution or without.has(kind))
 }
@@ -115,9 +129,13 @@ fn Audience.sees_metadata(self, cell: LabeledCell) -> Bool {
 
 fn asks_to_keep_outputs(cell: LabeledCell) -> Bool { cell.original.tags.has(keep_output_tag) }
 
-fn is_emptied(cell: LabeledCell, audience: Audience) -> Bool {
-  cell.lines.any(line => not audience.sees(line))
-    and cell.lines.all(line => not audience.sees(line) or line.text.is_blank())
+fn is_emptied(cell: LabeledCell, fates: [Fate]) -> Bool {
+  for at, fate in fates {
+    is_empty = fate == :hidden or (text_of(cell, at, fate) is some(text) and text.is_blank())
+    if not is_empty { return false }
+  }
+
+  fates.has(:hidden)
 }
 
 // The claims' own wording of the rules, which shares nothing with the code above.
@@ -151,8 +169,15 @@ spec fn follows_rules(cell: Selected, source: LabeledCell, audience: Audience) -
     and cell.keeps_outputs == has_outputs_for(audience, source)
     and cell.keeps_metadata == has_metadata_for(audience, source)
     and every at in 0..source.lines.size {
-      (cell.fates[at] == :shown) == is_for(audience, source.lines[at])
+      line = source.lines[at]
+      (cell.fates[at] is :shown | :uncommented) == is_for(audience, line)
+        and (cell.fates[at] == :uncommented)
+          == (is_for(audience, line) and is_starter_code(audience, source, line))
     }
+}
+
+spec fn is_starter_code(audience: Audience, source: LabeledCell, line: Line) -> Bool {
+  audience is not :instructor and source.original.cell_type == :code and line.kinds.has(:starter)
 }
 
 pub spec fn hides_solutions(cell: Selected, source: LabeledCell) -> Bool {
@@ -160,7 +185,7 @@ pub spec fn hides_solutions(cell: Selected, source: LabeledCell) -> Bool {
     and cell.keeps_metadata == has_no_solution(source)
     and every at in 0..source.lines.size {
       if source.lines[at].kinds.has(:solution) {
-        cell.fates[at] != :shown and not cell.keeps_outputs
+        cell.fates[at] is not (:shown | :uncommented) and not cell.keeps_outputs
       }
     }
 }
@@ -175,6 +200,12 @@ spec fn blanks_only_solutions(cell: Selected, source: LabeledCell) -> Bool {
 
 spec fn may_remove(source: LabeledCell, audience: Audience) -> Bool {
   (any line in source.lines { not is_for(audience, line) }) and every line in source.lines {
-    if is_for(audience, line) { line.text.is_blank() }
+    if is_for(audience, line) {
+      if is_starter_code(audience, source, line) {
+        starters.uncomment(line.text, source.style).is_blank()
+      } else {
+        line.text.is_blank()
+      }
+    }
   }
 }

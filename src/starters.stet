@@ -1,4 +1,5 @@
-// Checks that each starter is in one piece, and has a solution of its own after it.
+// Checks that each starter is in one piece and has a solution of its own, and uncomments its code.
+import ./blanks { Style }
 import ./lesson { LabeledCell, Line, Mistake, MistakePlace, Place }
 
 pub fn check(cells: [LabeledCell]) {
@@ -26,7 +27,35 @@ fn check_lines(cell: LabeledCell, index: Size) {
     if at == cell.lines.size - 1 and not is_tagged and line.marker != :end(:starter) {
       fail Mistake { place: start_of(cell, place), message: "this starter has to end in its cell" }
     }
+
+    is_code = cell.original.cell_type == :code and line.marker is none
+    if is_code and not is_commented_out(line.text, cell.style) {
+      fail Mistake {
+        place: :line(place),
+        message: "this line of a starter has to be commented out with {cell.style.comment}",
+      }
+    }
   }
+}
+
+fn is_commented_out(text: Str, style: Style) -> Bool {
+  text.is_blank() or text.trim_start().starts_with(style.comment)
+}
+
+pub fn uncomment(text: Str, style: Style) -> Text {
+  if text.is_blank() { return text }
+
+  // One semicolon makes a comment, but a blank has two, as is usual.
+  comment = text.trim_start()
+  sign = if style == :semicolons and comment.starts_with(";;") { ";;" } else { style.comment }
+  blanks.indentation(text) + without_closing(comment.trim_prefix(sign).trim_prefix(" "), style)
+}
+
+fn without_closing(text: Str, style: Style) -> Text {
+  if style.closing.is_empty() { return text }
+  trimmed = text.trim_end()
+  inside = trimmed.strip_suffix(style.closing) else return text
+  inside.trim_suffix(" ") + text[trimmed.size..]
 }
 
 // Finds the tag or the BEGIN marker of the starter that a line is in.
@@ -108,7 +137,10 @@ pub spec fn are_sound(cells: [LabeledCell]) -> Bool {
 spec fn has_sound_lines(cell: LabeledCell) -> Bool {
   every at, line in cell.lines {
     if line.kinds.has(:starter) {
-      not line.kinds.has(:solution)
+      (cell.original.cell_type != :code
+          or line.marker is not none
+          or is_commented_out(line.text, cell.style))
+        and not line.kinds.has(:solution)
         and if cell.is_tagged(:starter) {
           line.marker is none
         } else {

@@ -71,3 +71,40 @@ test "a second starter for one solution is refused" {
   expect mistake_in(cells + [code(solution)])
     == "{second}: this starter is for the same solution as the one at {first}"
 }
+
+test "a starter's line of code that isn't commented out is refused" {
+  (cell, sign) = each(
+    (code("# BEGIN STARTER\n# y = ____\nprint(y)  # a\n# END STARTER"), "#"),
+    (code("# a\n\n// b", ["starter"]), "#"),
+    (code("%%sql\n# BEGIN STARTER\n# a\n# END STARTER", ["hint"]), "--"),
+  )
+  expect mistake_in([cell, code(solution)])
+    == "cell 1, line 3: this line of a starter has to be commented out with {sign}"
+}
+
+test "a line loses one sign, and at most one space beside it" {
+  (style, written, given) = each(
+    (Style.python, "\t#  a # b ", "\t a # b "),
+    (:python, "# # why", "# why"),
+    (:python, "## why", "# why"),
+    (:python, "  #\ta", "  \ta"),
+    (:python, "  #", "  "),
+    (:python, " \u{a0}", " \u{a0}"),
+    (:slashes, "/// a", "/ a"),
+    (:semicolons, ";; (a)", "(a)"),
+    (:semicolons, "; (a)", "(a)"),
+    (:semicolons, ";; ;; why", ";; why"),
+    (:parentheses, "(* (* why *) *)", "(* why *)"),
+    (:markup, " <!--  <p>  --> ", "  <p>  "),
+    (:markup, "<!--<p>-->", "<p>"),
+    (:markup, "<!-- -->", ""),
+    (:markup, "<!-- <p> ", "<p> "),
+  )
+  expect is_commented_out(written, style) and uncomment(written, style) == given
+}
+
+test "any line that's commented out like a blank comes back" (style: Style, text: Text) {
+  indent = each("", " \t")
+  written = indent + style.blank.trim_prefix("...  ").replace("YOUR CODE HERE", text)
+  expect is_commented_out(written, style) and uncomment(written, style) == indent + text
+}
