@@ -1,4 +1,5 @@
-// Words the line that stands in for a solution, in the language of its cell.
+// Words the line that stands in for a solution, in the language of its cell or its code fence.
+import ./blocks
 import ./comments
 import ./lesson { LabeledCell, Line }
 import ./selection { Fate }
@@ -38,7 +39,7 @@ fn style_of(language: Str) -> Style? {
 const version_chars = ascii_set("0123456789.")
 
 // A magic only counts if it's the first thing in the cell that the learner gets.
-pub fn cell_style(cell: LabeledCell, fates: [Fate], notebook_language: Str?) -> Style {
+fn cell_style(cell: LabeledCell, fates: [Fate], notebook_language: Str?) -> Style {
   for at, fate in fates {
     if fate == :blank { break }
     if selection.text_of(cell, at, fate) is some(text) and not text.trim().is_empty() {
@@ -65,34 +66,71 @@ fn magic_style(line: Str) -> Style? {
   style_of(try word.strip_prefix("%%"))
 }
 
-// For each of a cell's lines, whether it's a line of code.
-pub fn code_lines(cell: LabeledCell, style: Style) -> List<Bool> {
-  claim result.size == cell.lines.size
+// A fence may name its language as in "sql", "{r, echo=FALSE}" or "rust,ignore".
+fn fence_style(info: Str, notebook_language: Str?) -> Style {
+  name = info.split_in(name_stops).first_where(piece => not piece.is_empty())
+    else return style_below("", notebook_language)
+  style_of(full_name(name.lower_ascii().trim_prefix("."))) else :hash
+}
 
-  is_comment = if style is :slashes | :nesting {
-    comments.comment_lines(cell.original.lines, can_nest: style == :nesting)
-  } else {
-    List.filled(cell.lines.size, false)
+const name_stops = ascii_set(" \t\{},:")
+
+fn full_name(name: Str) -> Str {
+  match name {
+    "py" => "python"
+    "ts" => "typescript"
+    "rs" => "rust"
+    "cs" => "csharp"
+    "kt" => "kotlin"
+    "hs" => "haskell"
+    "tex" => "latex"
+    else => name
+  }
+}
+
+// The language of a line, and whether it's a line of code.
+pub data Reading { style: Style, is_code: Bool }
+
+// In Markdown, each fence is read by itself, and nothing else is code.
+pub fn read_cell(cell: LabeledCell, fates: [Fate], notebook_language: Str?) -> List<Reading> {
+  if cell.original.cell_type == :code {
+    return read_code(cell, 0, cell.lines.size, cell_style(cell, fates, notebook_language))
   }
 
-  List.filled_by(
-    cell.lines.size,
-    at => looks_like_code(cell.lines[at], style) and not is_comment[at],
-  )
+  var readings = List.filled(cell.lines.size, Reading { style: :markup, is_code: false })
+  for fence in blocks.find_fences(cell.original.source()) {
+    style = fence_style(fence.info, notebook_language)
+    for at, reading in read_code(cell, fence.start, fence.end, style) {
+      readings[fence.start + at] = reading
+    }
+  }
+
+  readings
+}
+
+fn read_code(cell: LabeledCell, start: Size, end: Size, style: Style) -> List<Reading> {
+  lines = cell.lines[start..end]
+  is_comment = if style is :slashes | :nesting {
+    comments.comment_lines(cell.original.lines[start..end], can_nest: style == :nesting)
+  } else {
+    List.filled(lines.size, false)
+  }
+
+  List.filled_by(lines.size, at => Reading {
+    style,
+    is_code: looks_like_code(lines[at], style) and not is_comment[at],
+  })
 }
 
 // Both lists run from the solution's first line in this cell to the cell's end. The blank is
 // indented like the solution's code, since a marker or a comment needn't be.
-pub fn blank(lines: [Line], is_code: [Bool], style: Style) -> Text {
-  require lines.size > 0 and is_code.size == lines.size
-  claim is_blank_in(result, style)
+pub fn blank(lines: [Line], readings: [Reading]) -> Text {
+  require lines.size > 0 and readings.size == lines.size
+  claim is_blank_in(result, readings[0].style)
 
-  var size = 1
-  while size < lines.size and continues_solution(lines[size]) { size += 1 }
-  indentation(lines[is_code[..size].find(true) else 0].text) + style.blank
+  first_code = readings[..lesson.solution_size(lines)].find_where(reading => reading.is_code)
+  indentation(lines[first_code else 0].text) + readings[0].style.blank
 }
-
-fn continues_solution(line: Line) -> Bool { line.kinds.has(:solution) and not line.starts_solution }
 
 fn looks_like_code(line: Line, style: Style) -> Bool {
   line.marker is none

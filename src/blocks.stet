@@ -12,10 +12,21 @@ pub fn Block.span(self) -> Span {
 }
 
 // Code and horizontal rules aren't returned, since they hold no syntax.
-pub fn find_blocks(text: Str) -> List<Block> {
+pub fn find_blocks(text: Str) -> List<Block> { read_all(text).blocks }
+
+// `info` is what follows its opening signs. Its code is on the lines from `start` up to `end`.
+pub data Fence { info: Text, start: Size, end: Size }
+
+pub fn find_fences(text: Str) -> List<Fence> { read_all(text).fences }
+
+fn read_all(text: Str) -> Reader {
   var reader = Reader {}
-  for line in markdown.line_spans(text) { reader.read_line(text, line) }
-  reader.blocks
+  for line in markdown.line_spans(text) {
+    reader.line_count += 1
+    reader.read_line(text, line)
+  }
+
+  reader
 }
 
 type Container = quotation | list_item(indent: Int)
@@ -23,7 +34,13 @@ type Container = quotation | list_item(indent: Int)
 // What the next line may continue. HTML with no closing text ends at a blank line.
 type Leaf = nothing | paragraph | rows | fence(sign: u8, size: Size) | html(closing: Text?)
 
-type Reader { blocks: List<Block> = [], containers: List<Container> = [], leaf: Leaf = :nothing }
+type Reader {
+  blocks: List<Block> = [],
+  fences: List<Fence> = [],
+  containers: List<Container> = [],
+  leaf: Leaf = :nothing,
+  line_count: Size = 0,  // This includes the line that's being read.
+}
 
 // markdown-it has the same limit, which keeps the reading from being quadratic.
 const max_nesting = 100
@@ -57,7 +74,11 @@ fn Reader.read_line(edit self, text: [u8], span: Span) {
 fn Reader.continue_leaf(edit self, text: [u8], line: Cursor) -> Bool {
   signs = line.signs()
   match @leaf {
-    :fence(sign, size) => if signs.size >= size and is_run_of(signs, sign) { @leaf = :nothing }
+    :fence(sign, size) => if signs.size >= size and is_run_of(signs, sign) {
+      @leaf = :nothing
+    } else {
+      @fences[@fences.size - 1].end = @line_count
+    }
     :html(none) if line.rest.is_empty() => return false
     :html(closing) => {
       @leaf = html_after(line, closing)
@@ -77,7 +98,15 @@ fn Reader.continue_leaf(edit self, text: [u8], line: Cursor) -> Bool {
 fn Reader.start_leaf(edit self, opening: Opening, line: Cursor) {
   @leaf = match opening {
     :blank | :indented | :rule => :nothing
-    :fence(sign, size) => :fence(sign, size)
+    :fence(sign, size) => {
+      @fences.push(Fence {
+        info: line.rest[size..].utf8_lossy(),
+        start: @line_count,
+        end: @line_count,
+      })
+
+      :fence(sign, size)
+    }
     :heading(title) => {
       @blocks.push(Block { kind: :heading, lines: [title] })
       :nothing

@@ -70,8 +70,12 @@ fn build_cell(source: LabeledCell, choice: Selected, language: Str?) -> TracedCe
   claim has_chosen_lines(result.cell.lines, source, choice.fates)
   claim has_chosen_members(result.cell, source.original, choice)
 
-  style = blanks.cell_style(source, choice.fates, language)
-  is_code: List<Bool> = if choice.fates.has(:blank) { blanks.code_lines(source, style) } else { [] }
+  readings: List<blanks.Reading> = if choice.fates.has(:blank) {
+    blanks.read_cell(source, choice.fates, language)
+  } else {
+    []
+  }
+
   var lines = List<Text>(), origins = List<Size>()
   for at, fate in choice.fates {
     invariant origins == range_list(0, at).filter(line => choice.fates.get(line) != :hidden)
@@ -84,7 +88,7 @@ fn build_cell(source: LabeledCell, choice: Selected, language: Str?) -> TracedCe
     match fate {
       :shown => lines.push(source.lines[at].text)
       :uncommented => lines.push(starters.uncomment(source.lines[at].text, source.style))
-      :blank => lines.push(blanks.blank(source.lines[at..], is_code[at..], style))
+      :blank => lines.push(blanks.blank(source.lines[at..], readings[at..]))
       :hidden => continue
     }
 

@@ -33,6 +33,17 @@ pub data Line {
   starts_solution: Bool,  // Nested solutions count as part of the outermost one.
 }
 
+pub fn Line.continues_solution(self) -> Bool { @kinds.has(:solution) and not @starts_solution }
+
+// How many of these lines belong to the solution that the first is in.
+pub fn solution_size(lines: [Line]) -> Size {
+  require lines.size > 0
+
+  var size = 1
+  while size < lines.size and lines[size].continues_solution() { size += 1 }
+  size
+}
+
 // `style` is that of the cell as it was written, which may not be that of the learner's.
 pub data LabeledCell { original: Cell, lines: List<Line>, style: Style }
 

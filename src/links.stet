@@ -215,7 +215,12 @@ fn apply(text: Str, edits: [Edit]) -> Text {
 fn lost_links(original: TracedCell, traced: TracedCell) -> List<Report> {
   if traced.origins == original.origins { return [] }
 
-  kept = Set.of(traced.origins)
+  // A line that stands in for a solution has the origin of the one that it replaced.
+  var kept = Set<Size>()
+  for at, origin in traced.origins {
+    if traced.cell.lines[at] == original.cell.lines[origin] { kept.add(origin) }
+  }
+
   intact =
     Set.of(trace_links(traced).flat_map(link => link.pieces.map(piece => (piece, link.written_at))))
   trace_links(original).filter_map(link => {

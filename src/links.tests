@@ -111,10 +111,11 @@ test "a link to a heading with a picture or an address in it is repaired" {
 }
 
 test "a link that's broken by removing the lines near it is reported" {
-  (above, hidden, below) = each(("", "[a", "b](#Here)"), ("```", "```", "[a](#Here)"))
+  (above, hidden, blank, below) =
+    each(("", "[a", "", "b](#Here)"), ("```", "```", "...  # YOUR CODE HERE\n", "[a](#Here)"))
   text = "{above}\n// BEGIN SOLUTION\n{hidden}\n// END SOLUTION\n{below}"
   expect repaired([prose(text), prose("# Here")]) == [
-    "{above}\n{below}",
+    "{above}\n{blank}{below}",
     "cell 1, line 5: the link to #Here is broken by removing other lines of its cell",
   ]
 }

@@ -236,6 +236,33 @@ test "a bad starter refuses the notebook, whichever edition is asked for" with s
   })
 }
 
+test "Markdown gets blanks in its fences, and its starters as written" with scenarios {
+  with_tool(() => {
+    query = "  -- BEGIN SOLUTION\n  FROM birds\n  -- END SOLUTION"
+    body = "    # BEGIN SOLUTION\n    return 1\n    # END SOLUTION"
+    outline = "# Result\nThe mean is ____."
+    check = "That is all. Check your [result](#Result)."
+    between = "<!-- END STARTER -->\n<!-- BEGIN SOLUTION -->"
+    write_file("x", notebook_json([
+      prose("```sql\nSELECT name\n{query}\n```\n\n```\ndef f():\n{body}\n```"),
+      prose(
+        "Report it.\n<!-- BEGIN STARTER -->\n{outline}\n{between}\nThe mean is 42.\n<!-- END SOLUTION -->"
+      ),
+      prose(
+        "{check}\n<!-- BEGIN STARTER -->\n{between}\nMost people get 42.\n<!-- END SOLUTION -->"
+      ),
+    ]))
+    stdout = samples.printed([
+      prose(
+        "```sql\nSELECT name\n  -- YOUR CODE HERE\n```\n\n```\ndef f():\n    ...  # YOUR CODE HERE\n```"
+      ),
+      prose("Report it.\n{outline}"),
+      prose(check),
+    ])
+    expect run_command("x") == CommandResult { stdout }
+  })
+}
+
 test "a link to a removed section is reported, and the edition is still made" with scenarios {
   with_tool(() => {
     write_file("x", notebook_json([prose("[a](#Key)"), prose("# Key", ["solution"])]))

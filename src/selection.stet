@@ -1,5 +1,6 @@
 // Decides which cells, lines, outputs and metadata an audience gets.
-import ./lesson { LabeledCell, Line }
+import ./answers { Answer }
+import ./lesson { LabeledCell, Line, Place }
 import ./markers { Kind }
 import ./starters
 
@@ -32,7 +33,7 @@ pub fn select(cells: [LabeledCell], audience: Audience) -> List<Selected> {
     every cell in result { hides_solutions(cell, cells[cell.index]) }
   }
 
-  // A blank only ever takes the place of a line of a solution, in a code cell.
+  // A blank only ever takes the place of a line of a solution, in a code cell or in Markdown.
   claim every cell in result { blanks_only_solutions(cell, cells[cell.index]) }
 
   // The cells stay in order, and none is repeated.
@@ -43,9 +44,10 @@ pub fn select(cells: [LabeledCell], audience: Audience) -> List<Selected> {
     may_remove(cells[index], audience) or any cell in result { cell.index == index }
   }
 
+  written = answers.find(cells)
   var selected = List<Selected>(), progress = Progress {}
   for index, cell in cells {
-    fates = decide_fates(cell, audience, edit progress)
+    fates = decide_fates(cell, index, written, audience, edit progress)
     if not is_emptied(cell, fates) {
       selected.push(Selected {
         index,
@@ -63,10 +65,16 @@ pub fn select(cells: [LabeledCell], audience: Audience) -> List<Selected> {
 // learners have been given something for. A starter serves one that's yet to begin.
 data Progress { begun: Int = 0, served: Int = 0 }
 
-// A solution with no starter gets one blank, in its first code cell, which may not be its first.
-fn decide_fates(cell: LabeledCell, audience: Audience, edit progress: Progress) -> List<Fate> {
+// A solution with no starter gets the first stand-in that any of its lines offers.
+fn decide_fates(
+  cell: LabeledCell,
+  index: Size,
+  written: Map<Place, Answer>,
+  audience: Audience,
+  edit progress: Progress,
+) -> List<Fate> {
   var fates = List<Fate>()
-  for line in cell.lines {
+  for at, line in cell.lines {
     if line.starts_solution { progress.begun += 1 }
     if line.kinds.has(:starter) and not audience.withholds(line) {
       progress.served = progress.begun + 1
@@ -75,8 +83,9 @@ fn decide_fates(cell: LabeledCell, audience: Audience, edit progress: Progress) 
     is_owed = progress.served < progress.begun
     if audience.sees(line) {
       fates.push(if audience.uncomments(cell, line) { :uncommented } else { :shown })
-    } else if is_owed and cell.original.cell_type == :code and audience.has_to_write(line) {
-      fates.push(:blank)
+    } else if is_owed
+        and audience.stand_in(cell, Place { cell: index, line: at }, written) is some(fate) {
+      fates.push(fate)
       progress.served = progress.begun
     } else {
       fates.push(:hidden)
@@ -84,6 +93,21 @@ fn decide_fates(cell: LabeledCell, audience: Audience, edit progress: Progress) 
   }
 
   fates
+}
+
+fn Audience.stand_in(self, cell: LabeledCell, place: Place, written: Map<Place, Answer>) -> Fate? {
+  lines = cell.lines[place.line..]
+  match cell.original.cell_type {
+    :code if @has_to_write(lines[0]) => :blank
+    :markdown
+      if lines[0].starts_solution
+        and lines[..lesson.solution_size(lines)].any(
+          line => @has_to_write(line)
+        ) => match try written.get(place) {
+          :in_fence => :blank
+        }
+    :code | :markdown | :raw => none
+  }
 }
 
 // A solution in a section that's left out isn't an exercise any more.
@@ -193,7 +217,11 @@ pub spec fn hides_solutions(cell: Selected, source: LabeledCell) -> Bool {
 spec fn blanks_only_solutions(cell: Selected, source: LabeledCell) -> Bool {
   cell.fates.size == source.lines.size and every at in 0..source.lines.size {
     if cell.fates[at] == :blank {
-      source.lines[at].kinds.has(:solution) and source.original.cell_type == :code
+      match source.original.cell_type {
+        :code => source.lines[at].kinds.has(:solution)
+        :markdown => source.lines[at].starts_solution
+        :raw => false
+      }
     }
   }
 }
