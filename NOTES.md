@@ -43,7 +43,7 @@ Answer spaces
 - A solution in Markdown counts as left out if all that it has in its first cell is.
 - The line above a solution is found in my notebook, so it may be in a hint or a starter that's left out. A line of a raw cell isn't a question.
 - In a cell that's tagged `solution`, the answer space isn't indented, even if the cell begins with a marker.
-- Two answer spaces in a row have one empty line between them. None is added around a blank in a code fence.
+- Two answer spaces in a row have one empty line between them. None is added around a blank in a code fence. They're added before links are repaired, so a dead link's definition counts as a line that isn't empty.
 - Code fences are found in the cell as I wrote it. So in a list, a marker has to be indented as far as its item's text to be inside the item's fence.
 - A fence's language is the first name after its signs, as in `sql`, `{r, echo=FALSE}` or `rust,ignore`. The short names `py`, `ts`, `rs`, `cs`, `kt`, `hs` and `tex` count there too.
 

@@ -2,28 +2,39 @@
 import ./blocks { Fence }
 import ./lesson { LabeledCell, Place }
 
-pub type Answer = in_fence
+// Any other is an explanation, which leaves learners nothing to write.
+pub type Answer = in_fence | to_question
 
 // Each is listed by the line where it begins.
 pub fn find(cells: [LabeledCell]) -> Map<Place, Answer> {
-  var found = Map<Place, Answer>()
+  var found = Map<Place, Answer>(), is_below_question = false
   for index, cell in cells {
-    may_have_answer =
-      cell.original.cell_type == :markdown and cell.lines.any(line => line.starts_solution)
-    fences: List<Fence> = if may_have_answer {
-      blocks.find_fences(cell.original.source())
-    } else {
-      []
-    }
-
+    is_markdown = cell.original.cell_type == :markdown
+    fences = fences_around_solutions(cell)
     for at, line in cell.lines {
-      if may_have_answer and line.starts_solution and not reaches_code(cells[index..], at) {
-        if is_fenced(at, fences) { found[Place { cell: index, line: at }] = :in_fence }
+      if is_markdown and line.starts_solution and not reaches_code(cells[index..], at) {
+        place = Place { cell: index, line: at }
+        if is_fenced(at, fences) {
+          found[place] = :in_fence
+        } else if is_below_question {
+          found[place] = :to_question
+        }
+      }
+
+      if line.marker is none and not line.text.is_blank() {
+        is_below_question = is_markdown and not line.kinds.has(:solution)
       }
     }
   }
 
   found
+}
+
+// Most cells needn't be read, since no solution begins below their first line.
+fn fences_around_solutions(cell: LabeledCell) -> List<Fence> {
+  last_start = cell.lines.find_last_where(line => line.starts_solution)
+  if cell.original.cell_type != :markdown or last_start is none | some(0) { return [] }
+  blocks.find_fences(cell.original.source())
 }
 
 // The solution begins at line `start` of the first cell.

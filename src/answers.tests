@@ -3,6 +3,7 @@ import ./markers { Kind }
 import ./samples { Sample, code, lesson_of, prose }
 
 const solution = "<!-- BEGIN SOLUTION -->\nsecret\n<!-- END SOLUTION -->"
+const space = "*Your answer here.*"
 const in_c = `{"kernelspec":{"language":"c"}}`
 
 // The source of each cell of the learner edition.
@@ -55,4 +56,57 @@ test "a solution in a fence gets no blank there if it has a starter, reaches cod
 test "a solution doesn't reach a code cell just because the next one begins there" {
   expect given([prose("```sql\n{solution}"), code("secret", ["solution"])])
     == ["```sql\n-- YOUR CODE HERE", "...  # YOUR CODE HERE"]
+}
+
+test "a solution below Markdown gets an answer space, in any cell" {
+  between = each(code(" \u{a0}"), code("# BEGIN HINT\n# END HINT"), prose(""))
+  answer = each(prose(solution), prose("  secret\nsecret", ["solution"]))
+  expect given([prose("Why?"), between, answer]).last() == space
+}
+
+test "a solution below anything else is an explanation, and gets nothing" {
+  above: List<Sample> = each(
+    [],
+    [prose("Why?"), code("a")],
+    [prose("Why?"), Sample { cell_type: "raw", source: "a" }],
+    [prose("Why?\n{solution}")],
+    [prose("Why?"), code("secret", ["solution"])],
+  )
+  expect given(above + [each(prose(solution), prose("secret", ["solution"]))]) == given(above)
+}
+
+test "the line above is the one in the original, even if it's left out" {
+  expect given([code("a"), prose("b", ["hint"]), prose(solution)], [:hint]) == ["a", space]
+  expect given([prose("a"), code("b", ["hint"]), prose(solution)], [:hint]) == ["a"]
+  expect given([code("a"), prose("b", ["hint", "starter"]), prose(solution)], [:hint])
+    == ["a", space]
+}
+
+test "a starter overrides the guess either way" {
+  expect given([prose("Why?"), prose("<!-- BEGIN STARTER -->\n<!-- END STARTER -->\n{solution}")])
+    == ["Why?"]
+  expect given([code("a"), prose(space, ["starter"]), prose(solution)]) == ["a", space]
+}
+
+test "a solution gets no answer space if it reaches code, is left out or begins in a raw cell" {
+  question = prose("Why?\n<!-- BEGIN SOLUTION -->")
+  expect given([question, code("# END SOLUTION", ["hint"])], [:hint]) == ["Why?"]
+  expect given([prose("Why?"), prose(solution, ["optional"])], [:optional]) == ["Why?"]
+  expect given([prose("Why?"), Sample { cell_type: "raw", source: solution }]) == ["Why?"]
+}
+
+test "a hint inside a solution doesn't take the answer space with it" {
+  answer = prose("  <!-- BEGIN HINT -->\nsecret\n<!-- END HINT -->\nsecret", ["solution"])
+  expect given([prose("Why?"), answer], [:hint]) == ["Why?", space]
+}
+
+test "an answer space is indented like its marker, and set off by empty lines" {
+  empty = "<!-- BEGIN SOLUTION -->\n<!-- END SOLUTION -->"
+  (written, expected) = each(
+    ("a\n \t{solution}\nb", "a\n\n \t{space}\n\nb"),
+    ("a\n \n{solution}\n\t\nb", "a\n \n{space}\n\t\nb"),
+    ("a\n{empty}\n{empty}\n", "a\n\n{space}\n\n{space}\n"),
+    ("a\n\n<!-- BEGIN HINT -->\nb\n<!-- END HINT -->\n{solution}", "a\n\n{space}"),
+  )
+  expect given([prose(written)], [:hint]) == [expected]
 }

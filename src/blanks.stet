@@ -126,10 +126,17 @@ fn read_code(cell: LabeledCell, start: Size, end: Size, style: Style) -> List<Re
 // indented like the solution's code, since a marker or a comment needn't be.
 pub fn blank(lines: [Line], readings: [Reading]) -> Text {
   require lines.size > 0 and readings.size == lines.size
-  claim is_blank_in(result, readings[0].style)
+  claim is_indented(result, readings[0].style.blank)
 
   first_code = readings[..lesson.solution_size(lines)].find_where(reading => reading.is_code)
   indentation(lines[first_code else 0].text) + readings[0].style.blank
+}
+
+// A solution that's marked by a tag has no marker to be indented like.
+pub fn answer_space(first: Line, is_tagged: Bool) -> Text {
+  claim is_an_answer_space(result)
+
+  (if is_tagged { "" } else { indentation(first.text) }) + "*Your answer here.*"
 }
 
 fn looks_like_code(line: Line, style: Style) -> Bool {
@@ -145,12 +152,14 @@ pub fn indentation(text: Str) -> Str {
 
 // A blank is white space and then fixed words, so it has no room for any of a solution.
 pub spec fn is_a_blank(text: Str) -> Bool {
-  any style: Style { is_blank_in(text, style) }
+  any style: Style { is_indented(text, style.blank) }
 }
 
-spec fn is_blank_in(text: Str, style: Style) -> Bool {
-  margin = text.size - style.blank.size
+pub spec fn is_an_answer_space(text: Str) -> Bool { is_indented(text, "*Your answer here.*") }
+
+spec fn is_indented(text: Str, words: Str) -> Bool {
+  margin = text.size - words.size
   margin >= 0
-    and text.bytes[margin..] == style.blank.bytes
+    and text.bytes[margin..] == words.bytes
     and every at in 0..margin { text[at].is_space() }
 }

@@ -55,7 +55,7 @@ pub fn build(source: Lesson, audience: Audience, file_name: Str = "") -> Edition
   var built = Notebook { cells: cells.map(traced => traced.cell), members: source.members }
   if audience is :learner(_) { remove_leftovers(edit built) }
   prove every at, choice in chosen {
-    has_chosen_lines(drafts[at].cell.lines, source.cells[choice.index], choice.fates)
+    is_draft(drafts[at].cell.lines, source.cells[choice.index], choice.fates)
       and (built.cells[at].lines == drafts[at].cell.lines or links.has_links(drafts[at].cell))
   }
 
@@ -65,40 +65,75 @@ pub fn build(source: Lesson, audience: Audience, file_name: Str = "") -> Edition
 fn build_cell(source: LabeledCell, choice: Selected, language: Str?) -> TracedCell {
   require choice.fates.size == source.lines.size
 
-  // It has each line that was chosen, in order, and no other.
-  claim result.origins == kept_lines(choice.fates)
-  claim has_chosen_lines(result.cell.lines, source, choice.fates)
+  claim is_draft(result.cell.lines, source, choice.fates)
   claim has_chosen_members(result.cell, source.original, choice)
 
-  readings: List<blanks.Reading> = if choice.fates.has(:blank) {
-    blanks.read_cell(source, choice.fates, language)
+  chosen = choose_lines(source, choice.fates, language)
+  Excerpt { lines, origins } = add_gaps(chosen, choice.fates)
+  var cell = Cell { ..source.original, lines }
+  if not choice.keeps_outputs { cell.clear_outputs() }
+  if not choice.keeps_metadata { cell.trim_metadata() }
+  TracedCell { cell, index: choice.index, origins }
+}
+
+// Lines of an edition, with the position that each has in its cell of the instructor's notebook.
+data Excerpt { lines: List<Text>, origins: List<Size> }
+
+fn choose_lines(source: LabeledCell, fates: [Fate], language: Str?) -> Excerpt {
+  require fates.size == source.lines.size
+
+  // It has each line that was chosen, in order, and no other.
+  claim result.origins == kept_lines(fates)
+  claim has_chosen_lines(result.lines, source, fates)
+
+  is_tagged = fates.has(:answer_space) and source.is_tagged(:solution)
+  readings: List<blanks.Reading> = if fates.has(:blank) {
+    blanks.read_cell(source, fates, language)
   } else {
     []
   }
 
   var lines = List<Text>(), origins = List<Size>()
-  for at, fate in choice.fates {
-    invariant origins == range_list(0, at).filter(line => choice.fates.get(line) != :hidden)
+  for at, fate in fates {
+    invariant origins == range_list(0, at).filter(line => fates.get(line) != :hidden)
     invariant lines.size == origins.size
     invariant every done, origin in origins {
-      origin < at
-        and stands_for(lines[done], source.lines[origin], choice.fates[origin], source.style)
+      origin < at and stands_for(lines[done], source.lines[origin], fates[origin], source.style)
     }
 
     match fate {
       :shown => lines.push(source.lines[at].text)
       :uncommented => lines.push(starters.uncomment(source.lines[at].text, source.style))
       :blank => lines.push(blanks.blank(source.lines[at..], readings[at..]))
+      :answer_space => lines.push(blanks.answer_space(source.lines[at], is_tagged))
       :hidden => continue
     }
 
     origins.push(at)
   }
 
-  var cell = Cell { ..source.original, lines }
-  if not choice.keeps_outputs { cell.clear_outputs() }
-  if not choice.keeps_metadata { cell.trim_metadata() }
-  TracedCell { cell, index: choice.index, origins }
+  Excerpt { lines, origins }
+}
+
+// Makes each answer space a paragraph of its own. A gap has the origin of the line below it.
+fn add_gaps(chosen: Excerpt, fates: [Fate]) -> Excerpt {
+  proved require chosen.origins == kept_lines(fates) and chosen.lines.size == chosen.origins.size
+  claim result.lines == with_gaps(chosen.lines, fates)
+
+  var lines = List<Text>(), origins = List<Size>()
+  for at, origin in chosen.origins {
+    is_beside_space =
+      at > 0 and (fates[origin] == :answer_space or fates[chosen.origins[at - 1]] == :answer_space)
+    if is_beside_space and not chosen.lines[at - 1].is_blank() and not chosen.lines[at].is_blank() {
+      lines.push("")
+      origins.push(origin)
+    }
+
+    lines.push(chosen.lines[at])
+    origins.push(origin)
+  }
+
+  Excerpt { lines, origins }
 }
 
 // A solution can leave traces outside its cell's source and outputs.
@@ -119,7 +154,7 @@ fn remove_leftovers(edit built: Notebook) {
 // Only in Markdown that has links can the lines differ from those that were chosen.
 spec fn is_built_from(cell: Cell, source: LabeledCell, choice: Selected) -> Bool {
   has_chosen_members(cell, source.original, choice) and any draft: Cell {
-    has_chosen_lines(draft.lines, source, choice.fates)
+    is_draft(draft.lines, source, choice.fates)
       and draft.cell_type == cell.cell_type
       and (cell.lines == draft.lines or links.has_links(draft))
   }
@@ -133,6 +168,26 @@ spec fn has_chosen_members(cell: Cell, original: Cell, choice: Selected) -> Bool
     } else {
       cell.has_just_settings_of(original)
     }
+}
+
+spec fn is_draft(lines: [Text], source: LabeledCell, fates: [Fate]) -> Bool {
+  any chosen: List<Text> {
+    has_chosen_lines(chosen, source, fates) and lines == with_gaps(chosen, fates)
+  }
+}
+
+// An empty line is added wherever an answer space would touch another line that isn't empty.
+spec fn with_gaps(lines: [Text], fates: [Fate]) -> [Text] {
+  last = lines.last() else return []
+  above = lines[..lines.size - 1]
+  touches = above.last() is some(previous) and not previous.is_blank() and not last.is_blank()
+  has_gap =
+    touches and (is_answer_space(fates, above.size) or is_answer_space(fates, above.size - 1))
+  with_gaps(above, fates) + if has_gap { ["", last] } else { [last] }
+}
+
+spec fn is_answer_space(fates: [Fate], at: Int) -> Bool {
+  kept_lines(fates).get(at) is some(origin) and fates.get(origin) == :answer_space
 }
 
 spec fn kept_lines(fates: [Fate]) -> [Int] {
@@ -152,6 +207,7 @@ spec fn stands_for(text: Str, line: Line, fate: Fate, style: blanks.Style) -> Bo
     :shown => text == line.text
     :uncommented => text == starters.uncomment(line.text, style)
     :blank => blanks.is_a_blank(text)
+    :answer_space => blanks.is_an_answer_space(text)
     :hidden => false
   }
 }

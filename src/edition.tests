@@ -21,7 +21,8 @@ test "a solution is removed, with all that's nested in it" {
     prose("secret\n<!-- END SOLUTION -->\nb"),
     prose("secret", ["solution"]),
   ]
-  expect outline(cells, learner) == ["c1: a", "c3: b"]
+  expect outline(cells, learner)
+    == ["c1: a\n\n*Your answer here.*", "c3: b", "c4: *Your answer here.*"]
 }
 
 test "hints and optional sections stay unless they're left out" {

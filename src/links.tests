@@ -24,13 +24,13 @@ test "a link to a removed section becomes plain text, and is reported" {
 }
 
 test "every kind of link and of target is repaired" {
-  name = each("Gone", "gone", "spot", "cell-id=c2")
+  name = each("Gone", "gone", "spot", "cell-id=c3")
   (link, plain) = each(
     ("[a](#{name})", "a"),
     ("[a][r]\n\n[r]: #{name}", "a\n\n"),
     ("<a href=\"#{name}\">a</a>", "<a>a</a>"),
   )
-  found = repaired([prose(link), prose("# Gone\n<a id=spot></a>", ["solution"])])
+  found = repaired([prose(link), code("a"), prose("# Gone\n<a id=spot></a>", ["solution"])])
   expect found.size == 2 and found[0] == plain
 }
 
@@ -57,7 +57,11 @@ test "a link that never worked is only reported" {
 test "a reference whose definition is removed is reported" {
   expect repaired([
     prose("[a][r]\n\n<!-- BEGIN SOLUTION -->\n[r]: x.html\n[s]: y\n<!-- END SOLUTION -->"),
-  ]) == ["[a][r]\n", "cell 1, line 1: the link to x.html was defined in a removed section"]
+  ])
+    == [
+      "[a][r]\n\n*Your answer here.*",
+      "cell 1, line 1: the link to x.html was defined in a removed section",
+    ]
 }
 
 expect repaired([code("[a](#Gone)"), prose("# Gone", ["solution"])]) == ["[a](#Gone)"]
@@ -172,5 +176,21 @@ test "a starter's headings and links count like any others" {
   expect repaired([starter, prose("# Result", ["solution"])]) == [
     "# Result\n[a](#Result) b",
     "cell 1, line 2: the link to #result-1 leads to a removed section, so it's now plain text",
+  ]
+}
+
+test "a link in a solution isn't reported when an answer space takes its place" {
+  expect repaired([prose("# Why"), prose("[a](#Why)\nb", ["solution"])]) == ["# Why"]
+}
+
+test "links and headings below an answer space keep their places" {
+  found = repaired([
+    prose(
+      "Why?\n<!-- BEGIN SOLUTION -->\n# Gone\n<!-- END SOLUTION -->\n# Next\n[a](#Next) [b](#Gone)"
+    ),
+  ])
+  expect found == [
+    "Why?\n\n*Your answer here.*\n\n# Next\n[a](#Next) b",
+    "cell 1, line 6: the link to #Gone leads to a removed section, so it's now plain text",
   ]
 }

@@ -126,7 +126,7 @@ test "a solution's result isn't published in its cell's metadata" with scenarios
     stdout = samples.printed([
       given,
       code("...  # YOUR CODE HERE", ["solution"], settings + "}"),
-      prose("What is the mean?"),
+      prose("What is the mean?\n\n*Your answer here.*"),
     ])
     expect run_command("x") == CommandResult { stdout }
   })
@@ -260,6 +260,31 @@ test "Markdown gets blanks in its fences, and its starters as written" with scen
       prose(check),
     ])
     expect run_command("x") == CommandResult { stdout }
+  })
+}
+
+test "questions get answer spaces, and explanations don't" with scenarios {
+  with_tool(() => {
+    first = "   <!-- BEGIN SOLUTION -->\n   It has adults.\n   <!-- END SOLUTION -->"
+    second = "   <!-- BEGIN SOLUTION -->\n   No.\n   <!-- END SOLUTION -->"
+    write_file("x", notebook_json([
+      prose("1. Why is B heavier?\n{first}\n2. Is the mean fair?\n\n{second}"),
+      prose("What does NaN do? See [the answer](#Answer) in [its cell](#cell-id=c3)."),
+      prose("## Answer\nIt is skipped.", ["solution"]),
+      prose("And it is not counted.", ["solution"]),
+      code("print(v)"),
+      prose("This prints a list.", ["solution"]),
+    ]))
+    space = "*Your answer here.*"
+    expected = samples.printed([
+      prose("1. Why is B heavier?\n\n   {space}\n\n2. Is the mean fair?\n\n   {space}"),
+      prose("What does NaN do? See the answer in [its cell](#cell-id=c3)."),
+      prose(space, ["solution"]),
+      code("print(v)"),
+    ])
+    result = run_command("x")
+    expect result.exit_code == 0 and result.stderr.contains("#Answer leads to a removed")
+    expect result.stdout == expected.replace(`"c4"`, `"c5"`)
   })
 }
 

@@ -31,7 +31,14 @@ table Indent | text: Str {
 
 const usual = Spelling { comment: :hash, gap: :space, case: :upper, is_plural: false }
 
-type Expected = given(Text) | blank(Indent) | link(Link, Place) | definition(Link, Place)
+type Expected =
+  | given(Text)
+  | blank(Indent)
+  | space(Indent)
+  | link(Link, Place)
+  | definition(Link, Place)
+
+fn Expected.is_empty(self) -> Bool { self is :given(text) and text.trim().is_empty() }
 
 data Draft {
   sample: Sample,
@@ -49,6 +56,9 @@ data Author {
   open: List<Kind> = [],
   tag: Kind? = none,
   owes_blank: Bool = false,
+  has_asked: Bool = false,  // Whether the latest words were Markdown, outside any solution.
+  owed_space: Indent? = none,
+  unsettled_space: Size? = none,  // A cell whose answer space goes if its solution reaches code.
   line_count: Int = 0,
   survivors: Survivors = Survivors {},
 }
@@ -67,7 +77,26 @@ fn Author.start_cell(
   @drafts.push(Draft { sample: Sample { cell_type: cell_type.name, source: "", tags, metadata } })
 
   @tag = tag
-  if tag == :solution and not @open.has(:solution) { @owes_blank = true }
+  @owed_space = none
+  if tag == :solution and not @open.has(:solution) { @start_solution(:flush) }
+}
+
+fn Author.start_solution(edit self, indent: Indent) {
+  @owes_blank = true
+  @owed_space = if @has_asked and @is_in_prose() { indent } else { none }
+  @unsettled_space = none
+}
+
+// Acts on a line of a solution.
+fn Author.settle_space(edit self, is_left_out: Bool) {
+  if not is_left_out and @owed_space.take() is some(indent) {
+    @draft().expected_lines.push(:space(indent))
+    @unsettled_space = @drafts.size - 1
+  }
+
+  if @draft().sample.cell_type == "code" and @unsettled_space.take() is some(cell) {
+    _ = @drafts[cell].expected_lines.pop()
+  }
 }
 
 fn Author.draft(self) -> edit Draft { @drafts[@drafts.size - 1] }
@@ -98,6 +127,11 @@ fn Author.add_line(
   gets_blank =
     is_solution and not is_left_out and @owes_blank and @draft().sample.cell_type == "code"
   if gets_blank { @owes_blank = false }
+  if is_solution { @settle_space(is_left_out) }
+  if content is not none and not words.is_empty() {
+    @has_asked = @is_in_prose() and not is_solution
+  }
+
   @line_count += 1
 
   edit draft = @draft()
@@ -143,7 +177,7 @@ fn Author.act(edit self, step: Step) {
     }
     :begin(region, indent, spelling) => {
       kind = region.kind
-      if kind == :solution and not @is_in(:solution) { @owes_blank = true }
+      if kind == :solution and not @is_in(:solution) { @start_solution(indent) }
       @open.push(kind)
       @add_line(indent, spelling.write(:begin(kind)), none)
     }
@@ -201,13 +235,28 @@ fn Author.close_all(edit self) {
 
 fn Draft.remains(self) -> Bool {
   is_whole = not @is_cut and @expected_lines.size == @size
-  is_whole or not @expected_lines.all(line => line is :given(text) and text.trim().is_empty())
+  is_whole or not @expected_lines.all(line => line.is_empty())
+}
+
+fn Draft.spaced_lines(self) -> List<Expected> {
+  var lines = List<Expected>()
+  for at, line in @expected_lines {
+    is_space = line is :space(_)
+    if is_space and lines.last() is some(above) and not above.is_empty() { lines.push(:given("")) }
+    lines.push(line)
+    if is_space and @expected_lines.get(at + 1) is some(below) and not below.is_empty() {
+      lines.push(:given(""))
+    }
+  }
+
+  lines
 }
 
 fn Author.expected_text(self, line: Expected) -> Text {
   match line {
     :given(text) => text
     :blank(indent) => "{indent.text}...  # YOUR CODE HERE"
+    :space(indent) => "{indent.text}*Your answer here.*"
     :link(link, _) if @has_lost_definition(link) => link.text(link.name.destination())
     :link(link, _) => link.text(@survivors.outcome(link.name).destination)
     :definition(link, _) => link.definition(@survivors.outcome(link.name).destination)
@@ -223,7 +272,7 @@ fn Author.has_lost_definition(self, link: Link) -> Bool {
 // A link is reported where its destination is written, if that line remains.
 fn Author.expected_report(self, line: Expected) -> Report? {
   match line {
-    :given(_) | :blank(_) => none
+    :given(_) | :blank(_) | :space(_) => none
     :link(link, place) if @has_lost_definition(link) => Report {
       place,
       destination: link.name.destination(),
@@ -273,7 +322,7 @@ fn check_learner_edition(steps: [Step], hints: Bool, optional: Bool) {
     has_output =
       draft.sample.cell_type == "code" and draft.sample.tags.has("keep-output") and not draft.is_cut
     if draft.remains() {
-      source = draft.expected_lines.map(line => author.expected_text(line)).join("\n")
+      source = draft.spaced_lines().map(line => author.expected_text(line)).join("\n")
       keys = if draft.holds_solution { "editable tags" } else { "colab editable tags" }
       expected.push(("c{at + 1}", source, has_output, keys))
     }

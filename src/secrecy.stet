@@ -39,10 +39,12 @@ spec fn is_safe_copy(cell: Cell, given: [Cell], index: Int) -> Bool {
     and any draft: Cell {
       draft.cell_type == cell.cell_type
         and (cell.lines == draft.lines or links.has_links(draft))
-        and every text in draft.lines {
-          blanks.is_a_blank(text) or is_unmarked_line(text, given, index)
-        }
+        and every text in draft.lines { is_fixed(text) or is_unmarked_line(text, given, index) }
     }
+}
+
+spec fn is_fixed(text: Str) -> Bool {
+  text == "" or blanks.is_a_blank(text) or blanks.is_an_answer_space(text)
 }
 
 spec fn is_unmarked_line(text: Str, given: [Cell], index: Int) -> Bool {

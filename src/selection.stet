@@ -6,15 +6,15 @@ import ./starters
 
 pub type Audience = instructor | learner(without: List<Kind>)
 
-// What becomes of a line. A blank takes the place of a hidden line.
-pub type Fate = shown | uncommented | hidden | blank
+// What becomes of a line. A blank or an answer space takes the place of a hidden line.
+pub type Fate = shown | uncommented | hidden | blank | answer_space
 
 // What the audience gets of a line's own text.
 pub fn text_of(cell: LabeledCell, at: Size, fate: Fate) -> Text? {
   match fate {
     :shown => cell.lines[at].text
     :uncommented => starters.uncomment(cell.lines[at].text, cell.style)
-    :hidden | :blank => none
+    :hidden | :blank | :answer_space => none
   }
 }
 
@@ -33,7 +33,8 @@ pub fn select(cells: [LabeledCell], audience: Audience) -> List<Selected> {
     every cell in result { hides_solutions(cell, cells[cell.index]) }
   }
 
-  // A blank only ever takes the place of a line of a solution, in a code cell or in Markdown.
+  // A blank or an answer space only ever takes the place of a solution's first line in Markdown,
+  // apart from a blank for a line of a solution in a code cell.
   claim every cell in result { blanks_only_solutions(cell, cells[cell.index]) }
 
   // The cells stay in order, and none is repeated.
@@ -97,16 +98,14 @@ fn decide_fates(
 
 fn Audience.stand_in(self, cell: LabeledCell, place: Place, written: Map<Place, Answer>) -> Fate? {
   lines = cell.lines[place.line..]
-  match cell.original.cell_type {
-    :code if @has_to_write(lines[0]) => :blank
-    :markdown
-      if lines[0].starts_solution
-        and lines[..lesson.solution_size(lines)].any(
-          line => @has_to_write(line)
-        ) => match try written.get(place) {
-          :in_fence => :blank
-        }
-    :code | :markdown | :raw => none
+  if cell.original.cell_type == :code and @has_to_write(lines[0]) { return :blank }
+  if cell.original.cell_type != :markdown or not lines[0].starts_solution { return none }
+
+  // The first line alone won't do, as it may open a hint inside a cell that's tagged as a solution.
+  if not lines[..lesson.solution_size(lines)].any(line => @has_to_write(line)) { return none }
+  match try written.get(place) {
+    :in_fence => :blank
+    :to_question => :answer_space
   }
 }
 
@@ -216,9 +215,9 @@ pub spec fn hides_solutions(cell: Selected, source: LabeledCell) -> Bool {
 
 spec fn blanks_only_solutions(cell: Selected, source: LabeledCell) -> Bool {
   cell.fates.size == source.lines.size and every at in 0..source.lines.size {
-    if cell.fates[at] == :blank {
+    if cell.fates[at] is :blank | :answer_space {
       match source.original.cell_type {
-        :code => source.lines[at].kinds.has(:solution)
+        :code => source.lines[at].kinds.has(:solution) and cell.fates[at] == :blank
         :markdown => source.lines[at].starts_solution
         :raw => false
       }
