@@ -19,6 +19,21 @@ type Step =
   | target(Target)
   | link(Syntax, Name)
   | define_references
+  | exercise(Exercise)
+  | fenced_solution(Indent, Spelling, is_sql: Bool)
+
+// A starter, and the start of its solution.
+data Exercise {
+  lines: [(Indent, Content); 2],
+  spelling: Spelling,
+  starter: Marking,
+  is_empty: Bool,
+  section: Region?,  // What the starter is in, unless that's a solution.
+  has_hint: Bool,
+  solution: Marking,
+}
+
+type Marking = here | in_new_cell(notebook.CellType) | tag(notebook.CellType)
 
 type Content = code | comment | quoted_marker | nothing
 
@@ -46,6 +61,7 @@ data Draft {
   expected_lines: List<Expected> = [],
   is_cut: Bool = false,  // Whether it holds anything that's withheld.
   holds_solution: Bool = false,
+  holds_starter: Bool = false,
   unsettled_blank: Size? = none,  // A blank whose solution has had no line of code yet.
   undefined: List<Link> = [],
 }
@@ -56,7 +72,8 @@ data Author {
   open: List<Kind> = [],
   tag: Kind? = none,
   owes_blank: Bool = false,
-  has_asked: Bool = false,  // Whether the latest words were Markdown, outside any solution.
+  has_starter: Bool = false,  // Whether learners have been given one for the next solution.
+  has_asked: Bool = false,    // Whether the latest words were Markdown, outside any solution.
   owed_space: Indent? = none,
   unsettled_space: Size? = none,  // A cell whose answer space goes if its solution reaches code.
   line_count: Int = 0,
@@ -82,8 +99,8 @@ fn Author.start_cell(
 }
 
 fn Author.start_solution(edit self, indent: Indent) {
-  @owes_blank = true
-  @owed_space = if @has_asked and @is_in_prose() { indent } else { none }
+  @owes_blank = not replace(edit @has_starter, false)
+  @owed_space = if @owes_blank and @has_asked and @is_in_prose() { indent } else { none }
   @unsettled_space = none
 }
 
@@ -115,11 +132,14 @@ fn Author.add_line(
   content: Content?,
   in_prose: Expected? = none,
 ) {
-  text = indent.text + words
+  is_starter = @is_in(:starter)
+  is_commented =
+    is_starter and @draft().sample.cell_type == "code" and content is not (none | some(:nothing))
+  text = indent.text + (if is_commented { "# " } else { "" }) + words
   expected: Expected = if @is_in_prose() and in_prose is some(meaning) {
     copy meaning
   } else {
-    :given(text)
+    :given(indent.text + words)
   }
 
   is_solution = @is_in(:solution)
@@ -127,6 +147,7 @@ fn Author.add_line(
   gets_blank =
     is_solution and not is_left_out and @owes_blank and @draft().sample.cell_type == "code"
   if gets_blank { @owes_blank = false }
+  if is_starter and not is_left_out { @has_starter = true }
   if is_solution { @settle_space(is_left_out) }
   if content is not none and not words.is_empty() {
     @has_asked = @is_in_prose() and not is_solution
@@ -138,6 +159,7 @@ fn Author.add_line(
   draft.sample.source += if draft.size == 0 { copy text } else { "\n{text}" }
   draft.size += 1
   if is_solution { draft.holds_solution = true }
+  if is_starter { draft.holds_starter = true }
   if is_solution or is_left_out {
     draft.is_cut = true
   } else if content is not none {
@@ -163,6 +185,12 @@ fn Author.next_words(self) -> Text {
   if @is_in(:solution) { "secret {@line_count}" } else { "given {@line_count}" }
 }
 
+fn Author.begin(edit self, kind: Kind, indent: Indent, spelling: Spelling) {
+  if kind == :solution and not @is_in(:solution) { @start_solution(indent) }
+  @open.push(kind)
+  @add_line(indent, spelling.write(:begin(kind)), none)
+}
+
 fn Author.act(edit self, step: Step) {
   match step {
     :write(indent, content) => {
@@ -175,12 +203,7 @@ fn Author.act(edit self, step: Step) {
 
       @add_line(indent, words, content)
     }
-    :begin(region, indent, spelling) => {
-      kind = region.kind
-      if kind == :solution and not @is_in(:solution) { @start_solution(indent) }
-      @open.push(kind)
-      @add_line(indent, spelling.write(:begin(kind)), none)
-    }
+    :begin(region, indent, spelling) => @begin(region.kind, indent, spelling)
     :end(indent, spelling) => if @open.last() is some(kind) {
       @add_line(indent, spelling.write(:end(kind)), none)
       _ = @open.pop()
@@ -189,6 +212,10 @@ fn Author.act(edit self, step: Step) {
     :new_cell(cell_type, tag, spelling, keeps_output) => {
       @end_cell()
       @start_cell(cell_type, tag?.kind, spelling, keeps_output)
+    }
+    :exercise(exercise) => if not @is_in(:solution) { @add_exercise(exercise) }
+    :fenced_solution(indent, spelling, is_sql) => if @is_in_prose() and not @is_in(:solution) {
+      @add_fenced_solution(indent, spelling, is_sql)
     }
     :target(target) => @add_target(target)
     :link(syntax, name) => {
@@ -206,6 +233,63 @@ fn Author.act(edit self, step: Step) {
       )
     }
   }
+}
+
+fn Author.add_exercise(edit self, exercise: Exercise) {
+  @act(:define_references)
+  section: Region? = if exercise.section == :solution { none } else { exercise.section }
+  if section is some(region) { @act(:begin(region, :flush, usual)) }
+
+  @start_marking(exercise.starter, :starter, exercise.spelling)
+  is_tagged = exercise.starter is :tag(_)
+  if not exercise.is_empty {
+    for (indent, content) in exercise.lines { @act(:write(indent, content)) }
+  }
+
+  if is_tagged {
+    @act(:write(:flush, :nothing))
+    @act(:new_cell(:raw, none, usual, false))
+    @act(:write(:two, :nothing))
+  } else {
+    @act(:end(:flush, exercise.spelling))
+  }
+
+  if section is not none { @act(:end(:flush, usual)) }
+  if exercise.has_hint {
+    for step in [Step.begin(:hint, :flush, usual), :write(:two, :code), :end(:flush, usual)] {
+      @act(step)
+    }
+  }
+
+  @start_marking(exercise.solution, :solution, exercise.spelling)
+}
+
+fn Author.start_marking(edit self, marking: Marking, kind: Kind, spelling: Spelling) {
+  if marking is :in_new_cell(cell_type) | :tag(cell_type) {
+    @end_cell()
+    @start_cell(cell_type, if marking is :tag(_) { kind } else { none }, spelling, true)
+  }
+
+  if marking is not :tag(_) { @begin(kind, :two, spelling) }
+}
+
+fn Author.add_fenced_solution(edit self, indent: Indent, spelling: Spelling, is_sql: Bool) {
+  @add_line(:flush, if is_sql { "```sql" } else { "```" }, :code)
+  if not @without.any(kind => @is_in(kind)) {
+    @draft().expected_lines
+      .push(if is_sql { :given("{indent.text}-- YOUR CODE HERE") } else { :blank(indent) })
+  }
+
+  @has_asked = false
+  for step in [
+    Step.begin(:solution, :two, spelling),
+    :write(indent, :code),
+    :end(:flush, spelling),
+  ] {
+    @act(step)
+  }
+
+  @add_line(:flush, "```", :code)
 }
 
 fn Author.add_target(edit self, target: Target) {
@@ -319,8 +403,10 @@ fn check_learner_edition(steps: [Step], hints: Bool, optional: Bool) {
 
   var expected = List<(Text, Text, Bool, Text)>()
   for at, draft in author.drafts {
-    has_output =
-      draft.sample.cell_type == "code" and draft.sample.tags.has("keep-output") and not draft.is_cut
+    has_output = draft.sample.cell_type == "code"
+      and draft.sample.tags.has("keep-output")
+      and not draft.is_cut
+      and not draft.holds_starter
     if draft.remains() {
       source = draft.spaced_lines().map(line => author.expected_text(line)).join("\n")
       keys = if draft.holds_solution { "editable tags" } else { "colab editable tags" }
@@ -378,6 +464,24 @@ test "a long cell of sections has the links and blanks that its author expects" 
   cell_type = each(notebook.CellType.markdown, :code)
   steps = sections.flat_map(section => section.steps(cell_type == :markdown))
   check_learner_edition([Step.new_cell(cell_type, none, usual, false)] + steps, hints, optional)
+}
+
+test "a lesson of closed exercises is what the author expects" (
+  exercises: List<(Exercise, Step)>,
+  hints: Bool,
+  optional: Bool,
+) {
+  steps = exercises.flat_map(((exercise, next)) => {
+    closing: Step = if exercise.solution is :tag(cell_type) {
+      :new_cell(cell_type, none, usual, true)
+    } else {
+      :end(:flush, usual)
+    }
+
+    [Step.exercise(exercise), closing, next]
+  })
+
+  check_learner_edition(steps, hints, optional)
 }
 
 test "the instructor edition is as good as the original" (steps: List<Step>) {
