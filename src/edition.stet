@@ -178,6 +178,8 @@ spec fn is_draft(lines: [Text], source: LabeledCell, fates: [Fate]) -> Bool {
 
 // An empty line is added wherever an answer space would touch another line that isn't empty.
 spec fn with_gaps(lines: [Text], fates: [Fate]) -> [Text] {
+  claim every text in result { text == "" or lines.has(text) }
+
   last = lines.last() else return []
   above = lines[..lines.size - 1]
   touches = above.last() is some(previous) and not previous.is_blank() and not last.is_blank()

@@ -11,7 +11,13 @@ pub proof fn learners_get_no_solution(given: Notebook, without: List<Kind>, file
 
   if Lesson(given) returns source and build(source, :learner(without), file_name) returns built {
     chosen = selection.select(source.cells, :learner(without))
-    chosen_cells_are_safe(built.notebook.cells, given.cells, source.cells, chosen)
+    chosen_cells_are_safe(
+      built.notebook.cells,
+      given.cells,
+      source.cells,
+      chosen,
+      :learner(without),
+    )
   }
 }
 
@@ -39,12 +45,15 @@ spec fn is_safe_copy(cell: Cell, given: [Cell], index: Int) -> Bool {
     and any draft: Cell {
       draft.cell_type == cell.cell_type
         and (cell.lines == draft.lines or links.has_links(draft))
-        and every text in draft.lines { is_fixed(text) or is_unmarked_line(text, given, index) }
+        and every text in draft.lines { is_safe_line(text, given, index) }
     }
 }
 
-spec fn is_fixed(text: Str) -> Bool {
-  text == "" or blanks.is_a_blank(text) or blanks.is_an_answer_space(text)
+spec fn is_safe_line(text: Str, given: [Cell], index: Int) -> Bool {
+  text == ""
+    or blanks.is_a_blank(text)
+    or blanks.is_an_answer_space(text)
+    or is_unmarked_line(text, given, index)
 }
 
 spec fn is_unmarked_line(text: Str, given: [Cell], index: Int) -> Bool {
@@ -62,6 +71,7 @@ proof fn chosen_cells_are_safe(
   given: [Cell],
   labeled: [LabeledCell],
   chosen: [Selected],
+  audience: Audience,
 ) {
   require labeled.size == given.size and cells.size == chosen.size
   require every index in 0..given.size {
@@ -71,25 +81,41 @@ proof fn chosen_cells_are_safe(
   require every at, choice in chosen {
     choice.index < given.size
       and selection.hides_solutions(choice, labeled[choice.index])
+      and selection.follows_rules(choice, labeled[choice.index], audience)
       and is_built_from(cells[at], labeled[choice.index], choice)
   }
 
   claim is_safe_edition(cells, given)
 
   prove every at in 0..cells.size { is_safe_copy(cells[at], given, chosen[at].index) } by {
-    chosen_cell_is_safe(cells[at], given, labeled[chosen[at].index], chosen[at])
+    chosen_cell_is_safe(cells[at], given, labeled[chosen[at].index], chosen[at], audience)
   }
 }
 
-proof fn chosen_cell_is_safe(cell: Cell, given: [Cell], labeled: LabeledCell, choice: Selected) {
+proof fn chosen_cell_is_safe(
+  cell: Cell,
+  given: [Cell],
+  labeled: LabeledCell,
+  choice: Selected,
+  audience: Audience,
+) {
   require choice.index < given.size
     and lesson.is_labeled(labeled, given[choice.index], lesson.markers_in(given[..choice.index]))
   require selection.hides_solutions(choice, labeled) and is_built_from(cell, labeled, choice)
+  require selection.follows_rules(choice, labeled, audience)
   claim is_safe_copy(cell, given, choice.index)
 
   prove every at, line in labeled.lines {
-    if choice.fates[at] is :shown | :uncommented {
-      is_unmarked_line(line.text, given, choice.index)
+    every text: Text {
+      if stands_for(text, line, choice.fates[at], labeled.style) {
+        is_safe_line(text, given, choice.index)
+      }
+    }
+  }
+
+  prove every chosen: List<Text> {
+    if has_chosen_lines(chosen, labeled, choice.fates) {
+      every text in with_gaps(chosen, choice.fates) { is_safe_line(text, given, choice.index) }
     }
   }
 }

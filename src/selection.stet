@@ -74,8 +74,14 @@ fn decide_fates(
   audience: Audience,
   edit progress: Progress,
 ) -> List<Fate> {
+  claim result.size == cell.lines.size
+  claim every at, fate in result { is_fair(fate, cell, cell.lines[at], audience) }
+
   var fates = List<Fate>()
   for at, line in cell.lines {
+    invariant fates.size == at
+    invariant every done, fate in fates { is_fair(fate, cell, cell.lines[done], audience) }
+
     if line.starts_solution { progress.begun += 1 }
     if line.kinds.has(:starter) and not audience.withholds(line) {
       progress.served = progress.begun + 1
@@ -97,6 +103,9 @@ fn decide_fates(
 }
 
 fn Audience.stand_in(self, cell: LabeledCell, place: Place, written: Map<Place, Answer>) -> Fate? {
+  require place.line < cell.lines.size
+  claim if result is some(fate) { may_stand_in(fate, cell, cell.lines[place.line]) }
+
   lines = cell.lines[place.line..]
   if cell.original.cell_type == :code and @has_to_write(lines[0]) { return :blank }
   if cell.original.cell_type != :markdown or not lines[0].starts_solution { return none }
@@ -153,6 +162,11 @@ fn Audience.sees_metadata(self, cell: LabeledCell) -> Bool {
 fn asks_to_keep_outputs(cell: LabeledCell) -> Bool { cell.original.tags.has(keep_output_tag) }
 
 fn is_emptied(cell: LabeledCell, fates: [Fate]) -> Bool {
+  require fates.size == cell.lines.size
+  claim if result {
+    fates.has(:hidden) and every at, fate in fates { leaves_nothing(fate, cell, cell.lines[at]) }
+  }
+
   for at, fate in fates {
     is_empty = fate == :hidden or (text_of(cell, at, fate) is some(text) and text.is_blank())
     if not is_empty { return false }
@@ -187,7 +201,7 @@ spec fn has_no_solution(source: LabeledCell) -> Bool {
   every line in source.lines { not line.kinds.has(:solution) }
 }
 
-spec fn follows_rules(cell: Selected, source: LabeledCell, audience: Audience) -> Bool {
+pub spec fn follows_rules(cell: Selected, source: LabeledCell, audience: Audience) -> Bool {
   cell.fates.size == source.lines.size
     and cell.keeps_outputs == has_outputs_for(audience, source)
     and cell.keeps_metadata == has_metadata_for(audience, source)
@@ -216,12 +230,30 @@ pub spec fn hides_solutions(cell: Selected, source: LabeledCell) -> Bool {
 spec fn blanks_only_solutions(cell: Selected, source: LabeledCell) -> Bool {
   cell.fates.size == source.lines.size and every at in 0..source.lines.size {
     if cell.fates[at] is :blank | :answer_space {
-      match source.original.cell_type {
-        :code => source.lines[at].kinds.has(:solution) and cell.fates[at] == :blank
-        :markdown => source.lines[at].starts_solution
-        :raw => false
-      }
+      may_stand_in(cell.fates[at], source, source.lines[at])
     }
+  }
+}
+
+spec fn may_stand_in(fate: Fate, source: LabeledCell, line: Line) -> Bool {
+  match source.original.cell_type {
+    :code => fate == :blank and line.kinds.has(:solution)
+    :markdown => fate is :blank | :answer_space and line.starts_solution
+    :raw => false
+  }
+}
+
+spec fn is_fair(fate: Fate, source: LabeledCell, line: Line, audience: Audience) -> Bool {
+  if not is_for(audience, line) { return fate == :hidden or may_stand_in(fate, source, line) }
+  fate == if is_starter_code(audience, source, line) { :uncommented } else { :shown }
+}
+
+spec fn leaves_nothing(fate: Fate, source: LabeledCell, line: Line) -> Bool {
+  match fate {
+    :shown => line.text.is_blank()
+    :uncommented => starters.uncomment(line.text, source.style).is_blank()
+    :hidden => true
+    :blank | :answer_space => false
   }
 }
 

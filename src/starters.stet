@@ -94,6 +94,17 @@ fn check_order(lines: [Role]) {
 
   var waiting: Size? = none
   for at, role in lines {
+    invariant if waiting is some(starter) {
+      starter < at
+        and lines[starter] == :first_of_starter
+        and every done in starter + 1..at { lines[done] == :filler }
+    }
+
+    invariant every done in 0..at {
+      if lines[done] == :first_of_starter and waiting != done { has_solution(lines, done) }
+    }
+
+    prove if role == :solution and waiting is some(starter) { leads_to(lines, starter, at) }
     match (role, waiting) {
       (:first_of_starter, some(starter)) => fail Disorder.repeated(starter, at)
       (:other, some(starter)) => fail Disorder.separated(starter, at)
@@ -153,10 +164,12 @@ spec fn has_sound_lines(cell: LabeledCell) -> Bool {
 
 spec fn is_in_order(lines: [Role]) -> Bool {
   every at in 0..lines.size {
-    if lines[at] == :first_of_starter {
-      any next in at + 1..lines.size { leads_to(lines, at, next) }
-    }
+    if lines[at] == :first_of_starter { has_solution(lines, at) }
   }
+}
+
+spec fn has_solution(lines: [Role], starter: Int) -> Bool {
+  any next in starter + 1..lines.size { leads_to(lines, starter, next) }
 }
 
 spec fn leads_to(lines: [Role], starter: Int, next: Int) -> Bool {
