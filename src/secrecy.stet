@@ -1,7 +1,7 @@
 // Joins up the claims of each step, from the notebook that was read to the one that learners get.
 part of edition
 
-import ./markers { Kind }
+import ./markers { Kind, Marker }
 
 pub proof fn learners_get_no_solution(given: Notebook, without: List<Kind>, file_name: Str) {
   claim if Lesson(given) returns source
@@ -116,6 +116,58 @@ proof fn chosen_cell_is_safe(
   prove every chosen: List<Text> {
     if has_chosen_lines(chosen, labeled, choice.fates) {
       every text in with_gaps(chosen, choice.fates) { is_safe_line(text, given, choice.index) }
+    }
+  }
+}
+
+// A starter lies in one cell with no other marker, so it's whole if its neighboring lines go alike.
+pub proof fn starters_are_whole(given: Notebook, audience: Audience) {
+  claim if Lesson(given) returns source {
+    starters.are_sound(source.cells) and every choice in selection.select(source.cells, audience) {
+      goes_alike(choice.fates, source.cells[choice.index])
+    }
+  }
+
+  if Lesson(given) returns source {
+    prove every choice in selection.select(source.cells, audience) {
+      goes_alike(choice.fates, source.cells[choice.index])
+    } by {
+      neighbors_go_alike(
+        choice,
+        source.cells[choice.index],
+        given.cells[choice.index],
+        lesson.markers_in(given.cells[..choice.index]),
+        audience,
+      )
+    }
+  }
+}
+
+spec fn goes_alike(fates: [Fate], source: LabeledCell) -> Bool {
+  fates.size == source.lines.size and every at in 1..fates.size {
+    line = source.lines[at]
+    if line.kinds.has(:starter) and line.marker is none and source.lines[at - 1].marker is none {
+      (fates[at] is :shown | :uncommented) == (fates[at - 1] is :shown | :uncommented)
+    }
+  }
+}
+
+proof fn neighbors_go_alike(
+  choice: Selected,
+  labeled: LabeledCell,
+  cell: Cell,
+  above: [Marker?],
+  audience: Audience,
+) {
+  require lesson.is_labeled(labeled, cell, above)
+    and selection.follows_rules(choice, labeled, audience)
+  claim goes_alike(choice.fates, labeled)
+
+  prove every at in 1..labeled.lines.size {
+    if labeled.lines[at].marker is none and labeled.lines[at - 1].marker is none {
+      every kind: Kind {
+        labeled.lines[at].kinds.has(kind) == labeled.lines[at - 1].kinds.has(kind)
+      }
     }
   }
 }

@@ -1,4 +1,6 @@
 // Decides which cells, lines, outputs and metadata an audience gets.
+part serving
+
 import ./answers { Answer }
 import ./lesson { LabeledCell, Line, Place }
 import ./markers { Kind }
@@ -45,10 +47,12 @@ pub fn select(cells: [LabeledCell], audience: Audience) -> List<Selected> {
     may_remove(cells[index], audience) or any cell in result { cell.index == index }
   }
 
-  written = answers.find(cells)
-  var selected = List<Selected>(), progress = Progress {}
-  for index, cell in cells {
-    fates = decide_fates(cell, index, written, audience, edit progress)
+  // Its lines' fates are those that give no solution more than one thing in its place.
+  claim every cell in result { cell.fates == decide_all(cells, audience)[cell.index] }
+
+  var selected = List<Selected>()
+  for index, fates in take decide_all(cells, audience) {
+    cell = cells[index]
     if not is_emptied(cell, fates) {
       selected.push(Selected {
         index,
@@ -60,6 +64,42 @@ pub fn select(cells: [LabeledCell], audience: Audience) -> List<Selected> {
   }
 
   selected
+}
+
+fn decide_all(cells: [LabeledCell], audience: Audience) -> List<List<Fate>> {
+  claim result.size == cells.size
+  claim every index, fates in result { are_fair(fates, cells[index], audience) }
+
+  // A blank or an answer space is for a later solution than any starter, blank or space above it.
+  claim every index, fates in result {
+    serves_in_order(fates, cells[index], begun_in(cells[..index]), audience)
+      and every above in 0..index {
+        every at in 0..result[above].size {
+          serves_after(
+            fates,
+            cells[index],
+            begun_in(cells[..index]),
+            served_by(result[above], cells[above], begun_in(cells[..above]), at, audience),
+          )
+        }
+      }
+  }
+
+  written = answers.find(cells)
+  var decided = List<List<Fate>>(), progress = Progress {}
+  for index, cell in cells {
+    invariant decided.size == index
+      and progress.begun == begun_in(cells[..index])
+      and progress.begun >= 0
+    invariant 0 <= progress.served <= progress.begun + 1
+    invariant every above, fates in decided {
+      serves_up_to(fates, cells[above], begun_in(cells[..above]), progress.served, audience)
+    }
+
+    decided.push(decide_fates(cell, index, written, audience, edit progress))
+  }
+
+  decided
 }
 
 // Solutions are numbered from 1. `begun` is the latest to have begun, and `served` the latest that
@@ -74,13 +114,24 @@ fn decide_fates(
   audience: Audience,
   edit progress: Progress,
 ) -> List<Fate> {
-  claim result.size == cell.lines.size
-  claim every at, fate in result { is_fair(fate, cell, cell.lines[at], audience) }
+  proved require 0 <= progress.served <= progress.begun + 1 and progress.begun >= 0
+  spec before = old progress
+  claim are_fair(result, cell, audience)
+  claim progress.begun == before.begun + starts_in(cell.lines)
+  claim before.served <= progress.served <= progress.begun + 1
+  claim serves_after(result, cell, before.begun, before.served)
+  claim serves_up_to(result, cell, before.begun, progress.served, audience)
+  claim serves_in_order(result, cell, before.begun, audience)
 
   var fates = List<Fate>()
   for at, line in cell.lines {
     invariant fates.size == at
     invariant every done, fate in fates { is_fair(fate, cell, cell.lines[done], audience) }
+    invariant progress.begun == before.begun + starts_in(cell.lines[..at])
+    invariant before.served <= progress.served <= progress.begun + 1
+    invariant serves_after(fates, cell, before.begun, before.served)
+    invariant serves_up_to(fates, cell, before.begun, progress.served, audience)
+    invariant serves_in_order(fates, cell, before.begun, audience)
 
     if line.starts_solution { progress.begun += 1 }
     if line.kinds.has(:starter) and not audience.withholds(line) {
@@ -241,6 +292,11 @@ spec fn may_stand_in(fate: Fate, source: LabeledCell, line: Line) -> Bool {
     :markdown => fate is :blank | :answer_space and line.starts_solution
     :raw => false
   }
+}
+
+spec fn are_fair(fates: [Fate], source: LabeledCell, audience: Audience) -> Bool {
+  fates.size == source.lines.size
+    and every at, fate in fates { is_fair(fate, source, source.lines[at], audience) }
 }
 
 spec fn is_fair(fate: Fate, source: LabeledCell, line: Line, audience: Audience) -> Bool {
