@@ -1,8 +1,8 @@
 # nbsplit
 
-Makes learner and instructor editions of Jupyter notebooks. Learners get a blank in place of each
-solution, no saved outputs, and links that are repaired to match. The instructor edition has
-everything. Both are laid out as Jupyter saves them.
+Makes learner and instructor editions of Jupyter notebooks. Learners get a blank, a starter or an
+answer space in place of each exercise's solution, no saved outputs, and links that are repaired to
+match. The instructor edition has everything. Both are laid out as Jupyter saves them.
 
 Build it with `stet release -o out/nbsplit`, and put out/ on your PATH. Then:
 
@@ -14,7 +14,7 @@ Build it with `stet release -o out/nbsplit`, and put out/ on your PATH. Then:
 | Exit code | Meaning |
 |-|-|
 | 0 | Every edition was made. Reports about links go to standard error. |
-| 1 | A file has a bad marker or tag, or isn't a notebook. It gets no edition, but the others do. |
+| 1 | A file has a bad marker, tag or starter, or isn't a notebook. It gets no edition, but the others do. |
 | 2 | The command line is wrong, a file can't be read, or the editions would share a folder. |
 | 3 | An edition couldn't be written. |
 | 141 | The program that was reading the output stopped early, as `head` does. |
@@ -28,7 +28,7 @@ ask for. Nor is any if you ask for the instructor's, and its folder is inside th
 that you put inside learner/ aren't looked for, wherever they lead.
 
 ## Marking a lesson
-Tag a whole cell `solution`, `hint` or `optional`, or put markers around some lines:
+Tag a whole cell `solution`, `hint`, `optional` or `starter`, or put markers around some lines:
 
     def mean(values):                              def mean(values):
         # BEGIN HINT                                   # Look up sum and len.
@@ -38,11 +38,11 @@ Tag a whole cell `solution`, `hint` or `optional`, or put markers around some li
         return sum(values) / len(values)
         # END SOLUTION
 
-A marker is `BEGIN` or `END` and then `SOLUTION`, `HINT` or `OPTIONAL`, alone in a comment on its own
-line. Other styles of comment work too, such as `//`, `--`, `%` and Markdown's `<!-- -->`. Regions
-can nest and span cells. A marker that's unclosed, crossed or on a line with other words is reported
-with its cell and line. To mention one in a sentence, put it directly inside backticks or double
-quotes.
+A marker is `BEGIN` or `END` and then `SOLUTION`, `HINT`, `OPTIONAL` or `STARTER`, alone in a comment
+on its own line. Other styles of comment work too, such as `//`, `--`, `%` and Markdown's
+`<!-- -->`. Regions can nest and span cells, apart from starters. A marker that's unclosed, crossed
+or on a line with other words is reported with its cell and line. To mention one in a sentence, put
+it directly inside backticks or double quotes.
 
 Two more slips refuse the notebook, in any case and with `solutions` too:
 - A comment on its own line that isn't a marker, but whose only words, numbers aside, are `solution`
@@ -54,11 +54,61 @@ Other words, such as the tag `answer` or `# BEGIN ANSWER`, mark nothing and aren
 learners get what they were meant to hide.
 
 To show learners a cell's saved output, tag it `keep-output`. That has no effect on a cell that
-holds any solution. Look at such an output first, since it isn't searched for solution text.
+holds any solution or starter. Look at such an output first, since it isn't searched for solution
+text.
 
 Tools also save results in a cell's metadata. So from a cell that held any solution, learners get
 only the keys `id`, `cell_id`, `name`, `tags`, `nbgrader`, `slideshow`, `editable`, `deletable`,
 `vscode`, `format` and `raw_mimetype`. The rest go, with no report.
+
+## Starters
+A starter is an outline for learners to fill in. It belongs to the next solution, in its own cell or
+a later one. Learners get it where it stands, and that solution gets no blank or answer space, even
+if the starter is empty. The instructor edition keeps it as you wrote it.
+
+    # BEGIN STARTER
+    # # Add them up.                               # Add them up.
+    # total = ____                         ->      total = ____
+    # END STARTER
+    # BEGIN SOLUTION
+    total = sum(v)
+    # END SOLUTION
+
+In a code cell, comment out each line that isn't empty, so that your notebook runs. Use the sign that
+a blank would have in that cell, such as `#` in Python or `--` below `%%sql`. Learners get the line
+without that one sign and at most one space after it, and a closing sign such as `-->` goes
+likewise. So `# %%sql` gives `%%sql`. In other cells, a starter is passed on as written.
+
+A starter may be in a hint or an optional section. If you leave that out, the starter goes too, and
+its solution is treated as having none.
+
+These refuse the notebook, whichever editions you ask for:
+- A starter that's inside a solution, spans cells or holds another marker.
+- A starter with no solution after it, or with anything but empty lines and hints between the two.
+  The markers of an optional section may be there too.
+- A second starter for one solution.
+- A starter's line, in a code cell, that isn't commented out.
+
+## Answer spaces
+A solution that begins in Markdown, reaches no code cell, has no starter and isn't left out may get
+room for a written answer:
+
+    1. Why is B heavier?                           1. Why is B heavier?
+       <!-- BEGIN SOLUTION -->
+       It has adults.                      ->         *Your answer here.*
+       <!-- END SOLUTION -->
+    2. Is the mean fair?                           2. Is the mean fair?
+
+- If it begins inside a code fence, it gets an ordinary blank, in the fence's language or else the
+  notebook's.
+- Otherwise, it depends on the last line above it, in any cell, passing over empty lines and markers.
+  If that's Markdown outside any solution, it's taken for a question. Learners get
+  `*Your answer here.*`, indented like the BEGIN marker and set off by empty lines.
+- Below anything else, it's taken for an explanation, and learners get nothing.
+
+**That's only a guess, since the words aren't read.** An explanation directly below your prose gets
+an answer space, and the answer to a question that ends in a code cell doesn't. A starter overrides
+the guess either way: an empty one gives nothing, and one that says `*Your answer here.*` gives that.
 
 ## Links
 A link to a removed heading, HTML anchor or `#cell-id=` becomes plain text, and is reported. A link
@@ -67,22 +117,27 @@ followed or changed. Any link is reported if removing other lines of its cell br
 
 ## What's proved, and what's tested
 The proofs start at a notebook that has been read from JSON, and stop at the JSON tree that's about
-to be written. They take as given which lines are markers, what each tag means, and which lines and
-tags are malformed.
+to be written. They take as given which lines are markers, what each tag means, which lines and
+tags are malformed, and how a line is commented out and uncommented.
 
 Proved, for every input:
-- A notebook is accepted exactly when none of its markers or tags is malformed, and its markers nest
-  and are all closed. An edition is only saved once a notebook has been accepted.
-- Each line counts as a solution, a hint or optional exactly when its cell has that tag or such a
-  region is open there, however many cells back it began.
+- A notebook is accepted exactly when none of its markers or tags is malformed, its markers nest and
+  are all closed, and its starters keep the rules above. Which lines begin a starter, and which may
+  come between it and its solution, is only tested. An edition is only saved once a notebook has been
+  accepted.
+- Each line counts as a solution, a hint, optional or a starter exactly when its cell has that tag
+  or such a region is open there, however many cells back it began.
 - A cell of the learner edition has all of its lines, unchanged and in order, apart from solutions,
-  markers and the sections that you left out. All that's added is blanks, each of which replaces a
-  line of a solution in a code cell, and holds only white space and fixed words. For a Markdown
-  cell with links, this describes its text before they're repaired.
+  markers and the sections that you left out, and with a starter's code uncommented. All that's added
+  is blanks, answer spaces, and an empty line wherever an answer space would touch other text. A
+  blank or an answer space replaces a line of a solution, and holds only white space and fixed words.
+  For a Markdown cell with links, this describes its text before they're repaired.
+- Learners get all of a starter's lines or none. No solution gets more than one blank or answer
+  space, or either of them as well as a starter.
 - Repairing links puts nothing into a cell but empty `<span>`s and the names of headings that are
   found in the edition itself. That no later step changes such a cell's text is only tested.
 - Learners get no output or execution count from a cell that held any solution. They get those of
-  just the cells that are tagged `keep-output` and have nothing withheld.
+  just the cells that are tagged `keep-output`, held no starter and have nothing withheld.
 - From a cell that held any solution, learners get just the metadata that's listed above, unchanged.
   Every other cell keeps all of its metadata, as does each of the instructor's.
 - Cells keep their identifiers and their order, and none is repeated. One is dropped only if
@@ -101,7 +156,8 @@ checks' own logic is only tested, and neither can see a symbolic link that's mad
 Only tested:
 - Recognizing markers, tags and the slips in them, in generated spellings and among generated text
   and quotations.
-- That each solution gets one blank, and its indentation and language.
+- Which solutions get a blank or an answer space, its indentation, and a blank's language.
+- A starter's comment sign, and taking it off a line.
 - Reading Markdown, which follows CommonMark and GitHub's tables. It knows nothing of formulas or
   footnotes, and hasn't been compared with Jupyter itself. Where a viewer reads a cell differently,
   a link can break with no report.
@@ -109,6 +165,7 @@ Only tested:
 - Removing attachments and widget state, and reading and writing JSON.
 - The options, that each edition goes to the right place, and the reports of earlier editions.
 
-The tests compare whole editions of random lessons with a model, including their blanks, metadata,
-links and reports. They also try over 200 layouts of the two folders on a real disk, cut the power
-during a save, and split a notebook of 67 MB and 30,000 cells, which takes about a second.
+The tests compare whole editions of random lessons with a model, including their blanks, starters,
+answer spaces, metadata, links and reports. They also try over 200 layouts of the two folders on a
+real disk, cut the power during a save, and split a notebook of 67 MB and 30,000 cells, which takes
+about a second.

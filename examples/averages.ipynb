@@ -85,6 +85,19 @@
   },
   {
    "cell_type": "markdown",
+   "id": "question",
+   "metadata": {},
+   "source": [
+    "## Question\n",
+    "\n",
+    "What happens to the mean if a very tall person joins?\n",
+    "<!-- BEGIN SOLUTION -->\n",
+    "It rises, since every value counts toward the total.\n",
+    "<!-- END SOLUTION -->"
+   ]
+  },
+  {
+   "cell_type": "markdown",
    "id": "further",
    "metadata": {},
    "source": [
@@ -109,6 +122,11 @@
     }
    ],
    "source": [
+    "# BEGIN STARTER\n",
+    "# # Put the heights in order first.\n",
+    "# ordered = ____\n",
+    "# print(ordered[____])\n",
+    "# END STARTER\n",
     "# BEGIN SOLUTION\n",
     "print(sorted(heights)[1])\n",
     "# END SOLUTION\n",

@@ -33,6 +33,8 @@ test "the example lesson is split" with scenarios {
     result = run_command("averages.ipynb")
     expect result.exit_code == 0 and result.stderr.contains("#Why-it-works leads to a removed")
     expect result.stdout.contains("YOUR CODE HERE") and not result.stdout.contains("sum(values)")
+    expect result.stdout.contains(`"ordered = ____`) and not result.stdout.contains("sorted")
+    expect result.stdout.count("*Your answer here.*") == 1 and not result.stdout.contains("rises")
   })
 }
 
