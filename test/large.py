@@ -69,6 +69,28 @@ def many_comments(count):
     assert kept[0]["source"] == given + ["  // YOUR CODE HERE\n"] * count
 
 
+def many_starters(count):
+    exercise = "# BEGIN STARTER\n# a\n# END STARTER\n# BEGIN SOLUTION\nsecret\n# END SOLUTION\n"
+    tagged = [markdown("b", tags=["starter"]), markdown("secret", tags=["solution"])]
+    kept, _ = split([code("\n" * count + exercise * count)] + tagged * count)
+    assert [cell["source"] for cell in kept] == [["\n"] * count + ["a\n"] * count] + [["b"]] * count
+
+
+def many_answers(count):
+    solution = "<!-- BEGIN SOLUTION -->\nsecret\n<!-- END SOLUTION -->\n"
+    blank = "// YOUR CODE HERE\n"
+    cases = [
+        (f"Why?\n{solution}" * count, "Why?\n\n*Your answer here.*\n\n" * count),
+        (f"```c\n{solution}```\n" * count, f"```c\n{blank}```\n" * count),
+        ("```c\n" + solution * count, "```c\n" + blank * count),
+    ]
+    long_answer = [markdown("<!-- BEGIN SOLUTION -->")] + [markdown("secret")] * count
+    cells = [markdown(written + "end") for written, _ in cases]
+    kept, _ = split(cells + long_answer + [markdown("<!-- END SOLUTION -->")])
+    expected = [given + "end" for _, given in cases] + ["*Your answer here.*"]
+    assert ["".join(cell["source"]) for cell in kept] == expected
+
+
 def unclosed_markdown(count):
     pieces = ["[", "[a](", "[a](b '", "[a][", "<a ", "`` `", "<!--", "_a ", "]", "<a x='", "# A\n"]
     pieces += ["`# BEGIN SOLUTION` ", '"END HINT", ', "> [a]:\n"]
@@ -82,4 +104,6 @@ def unclosed_markdown(count):
 many_exercises(10_000)
 deep_nesting(100_000)
 many_comments(50_000)
+many_starters(50_000)
+many_answers(50_000)
 unclosed_markdown(50_000)
