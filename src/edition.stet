@@ -116,10 +116,11 @@ fn choose_lines(source: LabeledCell, fates: [Fate], language: Str?) -> Excerpt {
 }
 
 // Makes each answer space a paragraph of its own. A gap has the origin of the line below it.
-fn add_gaps(chosen: Excerpt, fates: [Fate]) -> Excerpt {
+fn add_gaps(take chosen: Excerpt, fates: [Fate]) -> Excerpt {
   proved require chosen.origins == kept_lines(fates) and chosen.lines.size == chosen.origins.size
-  claim result.lines == with_gaps(chosen.lines, fates)
+  claim result.lines == with_gaps(old chosen.lines, fates)
 
+  if not fates.has(:answer_space) { return chosen }
   var lines = List<Text>(), origins = List<Size>()
   for at, origin in chosen.origins {
     is_beside_space =
