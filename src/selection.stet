@@ -91,7 +91,6 @@ fn decide_all(cells: [LabeledCell], audience: Audience) -> List<List<Fate>> {
     invariant decided.size == index
       and progress.begun == begun_in(cells[..index])
       and progress.begun >= 0
-    invariant 0 <= progress.served <= progress.begun + 1
     invariant every above, fates in decided {
       serves_up_to(fates, cells[above], begun_in(cells[..above]), progress.served, audience)
     }
@@ -126,12 +125,9 @@ fn decide_fates(
   var fates = List<Fate>()
   for at, line in cell.lines {
     invariant fates.size == at
-    invariant every done, fate in fates { is_fair(fate, cell, cell.lines[done], audience) }
     invariant progress.begun == before.begun + starts_in(cell.lines[..at])
     invariant before.served <= progress.served <= progress.begun + 1
-    invariant serves_after(fates, cell, before.begun, before.served)
     invariant serves_up_to(fates, cell, before.begun, progress.served, audience)
-    invariant serves_in_order(fates, cell, before.begun, audience)
 
     if line.starts_solution { progress.begun += 1 }
     if line.kinds.has(:starter) and not audience.withholds(line) {

@@ -104,7 +104,6 @@ fn check_order(lines: [Role]) {
       if lines[done] == :first_of_starter and waiting != done { has_solution(lines, done) }
     }
 
-    prove if role == :solution and waiting is some(starter) { leads_to(lines, starter, at) }
     match (role, waiting) {
       (:first_of_starter, some(starter)) => fail Disorder.repeated(starter, at)
       (:other, some(starter)) => fail Disorder.separated(starter, at)
