@@ -93,6 +93,8 @@ pub data Reading { style: Style, is_code: Bool }
 
 // In Markdown, each fence is read by itself, and nothing else is code.
 pub fn read_cell(cell: LabeledCell, fates: [Fate], notebook_language: Str?) -> List<Reading> {
+  claim result.size == cell.lines.size
+
   if cell.original.cell_type == :code {
     return read_code(cell, 0, cell.lines.size, cell_style(cell, fates, notebook_language))
   }

@@ -68,6 +68,10 @@ fn build_cell(source: LabeledCell, choice: Selected, language: Str?) -> TracedCe
   claim is_draft(result.cell.lines, source, choice.fates)
   claim has_chosen_members(result.cell, source.original, choice)
 
+  // Each line but a gap is traced to the one that it stands for.
+  claim if not choice.fates.has(:answer_space) { result.origins == kept_lines(choice.fates) }
+  claim are_traced(result.cell.lines, result.origins, source, choice.fates)
+
   chosen = choose_lines(source, choice.fates, language)
   Excerpt { lines, origins } = add_gaps(chosen, choice.fates)
   var cell = Cell { ..source.original, lines }
@@ -119,6 +123,12 @@ fn choose_lines(source: LabeledCell, fates: [Fate], language: Str?) -> Excerpt {
 fn add_gaps(take chosen: Excerpt, fates: [Fate]) -> Excerpt {
   proved require chosen.origins == kept_lines(fates) and chosen.lines.size == chosen.origins.size
   claim result.lines == with_gaps(old chosen.lines, fates)
+  claim result.origins.size == result.lines.size
+  claim every at, origin in result.origins {
+    any kept, line in old chosen.lines {
+      origin == (old chosen.origins)[kept] and (result.lines[at] == line or result.lines[at] == "")
+    }
+  }
 
   if not fates.has(:answer_space) { return chosen }
   var lines = List<Text>(), origins = List<Size>()
@@ -169,6 +179,14 @@ spec fn has_chosen_members(cell: Cell, original: Cell, choice: Selected) -> Bool
     } else {
       cell.has_just_settings_of(original)
     }
+}
+
+spec fn are_traced(lines: [Text], origins: [Size], source: LabeledCell, fates: [Fate]) -> Bool {
+  fates.size == source.lines.size and lines.size == origins.size and every at, origin in origins {
+    origin < fates.size
+      and (lines[at] == ""
+        or stands_for(lines[at], source.lines[origin], fates[origin], source.style))
+  }
 }
 
 spec fn is_draft(lines: [Text], source: LabeledCell, fates: [Fate]) -> Bool {
