@@ -1,8 +1,7 @@
 # Notes
 
 ## Open questions
-- **Should a starter go when only its solution is left out?** I take it to stay, since it isn't in the section that's left out. Put both in the section to lose both.
-- **Is Lisp's comment sign `;` or `;;`?** Its blank has two, but one makes a comment. So a starter's line loses `;;` if it starts with that, and otherwise `;`.
+- **With `--keep-folders`, what does `..` in a notebook's path do?** I take it to cancel the folder before it, so `day1/../index.ipynb` is saved as `index.ipynb`. If there's none to cancel, as in `../day2/plots.ipynb`, nothing is saved and the exit code is 2. Those editions would land outside `learner/` and `instructor/`, on top of each other, and could break rule 9.
 
 ## Rules that must always hold
 1. A learner never sees text that I marked as a solution, however it's nested and however many cells it spans.
@@ -16,6 +15,8 @@
 9. An instructor edition is never saved in the learners' folder, which includes its subfolders.
 10. In a solution's place, learners get only my starter or fixed words.
 11. Learners get a starter whole or not at all, and no solution gets more than one starter, blank or answer space in all.
+12. An edition has the same contents with `--keep-folders` as without it.
+13. No notebook's edition replaces another's from the same run.
 
 ## Other rules
 Markers and tags
@@ -33,6 +34,8 @@ Markers and tags
 
 Starters
 - The markers of an optional section may come between a starter and its solution, but its text may not. Any line of a hint may, even if that hint holds the starter or the solution.
+- A starter stays when only its solution is left out. Put both in the section to lose both.
+- A Lisp starter's line loses `;;` if it starts with that, and otherwise `;`.
 - A cell that's tagged `starter` can't hold any marker, not even a starter's. Two such cells in a row are two starters. So are two of which one is left out.
 - A starter's comment sign is that of the magic on its cell's first line as I wrote it, passing over empty lines and markers, or else the notebook's. `--without` doesn't change it.
 - A closing sign is only removed from the end of a line, and a line needn't have one. White space outside the signs stays, and an empty line is passed on as it is.
@@ -70,7 +73,9 @@ Files
 - JSON that's nested dozens of levels deep stops being indented further.
 - A source's line endings become LF. Cells that have no identifier aren't given one.
 - Each edition is replaced whole or not at all.
-- Nothing is saved if two notebooks have the same file name, ignoring case, or if an edition would replace one of them.
+- Nothing is saved if two notebooks have the same file name, or with `--keep-folders` the same path, ignoring case. Nor is anything if an edition would replace one of them.
+- With `--keep-folders`, nothing is saved and the exit code is 2 if links would bring two editions to one file, or put an instructor edition where learners get it. Case is ignored there too.
+- With `--keep-folders`, a folder link below `learner/` or `instructor/` is followed only if it stays in that folder. Any other counts as a failure to write.
 - Nothing is saved through a folder link that leaves the output folder, which counts as a failure to write. Such a link gets a line on standard error even if its edition isn't asked for. If it comes back to the other edition's folder by a second link, that only shows, with exit code 2, once that folder exists.
 - An edition isn't saved if its own file is a symbolic link. That counts as a failure to write.
 - If several notebooks fail, the exit code is the highest of theirs.
