@@ -10,6 +10,7 @@ Build it with `stet release -o out/nbsplit`, and put out/ on your PATH. Then:
     nbsplit examples/averages.ipynb --for instructor
     nbsplit examples/averages.ipynb --without hints --without optional
     nbsplit examples/*.ipynb --out tmp/editions        # saves both, in learner/ and instructor/
+    nbsplit examples/*.ipynb --out tmp/editions --keep-folders    # in learner/examples/, and so on
 
 | Exit code | Meaning |
 |-|-|
@@ -26,6 +27,23 @@ learner/ and instructor/ may be symbolic links to two different folders in the o
 they're one folder, or would be once the missing one was made, no edition is saved, whichever you
 ask for. Nor is any if you ask for the instructor's, and its folder is inside the learners'. Links
 that you put inside learner/ aren't looked for, wherever they lead.
+
+## Keeping your folders
+Editions are saved under their notebooks' file names alone. With `--keep-folders`, which needs
+`--out`, each is saved at the path that you gave for its notebook. So notebooks in different folders
+may have the same name, and a link such as `../day2/plots.ipynb` still works:
+
+    nbsplit index.ipynb day1/exercises.ipynb --out ed --keep-folders
+
+    ed/learner/index.ipynb                ed/instructor/index.ipynb
+    ed/learner/day1/exercises.ipynb       ed/instructor/day1/exercises.ipynb
+
+The editions have the same contents either way. Folders are made as they're needed, and none for a
+notebook that's refused. Only notebooks are saved, so copy data files and pictures yourself.
+
+A `./` or a doubled slash makes no difference, and `..` cancels the folder before it. Nothing is
+saved, and the exit code is 2, if two paths are then the same, ignoring case, or if one is absolute
+or leaves the current folder, as `../day2/plots.ipynb` does. So run it from your workshop's top.
 
 ## Marking a lesson
 Tag a whole cell `solution`, `hint`, `optional` or `starter`, or put markers around some lines:

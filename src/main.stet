@@ -5,6 +5,7 @@ import io
 import system
 import unicode
 import ./edition
+import ./folders
 import ./lesson { Lesson }
 import ./markers
 import ./notebook
@@ -18,8 +19,10 @@ data Options {
   readers: List<Reader>,  // make only this edition
   without: List<Extra>,   // leave these out of the learner edition
   out: cli.File?,         // save the editions in DIR/learner and DIR/instructor
+  keep_folders: Bool,     // save each edition there at its notebook's relative path (needs --out)
 }
-  where out is not none or (notebooks.size == 1 and readers.size <= 1),
+  where out is not none or not keep_folders, "--keep-folders needs --out",
+    out is not none or (notebooks.size == 1 and readers.size <= 1),
     "--out is needed for more than one notebook or edition"
 
 Options is cli.Cli {
@@ -33,6 +36,9 @@ table Extra | kind: markers.Kind {
   hints     | :hint
   optional  | :optional
 }
+
+// A notebook to save, and the folders that its editions go in, below learner/ and instructor/.
+data Input { file: cli.File, folders: List<Text> }
 
 // Whatever fails with one of these has already told the user why.
 table Failure | exit_code: u8 {
@@ -97,8 +103,27 @@ fn print_edition(options: Options) {
 // An edition keeps its notebook's name, so that links from one notebook to another still work.
 fn file_name(file: cli.File) -> Str { file.text().cut_last('/').1 else file.text() }
 
-fn destination(out: Path, reader: Reader, file: cli.File) -> Path {
-  "{out}/{reader.name}/{file_name(file)}"
+fn Options.input(self, file: cli.File) -> Input {
+  if not @keep_folders { return Input { file, folders: [] } }
+  kept = folders.leading_to(file.text()) catch problem {
+    report("{file.text()}: with --keep-folders, {problem.message}")
+    fail Failure.bad_usage
+  }
+
+  Input { file, folders: kept }
+}
+
+// Where its editions are, below learner/ and instructor/.
+fn Input.saved_name(self) -> Text { (@folders + [copy file_name(@file)]).join("/") }
+
+fn destination_folder(out: Path, reader: Reader, input: Input) -> Path {
+  top: Path = "{out}/{reader.name}"
+  if input.folders.is_empty() { return top }
+  top.inside(input.folders.join("/")) else panic("the folders have plain names")
+}
+
+fn destination(out: Path, reader: Reader, input: Input) -> Path {
+  "{destination_folder(out, reader, input)}/{file_name(input.file)}"
 }
 
 // A file that can't be looked at has none. Reading or saving it will report why.
@@ -107,21 +132,21 @@ fn identity(path: Path) -> (Int, Int)? {
   (stat.device, stat.inode)
 }
 
-fn refuse_overwrites(options: Options, out: Path) {
-  inputs = Set.of(options.notebooks.filter_map(file => identity(file.path())))
+fn refuse_overwrites(options: Options, out: Path, inputs: [Input]) {
+  given = Set.of(inputs.filter_map(input => identity(input.file.path())))
   var names = Set<Text>()
-  for file in options.notebooks {
-    name = unicode.fold_simple(file_name(file))  // Many disks ignore case.
+  for input in inputs {
+    name = unicode.fold_simple(input.saved_name())  // Many disks ignore case.
     if names.has(name) {
-      report("two notebooks are named {file_name(file)}, so their editions would collide")
+      report("two notebooks are named {input.saved_name()}, so their editions would collide")
       fail Failure.bad_usage
     }
 
     names.add(name)
     for reader in options.readers_to_save() {
-      if identity(destination(out, reader, file)) is some(target) and inputs.has(target) {
+      if identity(destination(out, reader, input)) is some(target) and given.has(target) {
         report(
-          "the {reader.name} edition of {file.text()} would overwrite a notebook that was given"
+          "the {reader.name} edition of {input.file.text()} would overwrite a notebook that was given"
         )
         fail Failure.bad_usage
       }
@@ -179,30 +204,30 @@ fn may_be_file(path: Path) -> Bool {
   stat?.kind == :file
 }
 
-fn report_earlier_editions(options: Options, out: Path, file: cli.File) {
+fn report_earlier_editions(options: Options, out: Path, input: Input) {
   for reader in options.readers_to_save() {
-    path = destination(out, reader, file)
+    path = destination(out, reader, input)
     if may_be_file(path) {
       report("{shown(path)} is from an earlier run, and may be out of date")
     }
   }
 }
 
-fn save_editions(options: Options, out: Path, file: cli.File) {
+fn save_editions(options: Options, out: Path, input: Input) {
   claim before io.save(_, _, _) { read_lesson returned _ }
   claim before io.save(_, _, _) { last refuse_shared_folder(out: out) returned _ }
 
-  source = read_lesson(file) catch failure {
-    report_earlier_editions(options, out, file)
+  source = read_lesson(input.file) catch failure {
+    report_earlier_editions(options, out, input)
     fail failure
   }
 
   for reader in options.readers_to_save() {
-    text = make_edition(options, reader, file, source)
+    text = make_edition(options, reader, input.file, source)
     {
-      io.make_folders("{out}/{reader.name}")
+      io.make_folders(destination_folder(out, reader, input))
       refuse_shared_folder(options, out)  // Some links only show once their folder exists.
-      io.save(destination(out, reader, file), text)
+      io.save(destination(out, reader, input), text)
     } catch io.Error(e) {
       report(e.unquoted())
       fail Failure.unwritable
@@ -214,12 +239,16 @@ fn save_editions(options: Options, out: Path, file: cli.File) {
 fn save_all(options: Options, out: Path) -> u8 {
   claim before save_editions(_, folder, _) { refuse_overwrites(out: folder) returned _ }
 
+  inputs = options.notebooks.map(file => options.input(file)) catch failure {
+    return failure.exit_code
+  }
+
   refuse_shared_folder(options, out) catch failure { return failure.exit_code }
-  refuse_overwrites(options, out) catch failure { return failure.exit_code }
+  refuse_overwrites(options, out, inputs) catch failure { return failure.exit_code }
 
   var exit_code: u8 = 0
-  for file in options.notebooks {
-    save_editions(options, out, file) catch failure {
+  for input in inputs {
+    save_editions(options, out, input) catch failure {
       exit_code = max(exit_code, failure.exit_code)
     }
   }

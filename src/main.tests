@@ -509,3 +509,157 @@ test "whatever fails, an edition is the old one or the new one" with scenarios {
 test "two runs at once act as if one ran after the other" with scenarios {
   with_tool(() => check_concurrent("good.ipynb --out o", "good.ipynb --out o --without hints"))
 }
+
+const exercise = "# BEGIN HINT\n# Add one.\n# END HINT\n# BEGIN SOLUTION\ny = x + 1\n# END SOLUTION"
+
+fn with_workshop(scene: fn()) {
+  with_tool(() => {
+    write_file("index.ipynb", notebook_json([
+      prose("[Day 1](day1/exercises.ipynb) and [day 2](day2/exercises.ipynb)"),
+    ]))
+    write_file("day1/exercises.ipynb", notebook_json([
+      prose("# Day 1\n\n[Next](../day2/exercises.ipynb)"),
+      code("# BEGIN SOLUTION\nx = 1\n# END SOLUTION"),
+    ]))
+    write_file("day2/exercises.ipynb", notebook_json([
+      prose("# Day 2\n\n[Back](../day1/exercises.ipynb)"),
+      code(exercise),
+    ]))
+    write_file("day1/birds.csv", "")
+    scene()
+  })
+}
+
+// The paths of the files and folders in ed/.
+fn saved_paths() -> List<Text> {
+  main_host().run_function(() => {
+    if not io.exists("ed") { return [] }
+    io.walk("ed", _ => true).map(entry => copy entry.name).sorted()
+  })
+}
+
+test "--keep-folders saves each edition at its notebook's path" with scenarios {
+  with_workshop(() => {
+    given = "index.ipynb ./day1/exercises.ipynb day2//exercises.ipynb"
+    expect run_command("{given} --out ed --keep-folders --without hints") == CommandResult {}
+    expect read_file("ed/learner/day2/exercises.ipynb") == samples.printed([
+      prose("# Day 2\n\n[Back](../day1/exercises.ipynb)"),
+      code("...  # YOUR CODE HERE"),
+    ])
+
+    below = ["", "/day1", "/day1/exercises.ipynb", "/day2", "/day2/exercises.ipynb", "/index.ipynb"]
+    expect saved_paths() == Reader.all.flat_map(reader => below.map(path => reader.name + path))
+    for reader in Reader.all {
+      for path in ["index.ipynb", "day1/exercises.ipynb", "day2/exercises.ipynb"] {
+        expect read_file("ed/{reader.name}/{path}")
+          == run_command("{path} --for {reader.name} --without hints").stdout
+      }
+    }
+  })
+}
+
+test "an edition has the same contents and reports with --keep-folders" with scenarios {
+  with_tool(() => {
+    links = "[a](a.ipynb#key) [b](#key-1) [c](w/d/a.ipynb#key) [d](../d/a.ipynb#key)"
+    write_file("w/d/a.ipynb", notebook_json([
+      prose(links),
+      prose("# Key", ["solution"]),
+      prose("# Key", ["optional"]),
+      code(exercise),
+    ]))
+    reader = each("learner", "instructor")
+    command = "{each("w/d", "./w//d/.", "w/d/../d")}/a.ipynb --for {reader} "
+      + each("", "--without hints", "--without optional")
+    expect run_command("{command} --out ed --keep-folders") == run_command("{command} --out flat")
+    expect saved_paths() == ["", "/w", "/w/d", "/w/d/a.ipynb"].map(path => reader + path)
+    expect read_file("ed/{reader}/w/d/a.ipynb") == read_file("flat/{reader}/a.ipynb")
+  })
+}
+
+test "no folder is made for a notebook that's refused or can't be read" with scenarios {
+  with_workshop(() => {
+    write_file("day3/a.ipynb", notebook_json([code("# BEGIN SOLUTION\ny = 42")]))
+    (path, exit_code) = each(("day3/a.ipynb", 1), ("day4/a.ipynb", 2), ("day3/", 2), ("day3/..", 2))
+    expect run_command("{path} index.ipynb --out ed --keep-folders").exit_code == exit_code
+    expect saved_paths()
+      == ["instructor", "instructor/index.ipynb", "learner", "learner/index.ipynb"]
+  })
+}
+
+test "with --keep-folders, the earlier editions are those at the kept path" with scenarios {
+  with_tool(() => {
+    write_file("week1/day1/a.ipynb", notebook_json([code("# BEGIN SOLUTION\ny = 42")]))
+    for path in ["learner/week1/day1", "instructor/week1/day1", "learner"] {
+      write_file("ed/{path}/a.ipynb", "earlier")
+    }
+
+    given = each("week1/day1/a.ipynb", "./week1//day1/a.ipynb")
+    stderr = "nbsplit: {given}: cell 1, line 1: BEGIN SOLUTION is never closed\n"
+      + "nbsplit: ed/learner/week1/day1/a.ipynb is from an earlier run, and may be out of date\n"
+    expect run_command("{given} --for learner --out {each("ed", "ed/")} --keep-folders")
+      == CommandResult { exit_code: 1, stderr }
+    expect read_file("ed/learner/week1/day1/a.ipynb") == "earlier"
+  })
+}
+
+test "the same path twice collides, and so does the same name without the option" with scenarios {
+  with_workshop(() => {
+    write_file("Day1/exercises.ipynb", `{"cells":[]}`)
+    (rest, name) = each(
+      ("./Day1/exercises.ipynb --keep-folders", "Day1/exercises.ipynb"),
+      ("day1//exercises.ipynb --keep-folders", "day1/exercises.ipynb"),
+      ("day2/../day1/exercises.ipynb --keep-folders", "day1/exercises.ipynb"),
+      ("day2/exercises.ipynb", "exercises.ipynb"),
+    )
+    stderr = "nbsplit: two notebooks are named {name}, so their editions would collide\n"
+    expect run_command("index.ipynb day1/exercises.ipynb {rest} --out ed")
+      == CommandResult { exit_code: 2, stderr }
+    expect saved_paths().is_empty()
+  })
+}
+
+test "with --keep-folders, a path can't be absolute or leave the current folder" with scenarios {
+  with_workshop(() => {
+    path = each("/workshop/day1/exercises.ipynb", "../a", "../learner/a", "day1/../../a")
+    result = run_command("index.ipynb {path} --out ed --keep-folders")
+    expect result.exit_code == 2 and saved_paths().is_empty()
+    expect result.stderr.starts_with(
+      "nbsplit: {path}: with --keep-folders, the path has to be relative"
+    )
+  })
+}
+
+test "--keep-folders needs --out, and is in the help" with scenarios {
+  with_workshop(() => {
+    result = run_command("day1/exercises.ipynb {each("", "index.ipynb")} --keep-folders")
+    expect result.exit_code == 2 and result.stdout == ""
+    expect result.stderr.contains("--keep-folders needs --out")
+    expect run_command("--help").stdout.contains("--keep-folders")
+  })
+}
+
+test "with --keep-folders, an edition doesn't replace another notebook" with scenarios {
+  with_workshop(() => {
+    path = "ed/{each("learner", "instructor")}/day1/exercises.ipynb"
+    write_file(path, `{"cells":[]}`)
+    before = saved_paths()
+    result = run_command("index.ipynb day1/exercises.ipynb {path} --out ed --keep-folders")
+    expect result.exit_code == 2 and result.stderr.contains("would overwrite")
+    expect read_file(path) == `{"cells":[]}` and saved_paths() == before
+  })
+}
+
+test "whatever fails, an edition in a kept folder is the old one or the new one" with scenarios {
+  with_workshop(() => {
+    command = "day2/exercises.ipynb --out ed --keep-folders --for learner"
+    expect run_command(command).exit_code == 0
+    check_all_or_nothing("{command} --without hints")
+  })
+}
+
+test "two runs at once can make the same folders" with scenarios {
+  with_workshop(() => {
+    command = "day2/exercises.ipynb --out ed --keep-folders"
+    check_concurrent(command, "{command} --without hints")
+  })
+}

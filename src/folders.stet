@@ -1,0 +1,23 @@
+// Works out which folders --keep-folders keeps from a notebook's path.
+
+pub table Problem | message: Str {
+  absolute        | "the path has to be relative"
+  outside         | "the path has to be relative to a folder that holds it, and can't leave that by .."
+}
+
+// The folders that lead to the file, outermost first. A `..` cancels the folder before it.
+pub fn leading_to(path: Str) -> List<Text> {
+  if path.starts_with("/") { fail Problem.absolute }
+  (parent, some(_)) = path.cut_last('/') else return []
+
+  var names = List<Text>()
+  for name in parent.split('/') {
+    match name {
+      "" | "." => {}
+      ".." => _ = names.pop() else fail Problem.outside
+      else => names.push(name)
+    }
+  }
+
+  names
+}
