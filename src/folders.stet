@@ -1,4 +1,4 @@
-// Works out which folders --keep-folders keeps from a notebook's path.
+// Reads the folders in a path, without looking at the disk.
 
 pub table Problem | message: Str {
   absolute        | "the path has to be relative"
@@ -20,4 +20,9 @@ pub fn leading_to(path: Str) -> List<Text> {
   }
 
   names
+}
+
+// Both paths are absolute, with their links resolved. A folder is within itself too.
+pub fn is_within(inner: Str, outer: Str) -> Bool {
+  "{inner}/".starts_with("{outer.trim_suffix("/")}/")
 }

@@ -8,6 +8,9 @@ expect leading_to("//day1/a.ipynb") fails :absolute
 expect leading_to("../a.ipynb") fails :outside
 expect leading_to("./day1/../../day1/a.ipynb") fails :outside
 
+expect is_within("/a/b", "/a") and is_within("/a", "/a") and is_within("/a", "/")
+expect not is_within("/ab", "/a") and not is_within("/a", "/a/b")
+
 table Detour | text: Str {
   straight   | ""
   slash      | "/"

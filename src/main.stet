@@ -167,17 +167,30 @@ fn link_target(out: Path, path: Str) -> Text? {
   system.decode_file_name(file_details.link_target(out.resolve_inside(path))) catch _ { none }
 }
 
-// A folder is within itself too.
 fn is_within(out: Path, inner: Path, outer: Path) -> Bool {
   location(out, inner) is some(below)
     and location(out, outer) is some(above)
-    and "{below}/".starts_with("{above.trim_suffix("/")}/")
+    and folders.is_within(below, above)
+}
+
+// Unlike a name from data, a literal one follows a link that leaves `out` and comes back.
+fn literal_folder(out: Path, reader: Reader) -> Path {
+  match reader {
+    :instructor => "{out}/instructor"
+    :learner => "{out}/learner"
+  }
+}
+
+// The location of a folder below learner/ or instructor/, in one case, since many disks ignore it.
+fn folded_location(out: Path, reader: Reader, kept: [Text]) -> Text? {
+  top = try location(out, literal_folder(out, reader))
+  resolved = try symlinks.resolve("{top}/{kept.join("/")}", path => link_target(out, path))
+  unicode.fold_simple(resolved)
 }
 
 fn refuse_shared_folder(options: Options, out: Path) {
-  // Unlike a name from data, a literal one follows a link that leaves `out` and comes back.
-  instructor: Path = "{out}/instructor"
-  learner: Path = "{out}/learner"
+  instructor = literal_folder(out, :instructor)
+  learner = literal_folder(out, :learner)
   is_inside = is_within(out, instructor, learner)
 
   // A folder that's mounted twice has two locations, but one identity.
@@ -191,6 +204,18 @@ fn refuse_shared_folder(options: Options, out: Path) {
 
   if is_inside and options.readers_to_save().has(:instructor) {
     report("{shown(instructor)} is inside {shown(learner)}, so learners would get solutions")
+    fail Failure.bad_usage
+  }
+}
+
+// A kept folder may be a link, or be learner/ itself if that's inside instructor/.
+fn refuse_shared_subfolder(options: Options, out: Path, input: Input) {
+  if not options.keep_folders or not options.readers_to_save().has(:instructor) { return }
+  instructor = folded_location(out, :instructor, input.folders) else return
+  learners = [folded_location(out, :learner, []), folded_location(out, :learner, input.folders)]
+  if learners.any(place => place is some(learner) and folders.is_within(instructor, learner)) {
+    path = shown(destination(out, :instructor, input))
+    report("{path} would be in the learners' folder, so learners would get solutions")
     fail Failure.bad_usage
   }
 }
@@ -216,6 +241,9 @@ fn report_earlier_editions(options: Options, out: Path, input: Input) {
 fn save_editions(options: Options, out: Path, input: Input) {
   claim before io.save(_, _, _) { read_lesson returned _ }
   claim before io.save(_, _, _) { last refuse_shared_folder(out: out) returned _ }
+  claim before io.save(_, _, _) {
+    last refuse_shared_subfolder(out: out, input: input) returned _
+  }
 
   source = read_lesson(input.file) catch failure {
     report_earlier_editions(options, out, input)
@@ -227,6 +255,7 @@ fn save_editions(options: Options, out: Path, input: Input) {
     {
       io.make_folders(destination_folder(out, reader, input))
       refuse_shared_folder(options, out)  // Some links only show once their folder exists.
+      refuse_shared_subfolder(options, out, input)
       io.save(destination(out, reader, input), text)
     } catch io.Error(e) {
       report(e.unquoted())
@@ -244,6 +273,10 @@ fn save_all(options: Options, out: Path) -> u8 {
   }
 
   refuse_shared_folder(options, out) catch failure { return failure.exit_code }
+  for input in inputs {
+    refuse_shared_subfolder(options, out, input) catch failure { return failure.exit_code }
+  }
+
   refuse_overwrites(options, out, inputs) catch failure { return failure.exit_code }
 
   var exit_code: u8 = 0

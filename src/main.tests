@@ -663,3 +663,43 @@ test "two runs at once can make the same folders" with scenarios {
     check_concurrent(command, "{command} --without hints")
   })
 }
+
+fn make_link(link: Path, target: Path) {
+  write_file("{link.display().cut_last('/').0}/other", "")  // This makes the link's folder.
+  main_host().run_function(() => file_details.make_symlink(target, link))
+}
+
+test "a kept folder doesn't take an instructor edition to the learners" with scenarios {
+  with_workshop(() => {
+    (link, target): (Path, Path) = each(
+      ("ed/learner", "instructor/day1"),
+      ("ed/learner", "instructor/DAY1"),
+      ("ed/instructor/day1", "../learner"),
+      ("ed/instructor/day1", "../learner/day1"),
+      ("ed/instructor/day1", "../learner/day2"),
+      ("ed/learner/day1", "../instructor/day1"),
+    )
+    make_link(link, target)
+    if each(false, true) {
+      write_file("ed/{target.display().trim_prefix("../")}/other", "")
+    }
+
+    before = saved_paths()
+    stderr = "nbsplit: ed/instructor/day1/exercises.ipynb would be in the learners' folder, "
+      + "so learners would get solutions\n"
+    asked = each("", "--for instructor")
+    expect run_command("index.ipynb day1/exercises.ipynb --out ed --keep-folders {asked}")
+      == CommandResult { exit_code: 2, stderr }
+    expect saved_paths() == before
+  })
+}
+
+test "learner/ may be inside instructor/, away from the kept folders" with scenarios {
+  with_workshop(() => {
+    write_file("ed/instructor/day/other", "")
+    make_link("ed/learner", "instructor/day")
+    expect run_command("day1/exercises.ipynb --out ed --keep-folders") == CommandResult {}
+    expect read_file("ed/instructor/day/day1/exercises.ipynb")
+      == run_command("day1/exercises.ipynb").stdout
+  })
+}
