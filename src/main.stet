@@ -220,6 +220,25 @@ fn refuse_shared_subfolder(options: Options, out: Path, input: Input) {
   }
 }
 
+// Links can make one folder of two that are kept.
+fn refuse_linked_collisions(options: Options, out: Path, inputs: [Input]) {
+  if not options.keep_folders { return }
+  var taken = Map<Text, Text>()
+  for input in inputs {
+    for reader in options.readers_to_save() {
+      folder = folded_location(out, reader, input.folders) else continue
+      place = "{folder}/{unicode.fold_simple(file_name(input.file))}"
+      path = shown(destination(out, reader, input))
+      if taken.get(place) is some(other) {
+        report("{other} and {path} are one file, so those editions would collide")
+        fail Failure.bad_usage
+      }
+
+      taken[place] = path
+    }
+  }
+}
+
 // A link that the program may not follow could lead to a file too.
 fn may_be_file(path: Path) -> Bool {
   stat = io.stat(path) catch _ {
@@ -267,17 +286,20 @@ fn save_editions(options: Options, out: Path, input: Input) {
 // One notebook's failure doesn't hold up the others. Returns the highest exit code.
 fn save_all(options: Options, out: Path) -> u8 {
   claim before save_editions(_, folder, _) { refuse_overwrites(out: folder) returned _ }
+  claim before save_editions(_, folder, _) { refuse_linked_collisions(out: folder) returned _ }
 
   inputs = options.notebooks.map(file => options.input(file)) catch failure {
     return failure.exit_code
   }
 
-  refuse_shared_folder(options, out) catch failure { return failure.exit_code }
-  for input in inputs {
-    refuse_shared_subfolder(options, out, input) catch failure { return failure.exit_code }
+  {
+    refuse_shared_folder(options, out)
+    for input in inputs { refuse_shared_subfolder(options, out, input) }
+    refuse_overwrites(options, out, inputs)
+    refuse_linked_collisions(options, out, inputs)
+  } catch failure {
+    return failure.exit_code
   }
-
-  refuse_overwrites(options, out, inputs) catch failure { return failure.exit_code }
 
   var exit_code: u8 = 0
   for input in inputs {

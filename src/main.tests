@@ -703,3 +703,32 @@ test "learner/ may be inside instructor/, away from the kept folders" with scena
       == run_command("day1/exercises.ipynb").stdout
   })
 }
+
+test "editions collide if a link makes one folder of two, even a missing one" with scenarios {
+  with_workshop(() => {
+    (reader, link): (Str, Path) =
+      each(("learner", "ed/learner/day2"), ("instructor", "ed/instructor/day2"))
+    target: Path = each("day1", "DAY1", "day1/../day1")
+    make_link(link, target)
+    if each(false, true) { write_file("ed/{reader}/day1/other", "") }
+    before = saved_paths()
+    stderr = "nbsplit: ed/{reader}/day1/exercises.ipynb and ed/{reader}/day2/exercises.ipynb "
+      + "are one file, so those editions would collide\n"
+    expect run_command("day1/exercises.ipynb day2/exercises.ipynb --out ed --keep-folders")
+      == CommandResult { exit_code: 2, stderr }
+    expect saved_paths() == before
+  })
+}
+
+test "a kept folder's link is followed only if it stays in its edition's folder" with scenarios {
+  with_workshop(() => {
+    (target, folder, exit_code): (Path, Str, Int) =
+      each(("monday", "ed/learner/monday", 0), ("../monday", "ed/monday", 3))
+    write_file("{folder}/other", "")
+    make_link("ed/learner/day1", target)
+    command = "day1/exercises.ipynb day2/exercises.ipynb --out ed --keep-folders"
+    expect run_command(command).exit_code == exit_code
+    expect (read_file("{folder}/exercises.ipynb") is not none) == (exit_code == 0)
+    expect read_file("ed/learner/day2/exercises.ipynb") is not none
+  })
+}
