@@ -73,7 +73,7 @@ Files
 - JSON that's nested dozens of levels deep stops being indented further.
 - A source's line endings become LF. Cells that have no identifier aren't given one.
 - Each edition is replaced whole or not at all.
-- Nothing is saved if two notebooks have the same file name, or with `--keep-folders` the same path, ignoring case. Nor is anything if an edition would replace one of them.
+- Nothing is saved if two notebooks have the same file name, or with `--keep-folders` the same path, ignoring case. Nor is anything if an edition would replace one of them. If a link only leads to that notebook once a folder has been made, other editions may still be saved, and the exit code is 2.
 - With `--keep-folders`, nothing is saved and the exit code is 2 if links would bring two editions to one file, or put an instructor edition in `learner/` or in the folder of its own learner edition. Case is ignored there too.
 - With `--keep-folders`, a folder link below `learner/` or `instructor/` is followed only if it stays in that folder. Any other counts as a failure to write.
 - Nothing is saved through a folder link that leaves the output folder, which counts as a failure to write. Such a link gets a line on standard error even if its edition isn't asked for. If it comes back to the other edition's folder by a second link, that only shows, with exit code 2, once that folder exists.

@@ -126,14 +126,24 @@ fn destination(out: Path, reader: Reader, input: Input) -> Path {
   "{destination_folder(out, reader, input)}/{file_name(input.file)}"
 }
 
+type Identity = (Int, Int)
+
 // A file that can't be looked at has none. Reading or saving it will report why.
-fn identity(path: Path) -> (Int, Int)? {
+fn identity(path: Path) -> Identity? {
   stat = try (io.stat(path) catch _ { none })
   (stat.device, stat.inode)
 }
 
-fn refuse_overwrites(options: Options, out: Path, inputs: [Input]) {
-  given = Set.of(inputs.filter_map(input => identity(input.file.path())))
+fn refuse_overwrite(out: Path, reader: Reader, input: Input, given: Set<Identity>) {
+  if identity(destination(out, reader, input)) is some(target) and given.has(target) {
+    report(
+      "the {reader.name} edition of {input.file.text()} would overwrite a notebook that was given"
+    )
+    fail Failure.bad_usage
+  }
+}
+
+fn refuse_overwrites(options: Options, out: Path, inputs: [Input], given: Set<Identity>) {
   var names = Set<Text>()
   for input in inputs {
     name = unicode.fold_simple(input.saved_name())  // Many disks ignore case.
@@ -143,14 +153,7 @@ fn refuse_overwrites(options: Options, out: Path, inputs: [Input]) {
     }
 
     names.add(name)
-    for reader in options.readers_to_save() {
-      if identity(destination(out, reader, input)) is some(target) and given.has(target) {
-        report(
-          "the {reader.name} edition of {input.file.text()} would overwrite a notebook that was given"
-        )
-        fail Failure.bad_usage
-      }
-    }
+    for reader in options.readers_to_save() { refuse_overwrite(out, reader, input, given) }
   }
 }
 
@@ -257,12 +260,14 @@ fn report_earlier_editions(options: Options, out: Path, input: Input) {
   }
 }
 
-fn save_editions(options: Options, out: Path, input: Input) {
+fn save_editions(options: Options, out: Path, input: Input, given: Set<Identity>) {
   claim before io.save(_, _, _) { read_lesson returned _ }
   claim before io.save(_, _, _) { last refuse_shared_folder(out: out) returned _ }
   claim before io.save(_, _, _) {
     last refuse_shared_subfolder(out: out, input: input) returned _
   }
+
+  claim before io.save(_, _, _) { last refuse_overwrite(out: out, input: input) returned _ }
 
   source = read_lesson(input.file) catch failure {
     report_earlier_editions(options, out, input)
@@ -273,8 +278,11 @@ fn save_editions(options: Options, out: Path, input: Input) {
     text = make_edition(options, reader, input.file, source)
     {
       io.make_folders(destination_folder(out, reader, input))
-      refuse_shared_folder(options, out)  // Some links only show once their folder exists.
+
+      // Some links only show once their folder exists.
+      refuse_shared_folder(options, out)
       refuse_shared_subfolder(options, out, input)
+      refuse_overwrite(out, reader, input, given)
       io.save(destination(out, reader, input), text)
     } catch io.Error(e) {
       report(e.unquoted())
@@ -285,17 +293,18 @@ fn save_editions(options: Options, out: Path, input: Input) {
 
 // One notebook's failure doesn't hold up the others. Returns the highest exit code.
 fn save_all(options: Options, out: Path) -> u8 {
-  claim before save_editions(_, folder, _) { refuse_overwrites(out: folder) returned _ }
-  claim before save_editions(_, folder, _) { refuse_linked_collisions(out: folder) returned _ }
+  claim before save_editions(_, folder, _, _) { refuse_overwrites(out: folder) returned _ }
+  claim before save_editions(_, folder, _, _) { refuse_linked_collisions(out: folder) returned _ }
 
   inputs = options.notebooks.map(file => options.input(file)) catch failure {
     return failure.exit_code
   }
 
+  given = Set.of(inputs.filter_map(input => identity(input.file.path())))
   {
     refuse_shared_folder(options, out)
     for input in inputs { refuse_shared_subfolder(options, out, input) }
-    refuse_overwrites(options, out, inputs)
+    refuse_overwrites(options, out, inputs, given)
     refuse_linked_collisions(options, out, inputs)
   } catch failure {
     return failure.exit_code
@@ -303,7 +312,7 @@ fn save_all(options: Options, out: Path) -> u8 {
 
   var exit_code: u8 = 0
   for input in inputs {
-    save_editions(options, out, input) catch failure {
+    save_editions(options, out, input, given) catch failure {
       exit_code = max(exit_code, failure.exit_code)
     }
   }

@@ -732,3 +732,22 @@ test "a kept folder's link is followed only if it stays in its edition's folder"
     expect read_file("ed/learner/day2/exercises.ipynb") is not none
   })
 }
+
+test "a notebook isn't replaced through a link that needs a new folder" with scenarios {
+  with_workshop(() => {
+    (link, target, given, rest): (Path, Path, Str, Str) = each(
+      ("ed/learner", "instructor/../mine", "ed/mine/exercises.ipynb", ""),
+      (
+        "ed/learner/day2",
+        "day1/../mine",
+        "ed/learner/mine/exercises.ipynb",
+        "day1/exercises.ipynb day2/exercises.ipynb --keep-folders",
+      ),
+    )
+    write_file(given, `{"cells":[]}`)
+    make_link(link, target)
+    result = run_command("{given} {rest} --out ed")
+    expect read_file(given) == `{"cells":[]}`
+    expect result.exit_code == 2 and result.stderr.contains("would overwrite")
+  })
+}
