@@ -7,6 +7,15 @@ pub table Problem | message: Str {
 
 // The folders that lead to the file, outermost first. A `..` cancels the folder before it.
 pub fn leading_to(path: Str) -> List<Text> {
+  claim (fails Problem.absolute) == path.starts_with("/")
+
+  // No name that's kept can lead out of the folder that it's put in.
+  claim if succeeds {
+    every name in result {
+      name != "" and name != "." and name != ".." and not name.has('/')
+    }
+  }
+
   if path.starts_with("/") { fail Problem.absolute }
   (parent, some(_)) = path.cut_last('/') else return []
 
