@@ -16,7 +16,7 @@ Build it with `stet release -o out/nbsplit`, and put out/ on your PATH. Then:
 |-|-|
 | 0 | Every edition was made. Reports about links go to standard error. |
 | 1 | A file has a bad marker, tag or starter, or isn't a notebook. It gets no edition, but the others do. |
-| 2 | The command line is wrong, a file can't be read, or the editions would share a folder. |
+| 2 | The command line is wrong, a file can't be read, or editions would collide or share a folder. |
 | 3 | An edition couldn't be written. |
 | 141 | The program that was reading the output stopped early, as `head` does. |
 
@@ -26,7 +26,8 @@ that you asked for is named on standard error, since it may be out of date.
 learner/ and instructor/ may be symbolic links to two different folders in the output folder. If
 they're one folder, or would be once the missing one was made, no edition is saved, whichever you
 ask for. Nor is any if you ask for the instructor's, and its folder is inside the learners'. Links
-that you put inside learner/ aren't looked for, wherever they lead.
+that you put inside learner/ aren't looked for, wherever they lead, unless they're in the place of a
+folder that `--keep-folders` keeps.
 
 ## Keeping your folders
 Editions are saved under their notebooks' file names alone. With `--keep-folders`, which needs
@@ -44,6 +45,10 @@ notebook that's refused. Only notebooks are saved, so copy data files and pictur
 A `./` or a doubled slash makes no difference, and `..` cancels the folder before it. Nothing is
 saved, and the exit code is 2, if two paths are then the same, ignoring case, or if one is absolute
 or leaves the current folder, as `../day2/plots.ipynb` does. So run it from your workshop's top.
+
+Nor is anything saved if symbolic links would bring two editions to one file, or an instructor
+edition to learner/ or to the folder of its own learner edition. Otherwise a link in a kept folder's
+place is followed if it stays in its learner/ or instructor/, and is a failure to write if it doesn't.
 
 ## Marking a lesson
 Tag a whole cell `solution`, `hint`, `optional` or `starter`, or put markers around some lines:
@@ -164,12 +169,16 @@ Proved, for every input:
   or is reported. Repairs are planned only for links that stopped working, and making them leaves
   the text between them as it was. Finding links and their targets is only tested, and so is
   passing a cell's text and reports to and from these two steps.
-- Editions are saved only after the checks for overwrites and for a shared folder have passed for
-  that output folder. Apart from making their folders, the program changes nothing else on the disk.
+- Editions are saved only after the checks for overwrites, collisions and a shared folder have passed
+  for that output folder. Apart from making their folders, the program changes nothing else on the
+  disk.
+- Reading the folders to keep from a path refuses every absolute path, and never gives a name that's
+  empty, `.` or `..`, or has a slash. That they're the right folders is only tested.
 
-Checked on every run: no edition would replace a notebook that was given, no instructor edition
-would be saved in the learners' folder, and a link's new name leads to its old target. The first two
-checks' own logic is only tested, and neither can see a symbolic link that's made during the save.
+Checked on every run: no edition would replace a notebook that was given or another edition, no
+instructor edition would be saved in the learners' folder, and a link's new name leads to its old
+target. The first two checks' own logic is only tested. Neither can see a symbolic link that's made
+during the save, and they don't look for a kept folder that's mounted in two places.
 
 Only tested:
 - Recognizing markers, tags and the slips in them, in generated spellings and among generated text
@@ -182,8 +191,9 @@ Only tested:
 - Reporting a link that's cut by a region, and that removing one link leaves the others working.
 - Removing attachments and widget state, and reading and writing JSON.
 - The options, that each edition goes to the right place, and the reports of earlier editions.
+- That an edition has the same contents with `--keep-folders` as without it.
 
 The tests compare whole editions of random lessons with a model, including their blanks, starters,
 answer spaces, metadata, links and reports. They also try over 200 layouts of the two folders on a
-real disk, cut the power during a save, and split a notebook of 67 MB and 30,000 cells, which takes
-about a second.
+real disk, and 1,000 random workshops with kept folders and links. They cut the power during a save,
+and split a notebook of 67 MB and 30,000 cells, which takes about a second.
