@@ -139,11 +139,12 @@ such as `#notes-2` is renumbered when an earlier "Notes" is removed. Links to ot
 followed or changed. Any link is reported if removing other lines of its cell breaks its syntax.
 
 ## What's proved, and what's tested
-The proofs start at a notebook that has been read from JSON, and stop at the JSON tree that's about
-to be written. They take as given which lines are markers, what each tag means, which lines and
-tags are malformed, and how a line is commented out and uncommented.
+The proofs cover what happens to a notebook after its JSON is read, and before an edition's is
+written. Recognizing markers, tags and the slips in them is only tested, so **no proof protects a
+solution whose markers aren't recognized**. Telling that a starter's line is commented out, and
+uncommenting it, are only tested too.
 
-Proved, for every input:
+Proved, for every input, apart from the gap that follows this list:
 - A notebook is accepted exactly when none of its markers or tags is malformed, its markers nest and
   are all closed, and its starters keep the rules above. Which lines begin a starter, and which may
   come between it and its solution, is only tested. An edition is only saved once a notebook has been
@@ -154,31 +155,34 @@ Proved, for every input:
   markers and the sections that you left out, and with a starter's code uncommented. All that's added
   is blanks, answer spaces, and an empty line wherever an answer space would touch other text. A
   blank or an answer space replaces a line of a solution, and holds only white space and fixed words.
-  For a Markdown cell with links, this describes its text before they're repaired.
 - Learners get all of a starter's lines or none. No solution gets more than one blank or answer
   space, or either of them as well as a starter.
-- Repairing links puts nothing into a cell but empty `<span>`s and the names of headings that are
-  found in the edition itself. That no later step changes such a cell's text is only tested.
 - Learners get no output or execution count from a cell that held any solution. They get those of
   just the cells that are tagged `keep-output`, held no starter and have nothing withheld.
 - From a cell that held any solution, learners get just the metadata that's listed above, unchanged.
   Every other cell keeps all of its metadata, as does each of the instructor's.
 - Cells keep their identifiers and their order, and none is repeated. One is dropped only if
   something in it was hidden and nothing but white space is left.
-- Of the links that were found, each one still leads to the same place, gets a new name that does,
-  or is reported. Repairs are planned only for links that stopped working, and making them leaves
-  the text between them as it was. Finding links and their targets is only tested, and so is
-  passing a cell's text and reports to and from these two steps.
-- Editions are saved only after the checks for overwrites, collisions and a shared folder have passed
-  for that output folder. Apart from making their folders, the program changes nothing else on the
-  disk.
-- Reading the folders to keep from a path refuses every absolute path, and never gives a name that's
-  empty, `.` or `..`, or has a slash. That they're the right folders is only tested.
+- Repairing links puts nothing into a cell but empty `<span>`s and the names of headings that are
+  found in the edition itself.
+- Each link within the notebook that's found either still leads where it did, or has a new name or a
+  report planned for it. No change is planned for a link that still works. Finding links and their
+  targets, carrying out just that plan and printing its reports are only tested.
+- The program changes the disk only by making folders and saving editions, and saves none until the
+  checks below have passed.
+- `--keep-folders` never takes folders from an absolute path, and never keeps one named `.` or `..`.
+  That it keeps the right ones, and saves nothing if a path is refused, is only tested.
 
-Checked on every run: no edition would replace a notebook that was given or another edition, no
-instructor edition would be saved in the learners' folder, and a link's new name leads to its old
-target. The first two checks' own logic is only tested. Neither can see a symbolic link that's made
-during the save, and they don't look for a kept folder that's mounted in two places.
+A Markdown cell with any link in it, even to a website or a picture, has a gap in these proofs. The
+rules about its lines are proved up to the repair of its links, and the repair is proved by itself.
+That the edition gets just the repaired text, and so none of a solution, is only tested.
+
+Checked on every run:
+- A link's new name leads to its old target.
+- No edition would replace a notebook that was given or another edition, and no instructor edition
+  would be saved in the learners' folder. That these checks catch each case, and look at the paths
+  that are then saved, is only tested. They can't see a symbolic link that's made during the save,
+  and don't look for a kept folder that's mounted in two places.
 
 Only tested:
 - Recognizing markers, tags and the slips in them, in generated spellings and among generated text
@@ -190,7 +194,8 @@ Only tested:
   a link can break with no report.
 - Reporting a link that's cut by a region, and that removing one link leaves the others working.
 - Removing attachments and widget state, and reading and writing JSON.
-- The options, that each edition goes to the right place, and the reports of earlier editions.
+- The options, that each edition goes to the right place, such as the learner edition to learner/,
+  and the reports of earlier editions.
 - That an edition has the same contents with `--keep-folders` as without it.
 
 The tests compare whole editions of random lessons with a model, including their blanks, starters,
