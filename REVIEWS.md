@@ -77,3 +77,109 @@ with exit code 0 and no report.
 - **Formulas and footnotes aren't understood.** A solution between `% BEGIN SOLUTION` and its END
   inside `$$` gets an answer space whose empty lines cut the formula in two. In
   `[^1]: [key](#Key)`, a link to a removed heading is neither repaired nor reported.
+
+## 2027-01-08, second review, of commit 43e3caa
+The code hasn't changed since the review above, so its four bugs are still open, and I number on from
+them. I read the code again, apart from the tests and src/secrecy.stet, and ran the built program on:
+- 6,000 random Markdown cells, comparing their links before and after with those that a real
+  CommonMark reader finds (rustdoc's). That found bugs 5, 8 and 9.
+- 30,000 notebooks of random signs, Unicode and control characters, with starters, in six languages.
+  None panicked or leaked a solution, and each instructor edition had just its notebook's contents.
+- About 80 small notebooks: names that two targets share, other tools' metadata, attachments' names,
+  blanks inside statements, and labels on markers.
+- About 20 command lines: saves that fail partway, hard links, permissions, long and non-UTF-8 names,
+  and the program piped into itself. No edition was left half written.
+- The limits: 9,990 levels of nesting, an output with 500,000 keys, and files just under and just
+  over 1 GiB. The slowest took 6 seconds, and the largest about 3 GB of memory.
+
+There's still no notebook viewer here, so what Jupyter, Colab and Spark's kernels do is from my own
+knowledge. Below, "the key" is a last cell, `## Key`, that's tagged `hint`, and each run has
+`--without hints` unless it says otherwise. The exit code was 0 unless I give it.
+
+### Bugs, worst first
+**5. A web address in angle brackets, alone on its line, hides the Markdown below it.** That goes for
+`<https://numpy.org>` and `<https://numpy.org/doc/stable/>` at the top of a paragraph, as far as the
+next empty line. `<https://docs.python.org/3/>` is fine. This cell is followed by the key:
+
+    ## Docs
+    <https://numpy.org>
+    ## Next
+    [the key](#Key)
+
+- Right: plain text and a report, by rule 6. README.md says that Markdown is read as in CommonMark,
+  and rustdoc finds both headings and the link.
+- Seen: the dead link stays, with no report.
+
+Headings and code fences are missed there too:
+- Take the cells `[n](#Notes)`, then the lines `<https://numpy.org>` and `## Notes`, then `## Notes`
+  tagged `hint`. The link's target stays, but the link is removed and reported, against rule 5.
+- A solution in a `python` fence directly below the address gets `*Your answer here.*` inside the
+  fence, and not a blank.
+
+**6. An HTML anchor is overlooked if an earlier heading has the same name on GitHub.** In Jupyter,
+`## Answer` is only `#Answer`, so `#answer` leads to the anchor. Each row is three Markdown cells.
+
+| First | Second | Third | Right | Seen |
+|-|-|-|-|-|
+| `[a](#answer)` | `## Answer` | `<a id="answer"></a>It is 42.`, tagged `hint` | A report, by rule 6 | It's kept with no report, and in Jupyter leads nowhere |
+| `[a](#results)` | `## Results`, tagged `hint` | `<a id="results"></a>` above `## Final results` | It's kept, by rule 5 | It becomes `a`, and is reported as leading to a removed section |
+
+The first row goes the same way with `[a](#data)`, `## Data`, and `## data` tagged `solution`.
+
+**7. A link that works in Jupyter is renamed to one that doesn't, with no report.** The first cell is
+`[n](#Notes)`, and the second is below. Use no options.
+
+    <!-- BEGIN HINT -->
+    Try sum.
+    <!-- END HINT -->
+    Notes
+    -----
+
+- Right: the link still works, or it's reported, by rule 6.
+- Seen: it becomes `[n](#try-sumnotes)`, which isn't Jupyter's name for any heading. The hint has
+  joined the heading, which is like the fifth question above, but here a link is lost too.
+
+**8. Removing a dead link's definition can break a working link, with no report.** This cell is
+followed by the key and by `## Notes`:
+
+    [k]: #Key
+    <img src="a.png">
+    See [notes](#Notes) and [the key][k].
+
+- Right: `[notes](#Notes)` is still a link, or it's reported. README.md says "Any link is reported if
+  removing other lines of its cell breaks its syntax."
+- Seen: only `#Key` is reported. Without its first line the cell is a block of HTML, and rustdoc finds
+  no link in it. An indented line below the definition becomes code in the same way.
+
+**9. Minor: a backtick in an HTML attribute or a link's title hides the links after it.** The cell
+``<img src="a.png" alt="the ` key"> See [the key](#Key) for `x`.`` is followed by the key.
+- Right: plain text and a report, by rule 6. rustdoc finds the link.
+- Seen: the dead link stays, with no report.
+
+**10. Minor: an empty `kernelspec.language` hides the notebook's language.** Spark's kernels save
+`"kernelspec": {"language": ""}` beside `"language_info": {"name": "scala"}`.
+- Right: the blank is `// YOUR CODE HERE`, since NOTES.md says that it's in the notebook's language.
+- Seen: `# YOUR CODE HERE`, and a starter that's commented out with `//` is refused, with exit code 1.
+  With `python` for `scala` the blank has no `...`, so a function that's all solution doesn't parse.
+
+**11. Minor: some of Colab's links to cells are taken for broken.** One is `#scrollTo=AAA`, where the
+cell has `AAA` as its `metadata.id` and also a different `id`, as it does once Jupyter has upgraded a
+Colab notebook. Another is `#scrollTo=AAA&line=1&uniqifier=1`.
+- Right: no report if the cell stays, and plain text if it's removed.
+- Seen: either way it stays a link, and is reported as leading nowhere even in the original.
+
+### For the owner to decide
+I saw each of these, with exit code 0 and no report unless it says otherwise.
+- **More labeled markers publish the solution.** `# Q1: Begin Solution (5 points)`,
+  `**Begin solution (part a)**`, `# BEGIN Q1 SOLUTION` and `# BeginSolutionPartA`, each with its END,
+  mark nothing. NOTES.md allows that, but README.md says that a marker "on a line with other words is
+  reported". Nor do the tags `solution-1`, `solution;hint` and `solution，hint`. Should they be refused?
+- **Other tools' marks publish it too:** nbgrader's `"solution": true` in a cell's metadata and its
+  `### BEGIN HIDDEN TESTS`, and Otter's `x = 42 # SOLUTION`.
+- **Python's blank can be a syntax error.** A solution that's one entry of a dict, one step of a
+  chain such as `.groupby("a")`, or an `elif` above an `else`, becomes `...`. The learner's cell then
+  doesn't parse, though it would with a comment there.
+- **If the instructor edition can't be saved, the learner edition isn't tried.** The exit code is 3,
+  but only the instructor's file is named. An old learner edition stays, which could hold a solution
+  that's been marked since. Should it be named, as it is for a refused notebook?
+- **A widget in a `keep-output` cell has nothing to show,** since its saved state is always removed.
