@@ -82,6 +82,33 @@ test "a solution whose two markers have the same slip isn't published" with scen
   })
 }
 
+test "a solution under a labeled marker isn't published" with scenarios {
+  with_tool(() => {
+    (begin, end) = each(
+      ("# Q1BEGIN SOLUTION", "# Q1END SOLUTION"),
+      ("    # ここからBEGIN SOLUTION", "    # ここまでEND SOLUTION"),
+      ("# Q1: Begin Solution (5 points)", "# Q1: End Solution (5 points)"),
+      ("**Begin solution (part a)**", "**End solution (part a)**"),
+    )
+    write_file("x", notebook_json([prose("# Sums"), code("def f():\n{begin}\nsecret\n{end}")]))
+    stderr =
+      "nbsplit: x: cell 2, line 2: BEGIN SOLUTION has to be alone in a comment on its own line\n"
+    expect run_command("x") == CommandResult { exit_code: 1, stderr }
+  })
+}
+
+test "prose that resembles a marker, or quotes one, is passed on" with scenarios {
+  with_tool(() => {
+    text = prose(
+      "## BACKEND SOLUTION\nWe want an end-to-end solution. Now begin optional work.\n\n"
+        + "Write `# BEGIN SOLUTION` above an answer."
+    )
+    write_file("x", notebook_json([text, code("# Begin Solution\nx = 42\n# End Solution")]))
+    expect run_command("x")
+      == CommandResult { stdout: samples.printed([text, code("...  # YOUR CODE HERE")]) }
+  })
+}
+
 test "a solution under a misremembered marker isn't published" with scenarios {
   with_tool(() => {
     (cell, line) = each(
