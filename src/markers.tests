@@ -125,6 +125,81 @@ test "a line that says a solution begins is never plain text" (
   expect not is_plain_text("{setting.opening}{words}{setting.closing}")
 }
 
+// Whatever a label or the rest of a line might be made of, apart from quotes.
+table Scrap | text: Str {
+  letter    | "Q"
+  word      | "part"
+  verb      | "end"
+  plural    | "s"
+  number    | "1"
+  japanese  | "ここから"
+  accent    | "\u{301}"
+  emoji     | "✅"
+  space     | " "
+  hash      | "# "
+  markup    | "<!--"
+  stars     | "**"
+  colon     | ": "
+  bracket   | "("
+  joiner    | "_"
+}
+
+table Space | text: Str {
+  one       | " "
+  several   | "   "
+  tab       | "\t"
+  no_break  | "\u{a0}"
+  wide      | "\u{3000}"
+}
+
+// Short ones are the likeliest to be mistaken for something else.
+type Label = List<Scrap> where it.size <= 4
+
+fn labeled(before: Label, words: Str, after: Label) -> Text {
+  before.map(scrap => scrap.text).join("") + words + after.map(scrap => scrap.text).join("")
+}
+
+// A line that's taken for another marker would publish what's below it too.
+fn begins_or_refuses(line: Str, kind: Kind) -> Bool {
+  (parse(line) == :begin(kind)) catch _ { true }
+}
+
+test "whatever is around them, the words begin solution begin one or are refused" (
+  before: Label,
+  capitals: [Bool; 13],
+  space: Space,
+  after: Label,
+) {
+  var letters = copy "beginsolution".bytes
+  for at, edit letter in letters {
+    if capitals[at] { letter = letter.upper_ascii() }
+  }
+
+  words = concat([letters[..5], space.text, letters[5..]]).utf8_lossy()
+  expect begins_or_refuses(labeled(before, words, after), :solution)
+}
+
+test "whatever is around it, a BEGIN in capitals begins its region or is refused" (
+  before: Label,
+  kind: Kind,
+  space: Space,
+  after: Label,
+) {
+  expect begins_or_refuses(labeled(before, "BEGIN{space.text}{kind.marker_word()}", after), kind)
+}
+
+test "whatever is around its quotes, a marker that's mentioned is plain text" (
+  before: Label,
+  marker: Marker,
+  spelling: Spelling,
+  after: Label,
+) {
+  quote = each("`", "``", "\"")
+  words = spelling.in_case(marker.spelling().lower_ascii())
+    + if spelling.is_plural { "s" } else { "" }
+  expect is_plain_text(labeled(before, "see {quote}{words}{quote} ", after))
+}
+
 test "words that are quoted, or whose comment has code after it, are never a marker" (
   marker: Marker,
   comment: samples.Comment,
