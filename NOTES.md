@@ -17,6 +17,7 @@
 11. Learners get a starter whole or not at all, and no solution gets more than one starter, blank or answer space in all.
 12. An edition has the same contents with `--keep-folders` as without it.
 13. No notebook's edition replaces another's from the same run.
+14. No notebook with `begin solution` on a line gets an edition, unless that line is a marker or the words are quoted.
 
 ## Other rules
 Markers and tags
@@ -24,8 +25,9 @@ Markers and tags
 - Signs on a marker's line are decoration, and are removed with it. So the heading `## End (optional)` is a marker, and so is `; // BEGIN SOLUTION`.
 - A tag marks its whole cell, even if the cell also has markers. Tags neither open nor close regions.
 - Markers count in every type of cell, even inside a code fence or a string of several lines.
-- A marker's words on a line with other text refuse the notebook if they're in capitals, or if they name a solution and start a comment. A number counts as other text, as in `SOLUTION1`. Even with no comment sign, a line is refused if its last words are `begin solution`, or its only ones are `end solution`, numbers aside.
-- Directly inside one pair of backticks or double quotes, a marker's words are plain text. That doesn't go for triple quotes, for words between two quotations, or on a line where it's unclear which quotes are pairs, as when a `|` is between them. A comment or heading with no words but the quoted two refuses the notebook.
+- A marker's words on a line with other text refuse the notebook if they're in capitals, or if they name a solution and start a comment. A number counts as other text, as in `SOLUTION1`. Even with no comment sign, a line is refused if its only words are `end solution`, numbers aside.
+- The spaces in a `begin solution` that refuses a notebook (see README.md) may be any white space. Code counts too, such as Julia's `begin solution = …`.
+- Directly inside one pair of backticks or double quotes, a marker's words are plain text. That doesn't go for quotes that hold a label or other words too, for triple quotes, for words between two quotations, or on a line where it's unclear which quotes are pairs, as when a `|` is between them. A comment or heading with no words but the quoted two refuses the notebook.
 - Anything after the `*/`, `-->`, `*)`, `=#` or `|#` that ends a marker's comment refuses the notebook.
 - The words of a misremembered marker (see README.md) may be joined, as in `# SolutionStart`, and a number may have a suffix of one or two letters, as in `1a`. Headings and commented-out code count, such as `## Solution (start)` and `# solution.end()`.
 - The tag `solution,` is refused like `solution, hint`. A tag such as `hint, optional` marks nothing, and isn't refused.

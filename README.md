@@ -63,9 +63,14 @@ Tag a whole cell `solution`, `hint`, `optional` or `starter`, or put markers aro
 
 A marker is `BEGIN` or `END` and then `SOLUTION`, `HINT`, `OPTIONAL` or `STARTER`, alone in a comment
 on its own line. Other styles of comment work too, such as `//`, `--`, `%` and Markdown's
-`<!-- -->`. Regions can nest and span cells, apart from starters. A marker that's unclosed, crossed
-or on a line with other words is reported with its cell and line. To mention one in a sentence, put
-it directly inside backticks or double quotes.
+`<!-- -->`. Regions can nest and span cells, apart from starters. A marker that's unclosed or
+crossed refuses the notebook, and is reported with its cell and line.
+
+So is any line that isn't a marker and has `begin solution`, in any case and with only spaces between
+the words, whatever touches them, as in `# Q1BEGIN SOLUTION`. That goes for `BEGIN HINT`,
+`BEGIN OPTIONAL` and `BEGIN STARTER` too, in capitals. **A label between the words isn't noticed, so
+`# BEGIN Q1 SOLUTION` marks nothing.** To mention a marker in a sentence, put it directly inside
+backticks or double quotes.
 
 Two more slips refuse the notebook, in any case and with `solutions` too:
 - A comment on its own line that isn't a marker, but whose only words, numbers aside, are `solution`

@@ -64,7 +64,11 @@ pub fn parse(line: Str) -> Marker? {
   for at in 1..words.size {
     first = words[at - 1]
     second = words[at]
-    marker = marker_named(first.text, second.text) else continue
+    marker = marker_named(first.text, second.text) else {
+      refuse_beginning(first, second)
+      continue
+    }
+
     is_mention = is_quoted(first, second, quotations)
     if words.size == 2 and starts_with_comment(line) {
       // "## `END HINT`" could be a heading or a marker, and either guess could do harm.
@@ -73,7 +77,8 @@ pub fn parse(line: Str) -> Marker? {
     }
 
     if is_mention { continue }
-    if is_meant_as_marker(first, second) or announces_solution(marker, words, at - 1) {
+    refuse_beginning(first, second)
+    if is_meant_as_marker(first, second) or announces_end(marker, words, at - 1) {
       fail Malformed { meant: marker }
     }
   }
@@ -84,6 +89,10 @@ pub fn parse(line: Str) -> Marker? {
 
 // A word or a number, with the spaces and signs on each side of it.
 data Word { before: Str, text: Str, after: Str, span: Span }
+
+fn Word.has_only_spaces_after(self) -> Bool {
+  not @after.is_empty() and unicode.trim(@after).is_empty()
+}
 
 fn split_words(line: Str) -> List<Word> {
   var words = List<Word>()
@@ -149,13 +158,30 @@ fn is_meant_as_marker(first: Word, second: Word) -> Bool {
   is_in_capitals or (starts_comment and kind_named(second.text) == :solution)
 }
 
-// "**Begin solution 2**" needs no comment sign or capitals to be meant as a marker. But a sentence
-// may finish with "end solution", and in Julia, code may follow "begin solution".
-fn announces_solution(marker: Marker, words: [Word], first: Size) -> Bool {
-  (marker == :begin(:solution) or (marker == :end(:solution) and first == 0))
-    and not words[first].after.is_empty()
-    and unicode.trim(words[first].after).is_empty()
-    and words[first + 2..].all(word => word.text[0].is_digit())
+// A label may touch a BEGIN's words, as in "# Q1BEGIN SOLUTION". That doesn't go for an END, which
+// would catch "BACKEND SOLUTION".
+fn refuse_beginning(first: Word, second: Word) {
+  if not first.has_only_spaces_after() { return }
+  verb = first.text.last_bytes("begin".size)
+  for kind in Kind.all {
+    noun = second.text.first_bytes(kind.name.size)
+    is_spelled = if kind == :solution {
+      verb.equals_no_case_ascii("begin") and noun.equals_no_case_ascii("solution")
+    } else {
+      verb == "BEGIN" and noun == kind.marker_word()
+    }
+
+    if is_spelled { fail Malformed { meant: :begin(kind) } }
+  }
+}
+
+// "**End solution 2**" needs no comment sign or capitals to be meant as a marker. But a sentence
+// may finish with "end solution".
+fn announces_end(marker: Marker, words: [Word], first: Size) -> Bool {
+  marker == :end(:solution)
+    and first == 0
+    and words[0].has_only_spaces_after()
+    and words[2..].all(word => word.text[0].is_digit())
 }
 
 table Verb | meant: Marker {

@@ -31,6 +31,9 @@ test "a line that's nearly a marker is refused" {
     "# begin solution here",
     "<!-- BEGIN SOLUTION -->42<!-- END SOLUTION -->",
     "> <!-- BEGIN SOLUTION -->",
+    "@time begin solution = solve(problem) end",
+    `"Q1BEGIN SOLUTION"`,
+    "`BEGIN SOLUTION` Q1BEGIN SOLUTION",
   )
   expect parse(line) fails Malformed { meant: :begin(:solution) }
 }
@@ -51,7 +54,10 @@ test "ordinary text isn't a marker" {
     "begin_solution = 0",
     "solver.beginSolution()",
     "endSolution = end_solution1",
-    "@time begin solution = solve(problem) end",
+    "Now begin optional work.",
+    "# Q1BEGIN Hint",
+    "## BACKEND SOLUTION",
+    "# BEGIN Q1 SOLUTION",
     "## An end-to-end solution",
     "# END2END SOLUTION",
     "-- BEGIN TRANSACTION",
