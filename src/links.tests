@@ -194,3 +194,25 @@ test "links and headings below an answer space keep their places" {
     "cell 1, line 6: the link to #Gone leads to a removed section, so it's now plain text",
   ]
 }
+
+test "a link to a heading in HTML goes with that heading, and not with its namesake" {
+  link = prose("[n](#Notes)")
+  expect repaired([link, prose("<h2>Notes</h2>", ["solution"]), prose("## Notes")]) == [
+    "n",
+    "cell 1, line 1: the link to #Notes leads to a removed section, so it's now plain text",
+  ]
+  expect repaired([link, prose("<h2>Notes</h2>"), prose("## Notes", ["solution"])])
+    == ["[n](#Notes)"]
+}
+
+test "headings in HTML and in Markdown are numbered together, and an id still works" {
+  found = repaired([
+    prose("[n](#Notes) [second](#notes-1) [idea](#Big-Idea) [slug](#big-idea) [id](#main)"),
+    prose("<h2>Notes</h2>", ["solution"]),
+    prose("## Notes"),
+    prose(`<H3 id="main" style="color:red">Big <b>Idea</b></H3>`),
+    prose("## Big Idea", ["solution"]),
+  ])
+  expect found.size == 2
+    and found[0] == "n [second](#notes) [idea](#Big-Idea) [slug](#big-idea) [id](#main)"
+}
