@@ -8,12 +8,31 @@ pub table Title | written: Str      | jupyter: Str     | github: Str | github_en
   cafe          | "**Café** `f(x)`" | "Caf%C3%A9-f(x)" | "café-fx"   | "caf%C3%A9-fx"
 }
 
-pub type Target = heading(Title, is_underlined: Bool) | element
+table Title.in_html(self) -> Str {
+  :notes => "Notes"
+  :cafe  => "<b>Caf&eacute;</b> <code>f(x)</code>"
+}
 
+pub type Form = hashes | underlined | html | html_in_prose
+
+pub type Target = heading(Title, Form) | html_pair(Title, Title) | element
+
+pub fn Target.titles(self) -> List<Title> {
+  match self {
+    :heading(title, _) => [title]
+    :html_pair(first, second) => [first, second]
+    :element => []
+  }
+}
+
+// An empty line ends a block of HTML.
 pub fn Target.lines(self) -> List<Text> {
   match self {
-    :heading(title, true) => ["", title.written, "==="]
-    :heading(title, false) => ["## {title.written}"]
+    :heading(title, :hashes) => ["## {title.written}"]
+    :heading(title, :underlined) => ["", title.written, "==="]
+    :heading(title, :html) => ["<H1 title='a > b'> {title.in_html()} </H1>", ""]
+    :heading(title, :html_in_prose) => ["See <h6>{title.written}</h6> below."]
+    :html_pair(first, second) => ["<h2>{first.in_html()}</h2><h3>{second.in_html()}</h3>", ""]
     :element => [`<a id="spot"></a>`]
   }
 }

@@ -294,15 +294,19 @@ fn Author.add_fenced_solution(edit self, indent: Indent, spelling: Spelling, is_
 
 fn Author.add_target(edit self, target: Target) {
   for line in target.lines() {
-    @add_line(:flush, line, if line.starts_with("#") { :comment } else { :code })
+    content: Content = match line.get(0) {
+      none => :nothing
+      some('#') => :comment
+      some(_) => :code
+    }
+
+    @add_line(:flush, line, content)
   }
 
   if not @is_in_prose() { return }
   is_kept = not @is_in(:solution) and not @without.any(kind => @is_in(kind))
-  match target {
-    :heading(title, _) => @survivors.headings.push((title, is_kept))
-    :element => @survivors.elements.push(is_kept)
-  }
+  for title in target.titles() { @survivors.headings.push((title, is_kept)) }
+  if target == :element { @survivors.elements.push(is_kept) }
 }
 
 fn write_lesson(steps: [Step], without: List<Kind> = []) -> Author {

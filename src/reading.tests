@@ -22,6 +22,13 @@ table Piece    | text: Str {
   element      | "<div>\n# Dead\n```\n<!-- a\n-->\n    `<a href='#live'>b</a>`\n</div>\n\n# Live"
   preformatted | "<pre>\n\n# Dead\n[a](#dead)\n</pre>\n[b](#live)"
   anchored     | "<a id='a'></a>\n# Live"
+  html_heading | "<H2 class=a>Live</H2>\n<!-- <h2>Dead</h2> --><h3><b>Live</b></h3>"
+  centered     | "<center><h1>Live</h1></center>"
+  in_prose     | "a <h4>*Live*</h4> `<h4>Dead</h4>` \\<h4>Dead</h4> <!-- <h4>Dead</h4> -->"
+  html_in_code | "```html\n<h2>Dead</h2>\n```\n\n    <h2>Dead</h2>"
+  script       | "<script>\nshow('<h2>Dead</h2>')\n</script>\n<h5>Live</h5>"
+  other_tags   | "<header>Dead</header><hr><h7>Dead</h7>"
+  doubled      | "# <h1>Live</h1>"
 }
 
 table Nesting | first: Str | later: Str {
