@@ -143,6 +143,9 @@ A link to a removed heading, HTML anchor or `#cell-id=` becomes plain text, and 
 such as `#notes-2` is renumbered when an earlier "Notes" is removed. Links to other files aren't
 followed or changed. Any link is reported if removing other lines of its cell breaks its syntax.
 
+A heading from `<h1>` to `<h6>` that opens and closes on one line has the names of a Markdown heading
+with the same words, and any `id` of its own. Both kinds are numbered together.
+
 ## What's proved, and what's tested
 The proofs cover what happens to a notebook after its JSON is read, and before an edition's is
 written. Recognizing markers, tags and the slips in them is only tested, so **no proof protects a

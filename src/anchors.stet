@@ -21,8 +21,9 @@ pub fn TracedCell.place_of(self, lines: [Span], offset: Size) -> Place {
   Place { cell: @index, line: @origins[lines.partition_point(line => line.end < offset)] }
 }
 
-// A target is the same in every edition, though its name may not be.
-pub type Target = cell(Size) | line(Place)
+// A target is the same in every edition, though its name may not be. HTML can put several headings
+// on one line, so `nth` counts those before it there.
+pub type Target = cell(Size) | line(Place, nth: Int)
 
 pub type Anchors { targets: Map<Text, Target> = Map(), slugs: Map<Target, Text> = Map() }
 
@@ -37,12 +38,14 @@ pub fn Anchors.new(cells: [TracedCell]) -> Anchors {
     if traced.cell.cell_type != :markdown { continue }
     text = traced.cell.source()
     anchors.add_elements(traced, text)
-    for heading in headings.find_headings(text) {
-      target = Target.line(Place { cell: traced.index, line: traced.origins[heading.line] })
-      slug = numbered(heading.slug(), edit repeats)
-      anchors.add(heading.jupyter_name(), target)
-      anchors.add(slug, target)
-      anchors.slugs[target] = slug
+    for row in headings.find_headings(text).chunks_by(heading => heading.line) {
+      for nth, heading in row {
+        target = Target.line(Place { cell: traced.index, line: traced.origins[heading.line] }, nth)
+        slug = numbered(heading.slug(), edit repeats)
+        anchors.add(heading.jupyter_name(), target)
+        anchors.add(slug, target)
+        anchors.slugs[target] = slug
+      }
     }
   }
 
@@ -67,7 +70,7 @@ fn Anchors.add_elements(edit self, traced: TracedCell, text: Str) {
     for attribute in tag.attributes {
       if attribute.name == "id" or (attribute.name == "name" and tag.name == "a") {
         name = html.unescape(text[attribute.value.start..attribute.value.end])
-        @add(name, :line(traced.place_of(lines, tag.span.start)))
+        @add(name, :line(traced.place_of(lines, tag.span.start), 0))
       }
     }
   }

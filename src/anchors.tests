@@ -2,7 +2,7 @@ import ./samples { Sample, code, lesson_of, prose }
 
 fn anchors_of(cells: [Sample]) -> Anchors { Anchors(trace_lesson(lesson_of(cells))) }
 
-fn line(cell: Size, line: Size) -> Target { :line(Place { cell, line }) }
+fn line(cell: Size, line: Size) -> Target { :line(Place { cell, line }, 0) }
 
 test "headings, elements and cells can be linked to" {
   anchors = anchors_of([code("# Comment"), prose("## Big Idea\n<a name='a&amp;b'></a>\n<p id=c>")])

@@ -1,8 +1,10 @@
 // Finds the headings in one cell's Markdown, and the names that viewers give them.
 import html
 import unicode
+import ./blocks
 import ./link_syntax
-import ./markdown
+import ./markdown { Span }
+import ./tags { Tag }
 
 // `title` is what a reader sees. `line` is where it ends, counting from 0 within the text.
 pub data Heading { line: Size, title: Text }
@@ -16,19 +18,46 @@ pub fn find_headings(text: Str) -> List<Heading> {
   }
 
   lines = markdown.line_spans(text)
-  markup.blocks.filter_map(block => {
-    if block.kind is not (:heading | :underlined_heading) { return none }
-    span = block.span()
-    Heading {
+  markup.blocks.flat_map(block => {
+    is_heading = block.kind is :heading | :underlined_heading
+    var spans = html_titles(markup.tags_in(block.span()), text)
+    if is_heading { spans.insert(0, block.span()) }
+    var found = spans.map(span => Heading {
       line: lines.partition_point(line => line.end < span.end),
-      title: plain_text(text[span.start..span.end], copy masked[span.start..span.end]),
-    }
+      title: plain_text(text[span.start..span.end], copy masked[span.start..span.end], block.kind),
+    })
+
+    // "# <h1>Title</h1>" shows one heading.
+    if is_heading and found is [outer, inner] and outer.title == inner.title { found.truncate(1) }
+    found
   })
 }
 
-fn plain_text(source: Str, take given_mask: List<u8>) -> Text {
+// What's inside each of <h1> to <h6> that opens and closes on one line, given one block's tags.
+fn html_titles(found: [Tag], text: Str) -> List<Span> {
+  var titles = List<Span>(), open: Span? = none, code_end: Text? = none
+  for tag in found {
+    if code_end is some(name) {
+      if tag.name == name { code_end = none }
+    } else if tag.name is "script" | "style" | "textarea" {
+      code_end = "/{tag.name}"
+    } else if tag.name.bytes is ['h', '1'..='6'] {
+      open = tag.span
+    } else if tag.name.bytes is ['/', 'h', '1'..='6']
+        and open.take() is some(opening)
+        and not text[opening.start..tag.span.end].has('\n') {
+      titles.push(Span { start: opening.end, end: tag.span.start })
+    }
+  }
+
+  titles
+}
+
+fn plain_text(source: Str, take given_mask: List<u8>, kind: blocks.Kind) -> Text {
   var masked = given_mask
-  for sign in "*_".bytes { cover_emphasis(edit masked, sign) }
+  if kind != :html {
+    for sign in "*_".bytes { cover_emphasis(edit masked, sign) }
+  }
 
   var seen = List<u8>()
   for at in masked.size - masked.trim_start().size..masked.trim_end().size {
@@ -41,7 +70,7 @@ fn plain_text(source: Str, take given_mask: List<u8>) -> Text {
 
 // A sign with no partner is shown, as in *args, and so is an underscore inside a word.
 fn cover_emphasis(edit masked: [u8], sign: u8) {
-  var open = List<markdown.Span>(), at = 0
+  var open = List<Span>(), at = 0
   while masked[at..].find(sign) is some(distance) {
     start = at + distance
     at = start + markdown.run_size(masked[start..], sign)
@@ -51,7 +80,7 @@ fn cover_emphasis(edit masked: [u8], sign: u8) {
       markdown.cover(edit masked[opening.start..opening.end], markdown.unseen)
       markdown.cover(edit masked[start..at], markdown.unseen)
     } else if can_emphasize(after, before, sign) {
-      open.push(markdown.Span { start, end: at })
+      open.push(Span { start, end: at })
     }
   }
 }

@@ -19,6 +19,15 @@ test "a title is what a reader sees" {
   expect titles("# *args, **kwargs and read_csv_file") == ["*args, **kwargs and read_csv_file"]
 }
 
+test "a heading in HTML has to open and close on one line" {
+  expect titles(
+    each("<h2>a\n</h2>", "<h2\nid=a>b</h2>", "<h2>a", "a</h2>", "a|b\n-|-\n|<h2>|</h2>")
+  ) == []
+  expect titles("<h2>a\n<h2>b</h3>") == ["b"]
+}
+
+expect titles("<h2>__init__ and `x`</h2>") == ["__init__ and `x`"]
+
 test "viewers name a heading differently" {
   heading = Heading { line: 0, title: "1.2 Über read_csv (again)" }
   expect heading.jupyter_name() == "1.2-Über-read_csv-(again)"
@@ -28,7 +37,7 @@ test "viewers name a heading differently" {
 test "any text can be searched" (pieces: List<u8>) {
   signs = [
     "#", "# ", "\n", "=", "-", "> ", " ", "\t", "*", "_", "`", "<b>", "<!--", "[", "](x)", "\\",
-    "é",
+    "é", "<h2>", "</h2>",
   ]
   text = pieces.map(piece => signs[Int(piece) % signs.size]).join("")
   expect titles(text).all(title => not title.contains("\u{fffd}"))

@@ -32,6 +32,11 @@ pub fn Markup.new(text: Str) -> Markup {
   markup
 }
 
+pub fn Markup.tags_in(self, span: Span) -> [Tag] {
+  first = @tags.partition_point(tag => tag.span.start < span.start)
+  @tags[first..@tags.partition_point(tag => tag.span.start < span.end)]
+}
+
 // Undoes the escapes of Markdown, HTML and URLs in a part of a destination.
 pub fn decoded(part: Str) -> Text {
   html.unescape(markdown.unescape(part)).percent_decode_lenient().utf8_lossy()
