@@ -34,6 +34,11 @@ test "a blank in a fence is indented like its code, whatever the prose above say
     == ["{above}\n       // YOUR CODE HERE\n   ```"]
 }
 
+test "a solution in a fence below a web address gets a blank" {
+  expect given([prose("<https://numpy.org>\n```python\n{solution}\n```")])
+    == ["<https://numpy.org>\n```python\n...  # YOUR CODE HERE\n```"]
+}
+
 test "a solution that isn't inside a fence gets no blank" {
   cell = each(
     prose("```\n```\n{solution}"),

@@ -216,3 +216,15 @@ test "headings in HTML and in Markdown are numbered together, and an id still wo
   expect found.size == 2
     and found[0] == "n [second](#notes) [idea](#Big-Idea) [slug](#big-idea) [id](#main)"
 }
+
+test "the links and headings below a web address are found" {
+  below = "<https://numpy.org>\n## Notes\n\n<https://numpy.org/doc/stable/>\nSee"
+  expect repaired([
+    prose("[n](#Notes)\n\n{below} [the key](#Key)."),
+    prose("## Notes\n## Key", ["solution"]),
+  ])
+    == [
+      "[n](#Notes)\n\n{below} the key.",
+      "cell 1, line 7: the link to #Key leads to a removed section, so it's now plain text",
+    ]
+}
