@@ -1,6 +1,7 @@
 // Nests pieces of Markdown at random, and checks that just the right links and headings are found.
 // By the rules of CommonMark and GitHub's tables, a viewer shows every link to #live and every
 // heading called Live, and no other.
+import ./blocks
 import ./headings
 import ./link_syntax
 
@@ -83,4 +84,38 @@ test "the phrases of a line are read as a viewer shows them" (phrases: List<Phra
   text = "# Title" + phrases.map(phrase => " {phrase.written}").join("")
   check_links(text)
   expect titles(text) == ["Title" + phrases.map(phrase => " {phrase.shown}").join("")]
+}
+
+table Site | text: Str {
+  secure   | "https://numpy.org"
+  capitals | "HTTP://A.B"
+  local    | "http://localhost:8888"
+  bucket   | "s3://data"
+  compound | "git+ssh://a.b"
+  mail     | "mailto:help"
+  bare     | "www.numpy.org"
+}
+
+table Tail | text: Str {
+  slash    | "/"
+  folder   | "/doc"
+  number   | "/3"
+  file     | "/a-b_c.html"
+  query    | "?a=b"
+  fragment | "#top"
+}
+
+type Tails = List<Tail> where it.size <= 3
+
+test "what's below a web address is read as it is below any prose" (
+  site: Site,
+  tails: Tails,
+  piece: Piece,
+) {
+  address = "<{site.text}{tails.map(tail => tail.text).join("")}>"
+  text = "{address}\n{piece.text}"
+  plain = "{"a".repeat(address.size)}\n{piece.text}"
+  expect blocks.find_blocks(text) == blocks.find_blocks(plain)
+  expect blocks.find_fences(text) == blocks.find_fences(plain)
+  expect link_syntax.find_links(text) == link_syntax.find_links(plain)
 }
