@@ -27,11 +27,14 @@ pub fn read_tag(masked: [u8], start: Size) -> Tag? {
   Tag {
     name: masked[start + 1..tag.name_end].utf8_lossy().lower_ascii(),
     span: Span { start, end: tag.end },
-    is_well_formed: is_name(masked[name..tag.name_end])
+    is_well_formed: is_element_name(masked[name..tag.name_end])
       and attributes.all(one => is_name(one.name)),
     attributes,
   }
 }
+
+// Unlike an attribute's, it has no colon or dot. That's how <https://numpy.org> differs from a tag.
+fn is_element_name(name: [u8]) -> Bool { is_name(name) and not name.has(':') and not name.has('.') }
 
 fn is_name(name: [u8]) -> Bool {
   name.first() is some('a'..='z' | 'A'..='Z' | '_' | ':')
