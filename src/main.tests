@@ -346,6 +346,24 @@ test "a link that names its own notebook is repaired too" with scenarios {
   })
 }
 
+test "a link that comes back to its own notebook through a folder is repaired" with scenarios {
+  with_tool(() => {
+    links =
+      "[key](../day1/ex.ipynb#Key) [more](../day1/ex.ipynb#notes-1) [next](../day2/ex.ipynb#Key)"
+    write_file("day1/ex.ipynb", notebook_json([
+      prose(links),
+      prose("## Key\n## Notes", ["hint"]),
+      prose("## Notes"),
+    ]))
+    result = run_command("day1/ex.ipynb --without hints")
+    expect result.stdout.contains(
+      `"key [more](../day1/ex.ipynb#notes) [next](../day2/ex.ipynb#Key)"`
+    )
+    expect result.exit_code == 0 and result.stderr.lines().size == 1
+    expect result.stderr.contains("to ../day1/ex.ipynb#Key leads to a removed section")
+  })
+}
+
 test "a file that's missing or isn't a notebook is reported" with scenarios {
   with_tool(() => {
     expect run_command("x")
