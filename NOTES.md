@@ -69,6 +69,7 @@ Links
 - A link to a removed heading never passes to another with the same title.
 - If a dead link's bare words would change its cell's headings or links, as `# Notes` would, the brackets of that cell's dead links become `<span></span>`, which shows nothing.
 - A link that names its own notebook, as `lesson.ipynb#notes` or `./lesson.ipynb#notes`, is treated like `#notes`. A bare `#` is always the top.
+- A link's path is followed by its names alone, which have to match in case, and `..` cancels the name before it. It starts from the notebook's path as I gave it, and from its real path if that has the same file name. If the real path can't be looked up, I'm told, and the edition is still made.
 - A link that led nowhere in the original is reported and left alone. So is a `[words][label]` whose definition is removed, and any link that stops being one because a region held half of it or of a code fence.
 
 Files

@@ -140,8 +140,10 @@ the guess either way: an empty one gives nothing, and one that says `*Your answe
 
 ## Links
 A link to a removed heading, HTML anchor or `#cell-id=` becomes plain text, and is reported. A link
-such as `#notes-2` is renumbered when an earlier "Notes" is removed. Links to other files aren't
-followed or changed. Any link is reported if removing other lines of its cell breaks its syntax.
+such as `#notes-2` is renumbered when an earlier "Notes" is removed. That goes for a relative link
+that comes back to its own notebook too, such as `../day1/ex.ipynb#notes-2` in day1/ex.ipynb, which
+keeps its path. Links to other files aren't followed or changed. Any link is reported if removing
+other lines of its cell breaks its syntax.
 
 A heading from `<h1>` to `<h6>` that opens and closes on one line has the names of a Markdown heading
 with the same words, and any `id` of its own. Both kinds are numbered together.

@@ -11,7 +11,8 @@ import ./starters
 
 pub data Edition { notebook: Notebook, reports: List<links.Report> }
 
-pub fn build(source: Lesson, audience: Audience, file_name: Str = "") -> Edition {
+// `own_paths` are the paths that the notebook goes by, which show whether a link leads back to it.
+pub fn build(source: Lesson, audience: Audience, own_paths: [Text] = []) -> Edition {
   spec chosen = selection.select(source.cells, audience)
 
   // It has just the cells that were chosen, in order, each with what was chosen of it.
@@ -50,7 +51,7 @@ pub fn build(source: Lesson, audience: Audience, file_name: Str = "") -> Edition
   selected = selection.select(source.cells, audience)
   var cells = selected.map(choice => build_cell(source.cells[choice.index], choice, language))
   spec drafts = cells
-  reports = links.repair(anchors.trace_lesson(source), edit cells, file_name)
+  reports = links.repair(anchors.trace_lesson(source), edit cells, own_paths)
 
   var built = Notebook { cells: cells.map(traced => traced.cell), members: source.members }
   if audience is :learner(_) { remove_leftovers(edit built) }

@@ -31,6 +31,28 @@ pub fn leading_to(path: Str) -> List<Text> {
   names
 }
 
+// Whether a link's path, followed from the folder of `file`, comes back to that file.
+pub fn leads_back(link: Str, file: Str) -> Bool {
+  (first, rest) = link.cut('/')
+  is_relative = rest is none or not (first.is_empty() or first.has(':'))  // As in https://a.b/c.
+  is_folder = link.cut_last('/').1 is some("" | "." | "..")
+  is_relative and not is_folder and steps("{file}/../{link}") == steps(file)
+}
+
+// A path's names, with no detours. Any `..` that has nothing to cancel stays at the front.
+fn steps(path: Str) -> List<Text> {
+  var names = List<Text>()
+  for name in path.split('/') {
+    match name {
+      "" | "." => {}
+      ".." if names.last() is some(last) and last != ".." => _ = names.pop()
+      else => names.push(name)
+    }
+  }
+
+  names
+}
+
 // Both paths are absolute, with their links resolved. A folder is within itself too.
 pub fn is_within(inner: Str, outer: Str) -> Bool {
   "{inner}/".starts_with("{outer.trim_suffix("/")}/")

@@ -11,6 +11,19 @@ expect leading_to("./day1/../../day1/a.ipynb") fails :outside
 expect is_within("/a/b", "/a") and is_within("/a", "/a") and is_within("/a", "/")
 expect not is_within("/ab", "/a") and not is_within("/a", "/a/b")
 
+test leads_back {
+  "a", "a"                    => true
+  "a:b", "d/a:b"              => true
+  "../d/a", "/w/d/a"          => true
+  "../d/a", "../d/a"          => true
+  "../a", "../a"              => false
+  "../../d/a", "/d/a"         => false
+  "../D/a", "/d/a"            => false
+  "/d/a", "/d/a"              => false
+  "a/b/..", "/d/a"            => false
+  "https://b/../../a", "/d/a" => false
+}
+
 table Detour | text: Str {
   straight   | ""
   slash      | "/"

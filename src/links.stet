@@ -1,5 +1,6 @@
 // Repairs the links inside an edition, and reports those that it can't.
 import ./anchors { Anchors, TracedCell }
+import ./folders
 import ./headings
 import ./lesson { Place }
 import ./link_syntax { Link, decoded }
@@ -20,7 +21,11 @@ pub Report is Shown {
 }
 
 // `original` has all of the notebook's cells, and `edition` has those that remain.
-pub fn repair(original: [TracedCell], edit edition: [TracedCell], file_name: Str) -> List<Report> {
+pub fn repair(
+  original: [TracedCell],
+  edit edition: [TracedCell],
+  own_paths: [Text],
+) -> List<Report> {
   claim edition.size == (old edition).size
   claim every at, traced in edition { is_relinked(traced.cell, (old edition)[at].cell) }
 
@@ -35,7 +40,7 @@ pub fn repair(original: [TracedCell], edit edition: [TracedCell], file_name: Str
   for edit traced in edition {
     if traced.cell.cell_type != :markdown { continue }
     reports.append(lost_links(original[traced.index], traced))
-    reports.append(repair_cell(edit traced, file_name, before, after))
+    reports.append(repair_cell(edit traced, own_paths, before, after))
   }
 
   reports.sorted_by(report => (report.place.cell, report.place.line))
@@ -78,7 +83,7 @@ data Plan { edits: List<Edit>, reports: List<Report> }
 
 fn repair_cell(
   edit traced: TracedCell,
-  file_name: Str,
+  own_paths: [Text],
   before: Anchors,
   after: Anchors,
 ) -> List<Report> {
@@ -94,7 +99,7 @@ fn repair_cell(
   inner = found.filter_map(link => InnerLink {
     link,
     destination: destination_of(link, text),
-    name: try fragment_name(destination_of(link, text), file_name),
+    name: try fragment_name(destination_of(link, text), own_paths),
     place: traced.place_of(lines, link.destination.start),
   })
 
@@ -186,10 +191,11 @@ fn destination_of(link: Link, text: Str) -> Str {
 }
 
 // Returns the name in a destination such as #caf%C3%A9, or none if it leads outside the notebook.
-fn fragment_name(destination: Str, file_name: Str) -> Text? {
+fn fragment_name(destination: Str, own_paths: [Text]) -> Text? {
   (path, fragment) = destination.cut('#')
-  if not path.is_empty() and decoded(path).trim_prefix("./") != file_name { return none }
-  decoded(try fragment)
+  name = decoded(try fragment)
+  is_inner = path.is_empty() or own_paths.any(own => folders.leads_back(decoded(path), own))
+  if is_inner { name } else { none }
 }
 
 fn with_fragment(destination: Str, name: Str) -> Text { "{destination.cut('#').0}#{name}" }

@@ -83,8 +83,23 @@ fn read_lesson(file: cli.File) -> Lesson {
   }
 }
 
+// The path that was given may not name the folders above the notebook. Its real path does, but may
+// have other names for those that are symbolic links.
+fn own_paths(file: cli.File) -> List<Text> {
+  given = copy file.text()
+  real = io.real_path(file.path()) catch e {
+    if e.reason is not :missing {  // A pipe has no real path.
+      report("{e.unquoted()}, so its links to itself through a folder may be missed")
+    }
+
+    return [given]
+  }
+
+  if real.cut_last('/').1 == file_name(file) { [given, real] } else { [given] }
+}
+
 fn make_edition(options: Options, reader: Reader, file: cli.File, source: Lesson) -> Text {
-  built = edition.build(source, options.audience(reader), file_name(file))
+  built = edition.build(source, options.audience(reader), own_paths(file))
   for link in built.reports { report("{file.text()} ({reader.name} edition): {link}") }
   built.notebook.format()
 }

@@ -364,6 +364,16 @@ test "a link that comes back to its own notebook through a folder is repaired" w
   })
 }
 
+test "a link may name a folder that the command line doesn't, or that's a symbolic link"
+    with scenarios {
+  with_tool(() => {
+    (given, path) = each(("store/x", "../../here/store/x"), ("w/day1/x", "../day1/x"))
+    write_file("store/x", notebook_json([prose("[a]({path}#Key)"), prose("# Key", ["hint"])]))
+    make_link("w/day1", "../store")
+    expect run_command("{given} --without hints").stdout == samples.printed([prose("a")])
+  })
+}
+
 test "a file that's missing or isn't a notebook is reported" with scenarios {
   with_tool(() => {
     expect run_command("x")

@@ -3,13 +3,13 @@ part of edition
 
 import ./markers { Kind, Marker }
 
-pub proof fn learners_get_no_solution(given: Notebook, without: List<Kind>, file_name: Str) {
+pub proof fn learners_get_no_solution(given: Notebook, without: List<Kind>, own_paths: [Text]) {
   claim if Lesson(given) returns source
-      and build(source, :learner(without), file_name) returns built {
+      and build(source, :learner(without), own_paths) returns built {
     is_safe_edition(built.notebook.cells, given.cells)
   }
 
-  if Lesson(given) returns source and build(source, :learner(without), file_name) returns built {
+  if Lesson(given) returns source and build(source, :learner(without), own_paths) returns built {
     chosen = selection.select(source.cells, :learner(without))
     chosen_cells_are_safe(
       built.notebook.cells,
