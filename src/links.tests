@@ -228,3 +228,27 @@ test "the links and headings below a web address are found" {
       "cell 1, line 7: the link to #Key leads to a removed section, so it's now plain text",
     ]
 }
+
+test "a name that's exact in Jupyter comes before an earlier heading's name on GitHub" {
+  expect repaired([
+    prose("[a](#answer) [b](#results) [c](#data) [d](#Data)"),
+    prose("## Answer\n## Data"),
+    prose("<a id=\"answer\"></a>It is 42.\n\n## Results\n## data", ["solution"]),
+    prose("<a id=\"results\"></a>\n\n## Final results"),
+  ])
+    == [
+      "a [b](#results) c [d](#Data)",
+      "cell 1, line 1: the link to #answer leads to a removed section, so it's now plain text",
+      "cell 1, line 1: the link to #data leads to a removed section, so it's now plain text",
+    ]
+}
+
+test "a heading comes before an anchor with its name that's lower in its cell" {
+  text = "[a](#Key)\n# Key\n<!-- BEGIN SOLUTION -->\n<a id=Key></a>\n<!-- END SOLUTION -->"
+  expect repaired([prose(text)]) == ["[a](#Key)\n# Key\n\n*Your answer here.*"]
+}
+
+test "a link isn't removed just because an anchor has its heading's new name" {
+  cells = [prose("[a](#fx-1)"), prose("# F(x)", ["solution"]), prose("<a id=fx></a>\n# F(x)")]
+  expect repaired(cells) == ["[a](#F%28x%29)"]
+}
