@@ -9,7 +9,7 @@
 3. If I leave a marker unclosed, or cross two, no edition of that notebook is written.
 4. The cells that remain keep their identifiers and their order.
 5. Nothing that I didn't mark is removed from a cell's text, apart from the syntax of a dead link.
-6. A link from one part of a notebook to another still leads where it did, or else I'm told about it.
+6. A link from one part of a notebook to another still leads where it did, or else I'm told about it. One whose target stays isn't removed.
 7. The notebooks that I name on the command line are never overwritten.
 8. From a cell that held any solution, learners get no metadata but `id`, `cell_id`, `name`, `tags`, `nbgrader`, `slideshow`, `editable`, `deletable`, `vscode`, `format` and `raw_mimetype`, each unchanged. Every other cell keeps all of its metadata.
 9. An instructor edition is never saved in the learners' folder, which includes its subfolders.
@@ -66,6 +66,7 @@ Editions
 Links
 - A heading answers to Jupyter's name for it (`#Big-Idea`) and to GitHub's (`#big-idea`, then `#big-idea-1`).
 - Any of `</h1>` to `</h6>` closes a heading in HTML. One in a `<script>`, `<style>` or `<textarea>` is no heading, and `# <h1>Title</h1>` counts once. In a block of HTML, signs such as `*` are part of the title.
+- If an anchor or another heading has the name that a link would be renumbered to, the link gets its heading's name in Jupyter, with any signs percent-encoded. If that's taken too, the link is reported and left alone.
 - A link to a removed heading never passes to another with the same title.
 - If a dead link's bare words would change its cell's headings or links, as `# Notes` would, the brackets of that cell's dead links become `<span></span>`, which shows nothing.
 - A link that names its own notebook, as `lesson.ipynb#notes` or `./lesson.ipynb#notes`, is treated like `#notes`. A bare `#` is always the top.

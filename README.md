@@ -146,7 +146,9 @@ keeps its path. Links to other files aren't followed or changed. Any link is rep
 other lines of its cell breaks its syntax.
 
 A heading from `<h1>` to `<h6>` that opens and closes on one line has the names of a Markdown heading
-with the same words, and any `id` of its own. Both kinds are numbered together.
+with the same words, and any `id` of its own. Both kinds are numbered together. A link leads to the
+first HTML anchor or heading that has exactly its name in Jupyter. GitHub's names, such as `#notes`
+for `## Notes`, count only if there's none.
 
 ## What's proved, and what's tested
 The proofs cover what happens to a notebook after its JSON is read, and before an edition's is
@@ -176,8 +178,10 @@ Proved, for every input, apart from the gap that follows this list:
 - Repairing links puts nothing into a cell but empty `<span>`s and the names of headings that are
   found in the edition itself.
 - Each link within the notebook that's found either still leads where it did, or has a new name or a
-  report planned for it. No change is planned for a link that still works. Finding links and their
-  targets, carrying out just that plan and printing its reports are only tested.
+  report planned for it. No change is planned for a link that still works, and none is planned to go
+  if its target is found in the edition. Finding links and their targets, telling which paths lead
+  back to the notebook, escaping a new name, carrying out just that plan and printing its reports are
+  only tested.
 - The program changes the disk only by making folders and saving editions, and saves none until the
   checks below have passed.
 - `--keep-folders` never takes folders from an absolute path, and never keeps one named `.` or `..`.

@@ -1,6 +1,6 @@
 // Works out where each #fragment leads in one version of a notebook.
 import html
-import ./headings
+import ./headings { Heading }
 import ./lesson { Lesson, Place }
 import ./link_syntax
 import ./markdown { Span }
@@ -25,10 +25,17 @@ pub fn TracedCell.place_of(self, lines: [Span], offset: Size) -> Place {
 // on one line, so `nth` counts those before it there.
 pub type Target = cell(Size) | line(Place, nth: Int)
 
-pub type Anchors { targets: Map<Text, Target> = Map(), slugs: Map<Target, Text> = Map() }
+pub type Anchors {
+  targets: Map<Text, Target> = Map(),
+  present: Set<Target> = Set(),
+  heading_names: Map<Target, Text> = Map(),
+}
+
+// A name that's written in a cell's text, at the byte `start`.
+data Anchor { start: Size, name: Text, target: Target }
 
 pub fn Anchors.new(cells: [TracedCell]) -> Anchors {
-  var anchors = Anchors {}, repeats = Map<Text, Int>()
+  var anchors = Anchors {}, all_headings = List<(Heading, Target)>()
   for traced in cells {
     if traced.cell.id() is some(id) {
       anchors.add("cell-id={id}", :cell(traced.index))   // JupyterLab
@@ -37,43 +44,66 @@ pub fn Anchors.new(cells: [TracedCell]) -> Anchors {
 
     if traced.cell.cell_type != :markdown { continue }
     text = traced.cell.source()
-    anchors.add_elements(traced, text)
+    var found = element_anchors(traced, text)
     for row in headings.find_headings(text).chunks_by(heading => heading.line) {
       for nth, heading in row {
         target = Target.line(Place { cell: traced.index, line: traced.origins[heading.line] }, nth)
-        slug = numbered(heading.slug(), edit repeats)
-        anchors.add(heading.jupyter_name(), target)
-        anchors.add(slug, target)
-        anchors.slugs[target] = slug
+        found.push(Anchor { start: heading.start, name: heading.jupyter_name(), target })
+        all_headings.push((heading, target))
       }
     }
+
+    for anchor in found.sorted_by(one => one.start) { anchors.add(anchor.name, anchor.target) }
   }
 
+  anchors.add_slugs(all_headings)
   anchors
 }
 
 pub fn Anchors.target(self, name: Str) -> Target? { @targets.get(name) }
 
-// Only a heading has a slug. It's the one kind of name that depends on what comes before it.
-pub fn Anchors.slug(self, target: Target) -> Text? { @slugs.get(target) }
+// A target may be here though others have all of its names.
+pub fn Anchors.has(self, target: Target) -> Bool { @present.has(target) }
+
+// The name to give a link to this heading. That's its slug, or failing that its name in Jupyter.
+pub fn Anchors.heading_name(self, target: Target) -> Text? { @heading_names.get(target) }
 
 // As in a browser, the first to have a name keeps it, and a bare # is always the top.
 fn Anchors.add(edit self, name: Str, target: Target) {
+  @present.add(target)
   if not name.is_empty() and not @targets.has(name) { @targets[name] = target }
 }
 
-// Adds the names from HTML such as <a id="name">.
-fn Anchors.add_elements(edit self, traced: TracedCell, text: Str) {
+// These come last, since GitHub's names only count where Jupyter has none.
+fn Anchors.add_slugs(edit self, all_headings: [(Heading, Target)]) {
+  var repeats = Map<Text, Int>()
+  for (heading, target) in all_headings {
+    slug = numbered(heading.slug(), edit repeats)
+    @add(slug, target)
+    if [slug, heading.jupyter_name()].first_where(one => @target(one) == target) is some(name) {
+      @heading_names[target] = name
+    }
+  }
+}
+
+// The names from HTML such as <a id="name">.
+fn element_anchors(traced: TracedCell, text: Str) -> List<Anchor> {
   lines = markdown.line_spans(text)
+  var found = List<Anchor>()
   for tag in link_syntax.Markup(text).tags {
     if tag.name.starts_with("/") { continue }
     for attribute in tag.attributes {
       if attribute.name == "id" or (attribute.name == "name" and tag.name == "a") {
-        name = html.unescape(text[attribute.value.start..attribute.value.end])
-        @add(name, :line(traced.place_of(lines, tag.span.start), 0))
+        found.push(Anchor {
+          start: tag.span.start,
+          name: html.unescape(text[attribute.value.start..attribute.value.end]),
+          target: :line(traced.place_of(lines, tag.span.start), 0),
+        })
       }
     }
   }
+
+  found
 }
 
 // Headings with one slug are called notes, notes-1, notes-2 and so on, skipping any that's taken.

@@ -15,7 +15,7 @@ test "headings, elements and cells can be linked to" {
 test "repeated headings are numbered, and the first keeps the plain name" {
   anchors = anchors_of([prose("# Notes\n# Notes 1\n# Notes\n# Notes")])
   expect anchors.target("Notes") == line(0, 0)
-  expect [0, 1, 2, 3].filter_map(at => anchors.slug(line(0, at)))
+  expect [0, 1, 2, 3].filter_map(at => anchors.heading_name(line(0, at)))
     == ["notes", "notes-1", "notes-2", "notes-3"]
 }
 

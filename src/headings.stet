@@ -6,8 +6,9 @@ import ./link_syntax
 import ./markdown { Span }
 import ./tags { Tag }
 
-// `title` is what a reader sees. `line` is where it ends, counting from 0 within the text.
-pub data Heading { line: Size, title: Text }
+// `title` is what a reader sees. It begins at the byte `start`, and ends on `line`, counting from 0
+// within the text.
+pub data Heading { start: Size, line: Size, title: Text }
 
 pub fn find_headings(text: Str) -> List<Heading> {
   markup = link_syntax.Markup(text)
@@ -23,6 +24,7 @@ pub fn find_headings(text: Str) -> List<Heading> {
     var spans = html_titles(markup.tags_in(block.span()), text)
     if is_heading { spans.insert(0, block.span()) }
     var found = spans.map(span => Heading {
+      start: span.start,
       line: lines.partition_point(line => line.end < span.end),
       title: plain_text(text[span.start..span.end], copy masked[span.start..span.end], block.kind),
     })

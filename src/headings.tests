@@ -2,9 +2,9 @@ fn titles(text: Str) -> List<Text> { find_headings(text).map(heading => heading.
 
 test "both kinds of heading are found" {
   expect find_headings("# One #\ntext\n\nTwo\n===\n> ## C#") == [
-    Heading { line: 0, title: "One" },
-    Heading { line: 3, title: "Two" },
-    Heading { line: 5, title: "C#" },
+    Heading { start: 1, line: 0, title: "One" },
+    Heading { start: 14, line: 3, title: "Two" },
+    Heading { start: 26, line: 5, title: "C#" },
   ]
 }
 
@@ -29,7 +29,7 @@ test "a heading in HTML has to open and close on one line" {
 expect titles("<h2>__init__ and `x`</h2>") == ["__init__ and `x`"]
 
 test "viewers name a heading differently" {
-  heading = Heading { line: 0, title: "1.2 Über read_csv (again)" }
+  heading = Heading { start: 0, line: 0, title: "1.2 Über read_csv (again)" }
   expect heading.jupyter_name() == "1.2-Über-read_csv-(again)"
   expect heading.slug() == "12-über-read_csv-again"
 }

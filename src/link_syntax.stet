@@ -42,6 +42,16 @@ pub fn decoded(part: Str) -> Text {
   html.unescape(markdown.unescape(part)).percent_decode_lenient().utf8_lossy()
 }
 
+// Escapes a name's ASCII signs, so that it can go in any kind of destination.
+pub fn encoded(name: Str) -> Text {
+  var written = ""
+  for c in name.chars {
+    if c.utf8_size() == 1 { written.add("{c}".percent_encode()) } else { written.push_char(c) }
+  }
+
+  written
+}
+
 // Returns the lines such as `[label]: destination "title"`, and covers them in the mask. They only
 // count at the top of a paragraph.
 fn take_definitions(edit masked: [u8], text: Str, found: [Block]) -> Map<Text, Link> {

@@ -69,3 +69,9 @@ test "a tag or a definition inside a link's parentheses isn't counted twice" {
   expect destinations("[a](#x '<a href=#y>')") == ["#x"]
   expect destinations("[](\n[a]: #y\n)") == []
 }
+
+test "any name can be written as a destination, and read back" (name: Text) {
+  written = "#{encoded(name)}"
+  text = each("[a]({written})", "[a]: {written}", "<a href='{written}'>", "|[a]({written})|\n|-|")
+  expect destinations(text).map(destination => decoded(destination)) == ["#{name}"]
+}

@@ -3,12 +3,13 @@ import ./anchors { Anchors, TracedCell }
 import ./folders
 import ./headings
 import ./lesson { Place }
-import ./link_syntax { Link, decoded }
+import ./link_syntax { Link, decoded, encoded }
 import ./markdown { Span }
 import ./notebook { Cell }
 
 pub table Trouble    | message: Str {
   target_removed     | "leads to a removed section, so it's now plain text"
+  name_lost          | "no longer leads to its section, which has no name of its own now"
   never_worked       | "leads nowhere, even in the original"
   definition_removed | "was defined in a removed section"
   syntax_cut         | "is broken by removing other lines of its cell"
@@ -57,7 +58,7 @@ pub fn has_links(cell: Cell) -> Bool {
   cell.cell_type == :markdown and link_syntax.find_links(cell.source()).size > 0
 }
 
-type Repair = keep | rename(Text) | unlink | already_broken
+type Repair = keep | rename(Text) | unlink | nameless | already_broken
 
 // A name that still exists isn't enough, since it may have passed to a heading with the same title.
 fn choose_repair(name: Str, before: Anchors, after: Anchors) -> Repair {
@@ -65,14 +66,15 @@ fn choose_repair(name: Str, before: Anchors, after: Anchors) -> Repair {
   claim (result == :keep)
     == (before.target(name) is not none and after.target(name) == before.target(name))
   claim if result is :rename(new_name) { after.target(new_name) == before.target(name) }
+  claim if result == :unlink { is_gone(name, before, after) }
 
   target = before.target(name) else return :already_broken
   if after.target(name) == target { return :keep }
-  if after.slug(target) is some(slug) and after.target(slug) == target {
-    :rename(slug)
-  } else {
-    :unlink
+  if after.heading_name(target) is some(new_name) and after.target(new_name) == target {
+    return :rename(new_name)
   }
+
+  if after.has(target) { :nameless } else { :unlink }
 }
 
 // A link to a part of the same notebook, which `name` names.
@@ -154,7 +156,8 @@ fn plan_repairs(links: [InnerLink], before: Anchors, after: Anchors) -> Plan {
     is_dealt_with(inner, result.edits, result.reports, before, after)
   }
 
-  // Nothing is touched but a link that no longer leads where it did.
+  // Nothing is touched but a link that no longer leads where it did, and it's only removed if its
+  // target is gone.
   claim every change in result.edits {
     any inner in links { is_repair_of(change, inner, before, after) }
   }
@@ -177,6 +180,7 @@ fn plan_repairs(links: [InnerLink], before: Anchors, after: Anchors) -> Plan {
         for span in link.syntax() { edits.push(Edit { span, replacement: "" }) }
         reports.push(Report { place, destination, trouble: :target_removed })
       }
+      :nameless => reports.push(Report { place, destination, trouble: :name_lost })
       :already_broken => if not means_top(name) {
         reports.push(Report { place, destination, trouble: :never_worked })
       }
@@ -198,7 +202,7 @@ fn fragment_name(destination: Str, own_paths: [Text]) -> Text? {
   if is_inner { name } else { none }
 }
 
-fn with_fragment(destination: Str, name: Str) -> Text { "{destination.cut('#').0}#{name}" }
+fn with_fragment(destination: Str, name: Str) -> Text { "{destination.cut('#').0}#{encoded(name)}" }
 
 // Browsers take these for the top of the page.
 fn means_top(name: Str) -> Bool { name.is_empty() or name.equals_no_case_ascii("top") }
@@ -270,6 +274,7 @@ spec fn has_own_text(lines: [Text], earlier: Cell, edition: Anchors) -> Bool {
 }
 
 spec fn is_edited_by(edits: [Edit], repaired: Str, text: Str, edition: Anchors) -> Bool {
+  opaque
   repaired.bytes == edited_part(text, edits) + part_of(text, end_of(edits), text.size)
     and every change in edits { adds_nothing_new(change, text, edition) }
 }
@@ -278,7 +283,8 @@ spec fn is_edited_by(edits: [Edit], repaired: Str, text: Str, edition: Anchors) 
 spec fn adds_nothing_new(change: Edit, text: Str, edition: Anchors) -> Bool {
   path = part_of(text, change.span.start, change.span.end).cut('#').0
   change.replacement == "" or change.replacement == padding or any target: anchors.Target {
-    edition.slug(target) is some(name) and change.replacement.bytes == path + ['#'] + name.bytes
+    edition.heading_name(target) is some(name)
+      and change.replacement.bytes == path + ['#'] + encoded(name).bytes
   }
 }
 
@@ -301,16 +307,21 @@ spec fn is_repair_of(change: Edit, inner: InnerLink, before: Anchors, after: Anc
   is_unlinking = inner.link.syntax().has(change.span) and change.replacement == ""
   before.target(inner.name) is not none
     and after.target(inner.name) != before.target(inner.name)
-    and (is_unlinking or is_renaming(change, inner, before, after))
+    and ((is_unlinking and is_gone(inner.name, before, after))
+      or is_renaming(change, inner, before, after))
+}
+
+spec fn is_gone(name: Str, before: Anchors, after: Anchors) -> Bool {
+  before.target(name) is some(target) and not after.has(target)
 }
 
 // The new name is one that the edition itself has, so it can't come from a solution.
 spec fn is_renaming(change: Edit, inner: InnerLink, before: Anchors, after: Anchors) -> Bool {
   target = before.target(inner.name) else return false
-  name = after.slug(target) else return false
+  name = after.heading_name(target) else return false
   after.target(name) == target
     and change.span == inner.link.destination
-    and change.replacement.bytes == inner.destination.cut('#').0.bytes + ['#'] + name.bytes
+    and change.replacement.bytes == inner.destination.cut('#').0.bytes + ['#'] + encoded(name).bytes
 }
 
 // The text up to the end of the last edit, with all that's between the edits as it was.

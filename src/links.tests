@@ -71,7 +71,7 @@ test "a link to the top isn't taken for one to a heading with no name" {
   expect repaired([prose(ruled), prose("# ?", ["solution"])]) == ["---\n[top](#)"]
 
   found = repaired([prose("[a](#-1)"), prose("# ?", ["solution"]), prose("# !")])
-  expect found.size == 2 and found[0] == "a"
+  expect found == ["[a](#%21)"]
 }
 
 test "a definition is found in a quotation or a list, and across two lines" {
@@ -155,6 +155,10 @@ test "a dead link's words don't become a heading" {
   expect found.size == 2 and found[0] == "<span></span># Notes<span></span>\n[a](#notes)"
 }
 
+fn heading_lines(text: Str) -> List<(Size, Text)> {
+  headings.find_headings(text).map(heading => (heading.line, copy heading.title))
+}
+
 test "whatever a dead link's words are, the cell keeps its headings and other links" (
   choices: [u8; 3],
 ) {
@@ -163,7 +167,7 @@ test "whatever a dead link's words are, the cell keeps its headings and other li
   text = "d{each("\n", "\n\n")}{drawn[0]}[{drawn[1]}{drawn[2]}](#Gone)\n# Notes\n[e](#notes)"
   left = repaired([prose(text), prose("# Gone", ["solution"])])[0]
   expect destinations(left) == destinations(text).filter(destination => destination != "#Gone")
-  expect headings.find_headings(left) == headings.find_headings(text)
+  expect heading_lines(left) == heading_lines(text)
 }
 
 test "a form's field isn't taken for a link's target" {
@@ -251,4 +255,18 @@ test "a heading comes before an anchor with its name that's lower in its cell" {
 test "a link isn't removed just because an anchor has its heading's new name" {
   cells = [prose("[a](#fx-1)"), prose("# F(x)", ["solution"]), prose("<a id=fx></a>\n# F(x)")]
   expect repaired(cells) == ["[a](#F%28x%29)"]
+}
+
+test "a heading's own id doesn't take its new name from it" {
+  heading = each("<h2 id=notes>Notes</h2>", "## Notes<a name=notes></a>")
+  expect repaired([prose("[a](#notes-1)"), prose("# Notes", ["solution"]), prose(heading)])
+    == ["[a](#notes)"]
+}
+
+test "a link to a heading that's left with no name is reported, and left alone" {
+  cells = [prose("[a](#x-1)"), prose("# x", ["solution"]), prose("<a id=x></a>\n# x")]
+  expect repaired(cells) == [
+    "[a](#x-1)",
+    "cell 1, line 1: the link to #x-1 no longer leads to its section, which has no name of its own now",
+  ]
 }
