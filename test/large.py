@@ -91,9 +91,19 @@ def many_answers(count):
     assert ["".join(cell["source"]) for cell in kept] == expected
 
 
+def many_namesakes(count):
+    links = "".join(f"[a](x/../a.ipynb#notes-{n + 1})\n" for n in range(count))
+    far = "[a](" + "x/" * count + "../" * count + "a.ipynb#Notes)"
+    below = [markdown("<h2>Notes</h2>" * count), markdown("<https://a.b>\n<a id=x></a>\n" * count)]
+    kept, report = split([markdown("# Notes", tags=["solution"]), markdown(links + far)] + below)
+    numbers = [""] + [f"-{n}" for n in range(1, count)]
+    assert kept[0]["source"] == [f"[a](x/../a.ipynb#notes{n})\n" for n in numbers] + ["a"]
+    assert len(report) == 1
+
+
 def unclosed_markdown(count):
     pieces = ["[", "[a](", "[a](b '", "[a][", "<a ", "`` `", "<!--", "_a ", "]", "<a x='", "# A\n"]
-    pieces += ["`# BEGIN SOLUTION` ", '"END HINT", ', "> [a]:\n"]
+    pieces += ["`# BEGIN SOLUTION` ", '"END HINT", ', "> [a]:\n", "<h2>", "</h2>", "<script>", "xbegin hint "]
     cells = [markdown(start + piece * count) for piece in pieces for start in ["", "# "]]
     cells += [markdown(" ".join("`" * size for size in range(1, 3000)))]
     cells += [markdown("![" * count + "](a)" * count), markdown("- " * count + "a" + "\n" * count)]
@@ -106,4 +116,5 @@ deep_nesting(100_000)
 many_comments(50_000)
 many_starters(50_000)
 many_answers(50_000)
+many_namesakes(50_000)
 unclosed_markdown(50_000)
