@@ -19,8 +19,10 @@ pub fn find_headings(text: Str) -> List<Heading> {
   }
 
   lines = markdown.line_spans(text)
+  has_html_heading = markup.tags.any(tag => opens_heading(tag))
   markup.blocks.flat_map(block => {
     is_heading = block.kind is :heading | :underlined_heading
+    if not (is_heading or has_html_heading) { return [] }
     var spans = html_titles(markup.tags_in(block.span()), text)
     if is_heading { spans.insert(0, block.span()) }
     var found = spans.map(span => Heading {
@@ -35,6 +37,8 @@ pub fn find_headings(text: Str) -> List<Heading> {
   })
 }
 
+fn opens_heading(tag: Tag) -> Bool { tag.name.bytes is ['h', '1'..='6'] }
+
 // What's inside each of <h1> to <h6> that opens and closes on one line, given one block's tags.
 fn html_titles(found: [Tag], text: Str) -> List<Span> {
   var titles = List<Span>(), open: Span? = none, code_end: Text? = none
@@ -43,7 +47,7 @@ fn html_titles(found: [Tag], text: Str) -> List<Span> {
       if tag.name == name { code_end = none }
     } else if tag.name is "script" | "style" | "textarea" {
       code_end = "/{tag.name}"
-    } else if tag.name.bytes is ['h', '1'..='6'] {
+    } else if opens_heading(tag) {
       open = tag.span
     } else if tag.name.bytes is ['/', 'h', '1'..='6']
         and open.take() is some(opening)

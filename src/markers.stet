@@ -161,17 +161,12 @@ fn is_meant_as_marker(first: Word, second: Word) -> Bool {
 // A label may touch a BEGIN's words, as in "# Q1BEGIN SOLUTION". That doesn't go for an END, which
 // would catch "BACKEND SOLUTION".
 fn refuse_beginning(first: Word, second: Word) {
-  if not first.has_only_spaces_after() { return }
   verb = first.text.last_bytes("begin".size)
+  if not (verb.equals_no_case_ascii("begin") and first.has_only_spaces_after()) { return }
   for kind in Kind.all {
-    noun = second.text.first_bytes(kind.name.size)
-    is_spelled = if kind == :solution {
-      verb.equals_no_case_ascii("begin") and noun.equals_no_case_ascii("solution")
-    } else {
-      verb == "BEGIN" and noun == kind.marker_word()
-    }
-
-    if is_spelled { fail Malformed { meant: :begin(kind) } }
+    is_in_capitals = verb == "BEGIN" and second.text.starts_with(kind.marker_word())
+    is_solution = kind == :solution and second.text.lower_ascii().starts_with(kind.name)
+    if is_in_capitals or is_solution { fail Malformed { meant: :begin(kind) } }
   }
 }
 
