@@ -65,7 +65,7 @@ Editions
 
 Links
 - A heading answers to Jupyter's name for it (`#Big-Idea`) and to GitHub's (`#big-idea`, then `#big-idea-1`).
-- Any of `</h1>` to `</h6>` closes a heading in HTML. One in a `<script>`, `<style>` or `<textarea>` is no heading, and `# <h1>Title</h1>` counts once. In a block of HTML, signs such as `*` are part of the title.
+- Any of `</h1>` to `</h6>` closes a heading in HTML. One in a `<script>`, `<style>` or `<textarea>` is no heading, but one in a `<pre>` is, as in a browser. `# <h1>Title</h1>` counts once. In a block of HTML, signs such as `*` are part of the title.
 - If an anchor or another heading has the name that a link would be renumbered to, the link gets its heading's name in Jupyter, with any signs percent-encoded. If that's taken too, the link is reported and left alone.
 - A link to a removed heading never passes to another with the same title.
 - If a dead link's bare words would change its cell's headings or links, as `# Notes` would, the brackets of that cell's dead links become `<span></span>`, which shows nothing.

@@ -11,7 +11,7 @@ import ./tags { Tag }
 pub data Heading { start: Size, line: Size, title: Text }
 
 pub fn find_headings(text: Str) -> List<Heading> {
-  markup = link_syntax.Markup(text)
+  var markup = link_syntax.Markup(text)
   var masked = copy markup.masked
   hidden = markup.links.flat_map(link => link.syntax()) + markup.tags.map(tag => tag.span)
   for span in hidden + markup.pictures {
@@ -20,6 +20,11 @@ pub fn find_headings(text: Str) -> List<Heading> {
 
   lines = markdown.line_spans(text)
   has_html_heading = markup.tags.any(tag => opens_heading(tag))
+  if has_html_heading {
+    comments = long_comments(markup.blocks, masked, text)
+    markup.tags.retain(tag => not is_inside(tag.span.start, comments))
+  }
+
   markup.blocks.flat_map(block => {
     is_heading = block.kind is :heading | :underlined_heading
     if not (is_heading or has_html_heading) { return [] }
@@ -35,6 +40,28 @@ pub fn find_headings(text: Str) -> List<Heading> {
     if is_heading and found is [outer, inner] and outer.title == inner.title { found.truncate(1) }
     found
   })
+}
+
+// The mask hides a comment that ends in its own block. One that HTML leaves open goes on past it.
+fn long_comments(found: [blocks.Block], masked: [u8], text: [u8]) -> List<Span> {
+  var comments = List<Span>(), at = 0
+  for block in found {
+    if block.kind != :html { continue }
+    at = max(at, block.span().start)
+    while at < block.span().end
+        and masked[at..block.span().end].find_bytes("<!--") is some(distance) {
+      start = at + distance
+      at = start + (text[start..].find_bytes("-->") else text.size - start)
+      comments.push(Span { start, end: at })
+    }
+  }
+
+  comments
+}
+
+fn is_inside(offset: Size, spans: [Span]) -> Bool {
+  spans.get(spans.partition_point(span => span.end <= offset)) is some(next)
+    and next.start <= offset
 }
 
 fn opens_heading(tag: Tag) -> Bool { tag.name.bytes is ['h', '1'..='6'] }

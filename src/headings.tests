@@ -26,6 +26,12 @@ test "a heading in HTML has to open and close on one line" {
   expect titles("<h2>a\n<h2>b</h3>") == ["b"]
 }
 
+test "a heading in HTML doesn't count in a comment that has an empty line, or no end" {
+  expect titles("<h2>a</h2>\n<!-- <h2>b</h2>\n\n<h2>c</h2>\n-->\n<h2>d</h2>") == ["a", "d"]
+  expect titles("<!--\n<h2>a</h2>") == []
+  expect titles("Type <!-- first\n\n<h2>a</h2>") == ["a"]
+}
+
 expect titles("<h2>__init__ and `x`</h2>") == ["__init__ and `x`"]
 
 test "viewers name a heading differently" {

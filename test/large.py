@@ -103,7 +103,7 @@ def many_namesakes(count):
 
 def unclosed_markdown(count):
     pieces = ["[", "[a](", "[a](b '", "[a][", "<a ", "`` `", "<!--", "_a ", "]", "<a x='", "# A\n"]
-    pieces += ["`# BEGIN SOLUTION` ", '"END HINT", ', "> [a]:\n", "<h2>", "</h2>", "<script>", "xbegin hint "]
+    pieces += ["`# BEGIN SOLUTION` ", '"END HINT", ', "> [a]:\n", "<h2>", "</h2>", "<script>", "<h2><!--\n\n", "xbegin hint "]
     cells = [markdown(start + piece * count) for piece in pieces for start in ["", "# "]]
     cells += [markdown(" ".join("`" * size for size in range(1, 3000)))]
     cells += [markdown("![" * count + "](a)" * count), markdown("- " * count + "a" + "\n" * count)]
