@@ -1,7 +1,7 @@
 # Notes
 
 ## Open questions
-- **With `--keep-folders`, what does `..` in a notebook's path do?** I take it to cancel the folder before it, so `day1/../index.ipynb` is saved as `index.ipynb`. If there's none to cancel, as in `../day2/plots.ipynb`, nothing is saved and the exit code is 2. Those editions would land outside `learner/` and `instructor/`, on top of each other, and could break rule 9.
+- **Is `begin solution` quoted if its quotes hold other words too?** I take it not to be, so `"Q1BEGIN SOLUTION"` and `print("now begin solution 2")` refuse the notebook. A string can serve as a comment, and taking a marker for a mention would publish its solution.
 
 ## Rules that must always hold
 1. A learner never sees text that I marked as a solution, however it's nested and however many cells it spans.
@@ -27,7 +27,7 @@ Markers and tags
 - Markers count in every type of cell, even inside a code fence or a string of several lines.
 - A marker's words on a line with other text refuse the notebook if they're in capitals, or if they name a solution and start a comment. A number counts as other text, as in `SOLUTION1`. Even with no comment sign, a line is refused if its only words are `end solution`, numbers aside.
 - The spaces in a `begin solution` that refuses a notebook (see README.md) may be any white space. Code counts too, such as Julia's `begin solution = …`.
-- Directly inside one pair of backticks or double quotes, a marker's words are plain text. That doesn't go for quotes that hold a label or other words too, for triple quotes, for words between two quotations, or on a line where it's unclear which quotes are pairs, as when a `|` is between them. A comment or heading with no words but the quoted two refuses the notebook.
+- Directly inside one pair of backticks or double quotes, a marker's words are plain text. That doesn't go for triple quotes, for words between two quotations, or on a line where it's unclear which quotes are pairs, as when a `|` is between them. A comment or heading with no words but the quoted two refuses the notebook.
 - Anything after the `*/`, `-->`, `*)`, `=#` or `|#` that ends a marker's comment refuses the notebook.
 - The words of a misremembered marker (see README.md) may be joined, as in `# SolutionStart`, and a number may have a suffix of one or two letters, as in `1a`. Headings and commented-out code count, such as `## Solution (start)` and `# solution.end()`.
 - The tag `solution,` is refused like `solution, hint`. A tag such as `hint, optional` marks nothing, and isn't refused.
@@ -79,6 +79,7 @@ Files
 - A source's line endings become LF. Cells that have no identifier aren't given one.
 - Each edition is replaced whole or not at all.
 - Nothing is saved if two notebooks have the same file name, or with `--keep-folders` the same path, ignoring case. Nor is anything if an edition would replace one of them. If a link only leads to that notebook once a folder has been made, other editions may still be saved, and the exit code is 2.
+- With `--keep-folders`, `..` in a notebook's path cancels the folder before it, so `day1/../index.ipynb` is saved as `index.ipynb`. If there's none to cancel, as in `../day2/plots.ipynb`, nothing is saved and the exit code is 2.
 - With `--keep-folders`, nothing is saved and the exit code is 2 if links would bring two editions to one file, or put an instructor edition in `learner/` or in the folder of its own learner edition. Case is ignored there too.
 - With `--keep-folders`, a folder link below `learner/` or `instructor/` is followed only if it stays in that folder. Any other counts as a failure to write.
 - Nothing is saved through a folder link that leaves the output folder, which counts as a failure to write. Such a link gets a line on standard error even if its edition isn't asked for. If it comes back to the other edition's folder by a second link, that only shows, with exit code 2, once that folder exists.

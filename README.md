@@ -142,13 +142,49 @@ the guess either way: an empty one gives nothing, and one that says `*Your answe
 A link to a removed heading, HTML anchor or `#cell-id=` becomes plain text, and is reported. A link
 such as `#notes-2` is renumbered when an earlier "Notes" is removed. That goes for a relative link
 that comes back to its own notebook too, such as `../day1/ex.ipynb#notes-2` in day1/ex.ipynb, which
-keeps its path. Links to other files aren't followed or changed. Any link is reported if removing
-other lines of its cell breaks its syntax.
+keeps its path. Links to other files aren't followed or changed. A link is reported if removing a
+region from its cell breaks its syntax.
 
 A heading from `<h1>` to `<h6>` that opens and closes on one line has the names of a Markdown heading
 with the same words, and any `id` of its own. Both kinds are numbered together. A link leads to the
 first HTML anchor or heading that has exactly its name in Jupyter. GitHub's names, such as `#notes`
 for `## Notes`, count only if there's none.
+
+## Known limits
+**These can show learners an answer, with no report:**
+- Other words for a marker mark nothing: `# BEGIN Q1 SOLUTION`, `# BeginSolutionPartA`,
+  `# START OF SOLUTION`, `# BEGIN YOUR SOLUTION`, `# SOLUTION BEGINS`, `x = 1 # SOLUTION START`,
+  `\begin{solution}` and `# BEGIN ANSWER`. Nor does a marker in backticks, even alone on its line.
+- Nor do the tags `answer`, `solution-1`, `solution;hint` and `solution，hint`.
+- Nor do other tools' marks: nbgrader's `"solution": true` and `### BEGIN HIDDEN TESTS`, and Otter's
+  `x = 42 # SOLUTION`.
+- A solution's picture stays in the file if its `[p]: attachment:k.png` is outside the solution.
+- A `keep-output` cell can show a result that a solution worked out.
+- A symbolic link that you put in learner/ can lead to instructor/.
+- If the instructor edition can't be saved, the learner edition isn't tried or named. So an old one
+  stays, and may hold a solution that you've marked since.
+
+Links:
+- If a hint is directly above an underlined heading, it joins the title, and a link to that heading
+  is renamed to one that doesn't work in Jupyter, with no report.
+- Removing a dead link's definition can turn the lines below it into HTML or code, which breaks their
+  links with no report.
+- A backtick in an HTML attribute or a link's title can hide the links after it. A link that's all of
+  a footnote, as in `[^1]: [key](#Key)`, is missed too, and so is an HTML heading on several lines.
+- Colab's `#scrollTo=` is reported as leading nowhere, and never repaired, if it has more after an
+  `&`, or names the `metadata.id` of a cell that has another `id`.
+- A link to its own notebook is taken for one to another file if it only comes back by a symbolic
+  link that isn't in the path that you gave. If the notebook is itself a symbolic link, give its path
+  from your workshop's top.
+
+Blanks and layout:
+- `%%script bash`, `%%shell`, `%%bigquery` and `%%writefile` cells get Python's blank.
+- An empty `kernelspec.language`, as Spark's kernels save, hides the notebook's language, so blanks
+  and starters use `#`.
+- Python's `...` is a syntax error in place of a dict's entry, a step of a chain or an `elif`.
+- Removing a marker's line can join the Markdown around it, so that a hint becomes a heading above
+  `---`, or a row of the table above it. An answer space inside `$$` cuts the formula in two.
+- A widget in a `keep-output` cell shows nothing, since its saved state is removed.
 
 ## What's proved, and what's tested
 The proofs cover what happens to a notebook after its JSON is read, and before an edition's is
@@ -199,8 +235,8 @@ Checked on every run:
   and don't look for a kept folder that's mounted in two places.
 
 Only tested:
-- Recognizing markers, tags and the slips in them, in generated spellings and among generated text
-  and quotations.
+- Recognizing markers, tags and the slips in them, in generated spellings and among generated text,
+  labels and quotations. That includes refusing every `begin solution` that isn't a marker or quoted.
 - Which solutions get a blank or an answer space, its indentation, and a blank's language.
 - A starter's comment sign, and taking it off a line.
 - Reading Markdown, which follows CommonMark and GitHub's tables. It knows nothing of formulas or
@@ -213,6 +249,7 @@ Only tested:
 - That an edition has the same contents with `--keep-folders` as without it.
 
 The tests compare whole editions of random lessons with a model, including their blanks, starters,
-answer spaces, metadata, links and reports. They also try over 200 layouts of the two folders on a
-real disk, and 1,000 random workshops with kept folders and links. They cut the power during a save,
-and split a notebook of 67 MB and 30,000 cells, which takes about a second.
+answer spaces, metadata, links and reports. They follow links among headings and anchors whose names
+clash, and try every short path from a notebook back to itself. They also try over 200 layouts of
+the two folders on a real disk, and 1,000 random workshops with kept folders and links. They cut the
+power during a save, and split a notebook of 67 MB and 30,000 cells, which takes about a second.
