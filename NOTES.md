@@ -1,8 +1,5 @@
 # Notes
 
-## Open questions
-- **Is `begin solution` quoted if its quotes hold other words too?** I take it not to be, so `"Q1BEGIN SOLUTION"` and `print("now begin solution 2")` refuse the notebook. A string can serve as a comment, and taking a marker for a mention would publish its solution.
-
 ## Rules that must always hold
 1. A learner never sees text that I marked as a solution, however it's nested and however many cells it spans.
 2. A learner never sees the saved output of a cell that held any solution.
@@ -27,7 +24,7 @@ Markers and tags
 - Markers count in every type of cell, even inside a code fence or a string of several lines.
 - A marker's words on a line with other text refuse the notebook if they're in capitals, or if they name a solution and start a comment. A number counts as other text, as in `SOLUTION1`. Even with no comment sign, a line is refused if its only words are `end solution`, numbers aside.
 - The spaces in a `begin solution` that refuses a notebook (see README.md) may be any white space. Code counts too, such as Julia's `begin solution = …`.
-- Directly inside one pair of backticks or double quotes, a marker's words are plain text. That doesn't go for triple quotes, for words between two quotations, or on a line where it's unclear which quotes are pairs, as when a `|` is between them. A comment or heading with no words but the quoted two refuses the notebook.
+- Directly inside one pair of backticks or double quotes, a marker's words are plain text. That doesn't go for quotes that hold other words too, as in `print("now begin solution 2")`, for triple quotes, for words between two quotations, or on a line where it's unclear which quotes are pairs, as when a `|` is between them. A comment or heading with no words but the quoted two refuses the notebook.
 - Anything after the `*/`, `-->`, `*)`, `=#` or `|#` that ends a marker's comment refuses the notebook.
 - The words of a misremembered marker (see README.md) may be joined, as in `# SolutionStart`, and a number may have a suffix of one or two letters, as in `1a`. Headings and commented-out code count, such as `## Solution (start)` and `# solution.end()`.
 - The tag `solution,` is refused like `solution, hint`. A tag such as `hint, optional` marks nothing, and isn't refused.
