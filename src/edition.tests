@@ -194,6 +194,27 @@ test "a solution that spans cells gets one blank, in its first code cell" {
     == ["c1: task", "c2: ...  # YOUR CODE HERE", "c4: check()", "c5: ...  # YOUR CODE HERE"]
 }
 
+test "a solution that runs from a question into code leaves one blank, and no output" {
+  cells = [
+    code("v = [1, 2]\nprint(v)", ["keep-output"]),
+    prose("Sum them.\n<!-- BEGIN SOLUTION -->\nUse sum."),
+    code("# BEGIN SOLUTION\nt = sum(v)\n# END SOLUTION"),
+    code("t = float(t)\n# END SOLUTION\nprint(t)", ["keep-output"]),
+    code("# BEGIN SOLUTION\nm = t / 2\n# END SOLUTION", ["optional"]),
+    prose("Well done."),
+  ]
+  expect outline(cells, :learner([:optional])) == [
+    "c1: v = [1, 2]\nprint(v)",
+    "c2: Sum them.",
+    "c3: ...  # YOUR CODE HERE",
+    "c4: print(t)",
+    "c6: Well done.",
+  ]
+
+  text = formatted(cells, :learner([:optional]))
+  expect text.count("output of") == 1 and text.contains("output of c1")
+}
+
 test "a tagged cell inside a solution is part of that solution" {
   cells = [
     code("# BEGIN SOLUTION"),
@@ -344,6 +365,13 @@ test "a picture whose name is escaped is kept" {
 }
 
 expect learner_attachments("![](attachment:a b)", ["a", "a b"]) == ["a b"]
+
+test "a question keeps its picture, and its answer's goes" {
+  question = "Sketch the trend of ![data](attachment:plot%202.png)."
+  source = with_solution(question, "![key](attachment:plot.png)")
+  expect learner_attachments(source, ["plot 2.png", "plot.png"]) == ["plot 2.png"]
+  expect outline([prose(source)], learner) == ["c1: {question}\n\n*Your answer here.*"]
+}
 
 test "a solution's picture is removed though another's name begins with its own" {
   source = with_solution("![](attachment:plot%202)", "![](attachment:plot)")

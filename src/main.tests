@@ -109,6 +109,17 @@ test "prose that resembles a marker, or quotes one, is passed on" with scenarios
   })
 }
 
+test "quotes that hold other words too don't make a marker's words plain text" with scenarios {
+  with_tool(() => {
+    write_file("x", notebook_json([
+      code("print(\"begin solution\")\nprint(\"now begin solution 2\")"),
+    ]))
+    stderr =
+      "nbsplit: x: cell 1, line 2: BEGIN SOLUTION has to be alone in a comment on its own line\n"
+    expect run_command("x") == CommandResult { exit_code: 1, stderr }
+  })
+}
+
 test "a solution under a misremembered marker isn't published" with scenarios {
   with_tool(() => {
     (cell, line) = each(
@@ -210,6 +221,28 @@ test "learners get a starter for one solution, and a blank for the next" with sc
       """
     write_file("x", notebook_json([code(source)]))
     expect run_command("x") == CommandResult { stdout: samples.printed([code(given)]) }
+  })
+}
+
+test "a Lisp notebook's starters and blanks are in Lisp, and its fences' in their own languages"
+    with scenarios {
+  with_tool(() => {
+    in_clojure = `{"kernelspec":{"language":"clojure"}}`
+    starter = ";; BEGIN STARTER\n;; (def a ____)\n; (def b ____)\n;; END STARTER"
+    cells = [
+      code("{starter}\n;; BEGIN SOLUTION\n(def a 1)\n;; END SOLUTION"),
+      code("(defn f []\n;; BEGIN SOLUTION\n; Why.\n  42\n;; END SOLUTION\n)"),
+      prose("```rs\n// BEGIN SOLUTION\n/* a /* b */\n  c */\n    f()\n// END SOLUTION\n```"),
+      prose("```c\n// BEGIN SOLUTION\n/* a /* b */\n  f();\n/* c */\n// END SOLUTION\n```"),
+    ]
+    write_file("x", notebook_json(cells, in_clojure))
+    given = [
+      code("(def a ____)\n(def b ____)"),
+      code("(defn f []\n  ;; YOUR CODE HERE\n)"),
+      prose("```rs\n    // YOUR CODE HERE\n```"),
+      prose("```c\n  // YOUR CODE HERE\n```"),
+    ]
+    expect run_command("x") == CommandResult { stdout: samples.printed(given, in_clojure) }
   })
 }
 
@@ -328,6 +361,22 @@ test "a link to a removed section is reported, and the edition is still made" wi
   })
 }
 
+test "each link of a cell is renamed, removed or left alone by itself" with scenarios {
+  with_tool(() => {
+    targets = prose("<a id=\"fx\"></a>\n# F(x)\n<a id=\"x\"></a>\n# x")
+    write_file("x", notebook_json([
+      prose("[a](#fx-1) [b](#x-1) [c](#Typo) <a href=\"#Key\">d</a> [e][k]\n\n[k]: #Key"),
+      prose("# F(x)\n# x\n# Key", ["hint"]),
+      targets,
+    ]))
+    expected =
+      samples.printed([prose("[a](#F%28x%29) [b](#x-1) [c](#Typo) <a>d</a> e\n\n"), targets])
+    result = run_command("x --without hints")
+    expect result.exit_code == 0 and result.stderr.contains("#x-1 no longer leads to its section")
+    expect result.stdout == expected.replace(`"c2"`, `"c3"`)
+  })
+}
+
 test "a link that names its own notebook is repaired too" with scenarios {
   with_tool(() => {
     links =
@@ -420,6 +469,24 @@ test "a bad notebook gets no edition, and the others still do" with scenarios {
   })
 }
 
+test "markers that cross between cells are reported, and the next notebook is saved"
+    with scenarios {
+  with_tool(() => {
+    write_file("crossed", notebook_json([
+      code("# BEGIN SOLUTION\n# BEGIN HINT\nx = 42"),
+      code("# END SOLUTION\n# END HINT"),
+    ]))
+    stderr =
+      "nbsplit: crossed: cell 2, line 1: END SOLUTION crosses the BEGIN HINT at cell 1, line 2\n"
+    expect run_command("crossed good.ipynb --out ed") == CommandResult { exit_code: 1, stderr }
+    expect saved_paths() == ["instructor", "instructor/good.ipynb", "learner", "learner/good.ipynb"]
+
+    stdout =
+      samples.printed([code("...  # YOUR CODE HERE", ["solution"]), prose("a nudge", ["hint"])])
+    expect run_command("ed/learner/good.ipynb --for instructor") == CommandResult { stdout }
+  })
+}
+
 test "only one edition can be printed" with scenarios {
   with_tool(() => {
     result =
@@ -452,6 +519,17 @@ test "neither edition replaces its own notebook" with scenarios {
     expect run_command("empty.ipynb {path} --out {each("o", "o/", "o/../o")}").exit_code == 2
     expect read_file(path) == `{"cells":[]}`
     expect read_file("o/instructor/empty.ipynb") is none
+  })
+}
+
+test "nothing is saved if a later notebook would be overwritten" with scenarios {
+  with_tool(() => {
+    write_file("ed/learner/a.ipynb", notebook_json([code("x = 42", ["solution"])]))
+    stderr = "nbsplit: the learner edition of ed/learner/a.ipynb "
+      + "would overwrite a notebook that was given\n"
+    expect run_command("good.ipynb ed/learner/a.ipynb --out ed")
+      == CommandResult { exit_code: 2, stderr }
+    expect saved_paths() == ["learner", "learner/a.ipynb"]
   })
 }
 
@@ -772,6 +850,25 @@ test "editions collide if a link makes one folder of two, even a missing one" wi
     expect run_command("day1/exercises.ipynb day2/exercises.ipynb --out ed --keep-folders")
       == CommandResult { exit_code: 2, stderr }
     expect saved_paths() == before
+  })
+}
+
+test "the first repeated name or overwrite is reported, before any collision by a link"
+    with scenarios {
+  with_workshop(() => {
+    write_file("ed/learner/index.ipynb", `{"cells":[]}`)
+    make_link("ed/learner/day2", "day1")
+    linked = "day1/exercises.ipynb day2/exercises.ipynb ed/learner/index.ipynb"
+    (rest, message) = each(
+      ("index.ipynb good.ipynb good.ipynb", "would overwrite"),
+      ("index.ipynb index.ipynb", "would overwrite"),
+      ("good.ipynb good.ipynb index.ipynb", "two notebooks are named good.ipynb"),
+      ("INDEX.ipynb index.ipynb", "two notebooks are named index.ipynb"),
+      ("good.ipynb", "are one file"),
+    )
+    result = run_command("{linked} {rest} --out ed --keep-folders")
+    expect result.exit_code == 2 and result.stderr.lines().size == 1
+    expect result.stderr.contains(message)
   })
 }
 
