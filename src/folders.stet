@@ -18,16 +18,8 @@ pub fn leading_to(path: Str) -> List<Text> {
 
   if path.starts_with("/") { fail Problem.absolute }
   (parent, some(_)) = path.cut_last('/') else return []
-
-  var names = List<Text>()
-  for name in parent.split('/') {
-    match name {
-      "" | "." => {}
-      ".." => _ = names.pop() else fail Problem.outside
-      else => names.push(name)
-    }
-  }
-
+  names = steps(parent)
+  if names.has("..") { fail Problem.outside }
   names
 }
 
@@ -41,6 +33,8 @@ pub fn leads_back(link: Str, file: Str) -> Bool {
 
 // A path's names, with no detours. Any `..` that has nothing to cancel stays at the front.
 fn steps(path: Str) -> List<Text> {
+  claim every name in result { name != "" and name != "." and not name.has('/') }
+
   var names = List<Text>()
   for name in path.split('/') {
     match name {
