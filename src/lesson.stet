@@ -73,7 +73,7 @@ pub fn Lesson.new(take source: Notebook) -> Lesson {
 fn label(take cells: List<Cell>, language: Str?) -> List<LabeledCell> {
   spec given = old cells
 
-  // It fails just if a tag or a marker is malformed, or the markers don't pair up.
+  // It fails just if a tag or a line is a slip, or the markers don't pair up.
   claim succeeds == (is_readable(given) and regions.is_nested(markers_in(given)))
   claim if succeeds { are_labeled(result, given) }
 
@@ -96,15 +96,13 @@ fn read_markers(cells: [Cell]) -> List<Marker?> {
 
     for line, text in cell.lines {
       invariant found == markers_in(cells[..index]) + markers_on(cell.lines[..line])
-      invariant every done in cell.lines[..line] { not is_malformed(done) }
+      invariant every done in cell.lines[..line] { not is_slip(done) }
 
-      found.push(markers.parse(text) catch e {
-        place = Place { cell: index, line }
-        match e {
-          markers.Malformed(slip) => fail malformed(slip.meant, place)
-          markers.Misremembered(slip) => fail misremembered(slip.meant, place)
-        }
-      })
+      match markers.parse(text) {
+        :marker(marker) => found.push(marker)
+        :slip(slip) => fail slipped(slip, Place { cell: index, line })
+        :mention | :text => found.push(none)
+      }
     }
   }
 
@@ -196,19 +194,15 @@ pub fn line_places(cells: [Cell]) -> List<Place> {
   found
 }
 
-fn malformed(meant: Marker, place: Place) -> Mistake {
-  Mistake {
-    place: :line(place),
-    message: "{meant.spelling()} has to be alone in a comment on its own line",
+fn slipped(slip: markers.Slip, place: Place) -> Mistake {
+  meant = slip.meant.spelling()
+  message = match slip.fault {
+    :not_alone => "{meant} has to be alone in a comment on its own line"
+    :misremembered => "this isn't a marker: write {meant} instead, "
+      + "alone in a comment (in Markdown, <!-- {meant} -->)"
   }
-}
 
-fn misremembered(meant: Marker, place: Place) -> Mistake {
-  Mistake {
-    place: :line(place),
-    message: "this isn't a marker: write {meant.spelling()} instead, "
-      + "alone in a comment (in Markdown, <!-- {meant.spelling()} -->)",
-  }
+  Mistake { place: :line(place), message }
 }
 
 fn run_together(tag: Str, cell: Size) -> Mistake {
@@ -238,18 +232,15 @@ fn mismatched(mismatch: regions.Mismatch, places: [Place]) -> Mistake {
 
 // The claims' own wording of the rules. It takes the reading of one line or one tag as given.
 
-fn marker_on(text: Str) -> Marker? {
-  markers.parse(text) catch _ { none }
+spec fn marker_on(text: Str) -> Marker? {
+  if markers.parse(text) is :marker(marker) { marker } else { none }
 }
 
-fn is_malformed(text: Str) -> Bool {
-  _ = markers.parse(text) catch _ { return true }
-  false
-}
+spec fn is_slip(text: Str) -> Bool { markers.parse(text) is :slip(_) }
 
 spec fn is_readable(cells: [Cell]) -> Bool {
   every cell in cells {
-    (every text in cell.lines { not is_malformed(text) })
+    (every text in cell.lines { not is_slip(text) })
       and every tag in cell.tags { not markers.is_run_together(tag) }
   }
 }

@@ -7,11 +7,18 @@ pub type Kind = solution | hint | optional | starter
 
 pub type Marker = begin(Kind) | end(Kind)
 
-// A line that was probably meant as a marker. Taking it for text could publish a solution.
-pub data Malformed { meant: Marker }
+// What a line is.
+pub type Meaning =
+  | marker(Marker)  // A comment on a line of its own, with no words but the marker's two.
+  | slip(Slip)      // Probably meant as a marker. Taking it for text could publish a solution.
+  | mention         // Text that has a marker's words directly inside quotes.
+  | text
 
-// The same, where the words or the style of comment are what's wrong, as in "# SOLUTION START".
-pub data Misremembered { meant: Marker }
+pub data Slip { meant: Marker, fault: Fault }
+
+pub type Fault =
+  | not_alone      // A marker's words aren't alone in a comment: "x = 1  # BEGIN SOLUTION".
+  | misremembered  // The words or the style of comment are wrong: "# SOLUTION START".
 
 // Every style is accepted in every cell, since a magic or a code fence can change the language.
 const comment_signs: List<Text> = ["#", "//", "/*", "--", "%", ";", "<!--", "(*", "!", "==="]
@@ -48,43 +55,156 @@ pub fn is_run_together(tag: Str) -> Bool {
   kind_named(tag) is none and pieces.any(piece => kind_named(piece) == :solution)
 }
 
-// A marker is a comment on a line of its own, with no words but the marker's two.
-pub fn parse(line: Str) -> Marker? {
+pub fn parse(line: Str) -> Meaning {
   lower = line.lower_ascii()
-  if not Kind.all.any(kind => lower.contains(kind.name)) { return none }
+  if not Kind.all.any(kind => lower.contains(kind.name)) { return :text }
 
-  for sign in link_comment_signs {
-    if unicode.trim(lower).strip_prefix(sign) is some(comment) {
-      refuse_misremembered(split_words(comment))
-    }
+  wording = Wording(line)
+  if wording.marker() is some(marker) { return :marker(marker) }
+  if wording.slip() is some(slip) { return :slip(slip) }
+  if wording.has_mention() { :mention } else { :text }
+}
+
+// A line, taken apart. A pair is two neighboring words, and goes by the position of the first.
+data Wording { line: Str, words: List<Word>, quotations: Quotations, is_comment: Bool }
+
+fn Wording.new(line: Str) -> Wording {
+  Wording {
+    line,
+    words: split_words(line),
+    quotations: Quotations(line),
+    is_comment: comment_signs.any(sign => unicode.trim(line).starts_with(sign)),
+  }
+}
+
+fn Wording.marker(self) -> Marker? {
+  if not @is_two_word_comment() or @is_quoted(0) or goes_past_comment(@line) { return none }
+  @marker_at(0)
+}
+
+fn Wording.slip(self) -> Slip? {
+  stray = @stray_marker()
+  misremembered = misremembered_marker(@comment_words())
+
+  // A line can be both. "# BEGIN SOLUTION 2" only has to lose its number, but
+  // "[//]: # (BEGIN SOLUTION)" needs another style of comment.
+  if stray is some(meant) and (misremembered is none or @is_comment) {
+    return Slip { meant, fault: :not_alone }
   }
 
-  words = split_words(line)
-  quotations = Quotations(line)
-  for at in 1..words.size {
-    first = words[at - 1]
-    second = words[at]
-    marker = marker_named(first.text, second.text) else {
-      refuse_beginning(first, second)
-      continue
-    }
+  Slip { meant: try misremembered, fault: :misremembered }
+}
 
-    is_mention = is_quoted(first, second, quotations)
-    if words.size == 2 and starts_with_comment(line) {
+fn Wording.has_mention(self) -> Bool {
+  for pair in 0..@words.size - 1 {
+    if @marker_at(pair) is not none and @is_quoted(pair) { return true }
+  }
+
+  false
+}
+
+// The first marker that seems to be meant by a line that isn't one.
+fn Wording.stray_marker(self) -> Marker? {
+  for pair in 0..@words.size - 1 {
+    if @marker_at(pair) is some(marker) {
       // "## `END HINT`" could be a heading or a marker, and either guess could do harm.
-      if is_mention or goes_past_comment(line) { fail Malformed { meant: marker } }
-      return marker
+      if @is_two_word_comment() { return marker }
+      if @is_quoted(pair) { continue }
+      if @stands_out(marker, pair) { return marker }
     }
 
-    if is_mention { continue }
-    refuse_beginning(first, second)
-    if is_meant_as_marker(first, second) or announces_end(marker, words, at - 1) {
-      fail Malformed { meant: marker }
-    }
+    if kind_begun(@words[pair], @words[pair + 1]) is some(kind) { return :begin(kind) }
   }
 
-  if starts_with_comment(line) { refuse_misremembered(words) }
   none
+}
+
+// Whether a marker's own two words are set like a marker. In lower case they're often plain
+// English, as in "# end optional arguments", so then only a solution's are held against the line.
+fn Wording.stands_out(self, marker: Marker, pair: Size) -> Bool {
+  first = @words[pair]
+  is_in_capitals = @words[pair..pair + 2].all(word => word.text == word.text.upper_ascii())
+  starts_comment = comment_signs.any(sign => first.before.contains(sign))
+
+  // "**End solution 2**" has no other words, unlike a sentence that finishes with "end solution".
+  is_whole_line =
+    pair == 0 and first.has_only_spaces_after() and @words[2..].all(word => word.text[0].is_digit())
+
+  match marker {
+    :begin(:solution) => is_in_capitals or starts_comment
+    :end(:solution) => is_in_capitals or starts_comment or is_whole_line
+    else => is_in_capitals
+  }
+}
+
+// A BEGIN counts even where it doesn't stand out, and a label may touch its words, as in
+// "# Q1BEGIN SOLUTION". That doesn't go for an END, which would catch "BACKEND SOLUTION".
+fn kind_begun(first: Word, second: Word) -> Kind? {
+  verb = first.text.last_bytes("begin".size)
+  if not (verb.equals_no_case_ascii("begin") and first.has_only_spaces_after()) { return none }
+  if second.text.lower_ascii().starts_with("solution") { return :solution }
+  Kind.all.first_where(kind => verb == "BEGIN" and second.text.starts_with(kind.marker_word()))
+}
+
+table Verb | meant: Marker {
+  begin    | :begin(:solution)
+  start    | :begin(:solution)
+  end      | :end(:solution)
+  stop     | :end(:solution)
+}
+
+// `words` are those of a comment. Like a marker's, the two may be joined.
+fn misremembered_marker(words: [Word]) -> Marker? {
+  phrase = words.flat_map(word => without_numbers(word.text)).join(" ").lower_ascii()
+  for verb in Verb.all {
+    noun = phrase.strip_prefix(verb.name) else phrase.strip_suffix(verb.name) else continue
+    if kind_named(noun) == :solution { return verb.meant }
+  }
+
+  none
+}
+
+// A number's suffix goes with it, as in 1a and 2nd, but a word that's joined to it stays.
+fn without_numbers(word: Str) -> List<Str> {
+  pieces = unicode.split_where(word, unicode.is_digit)
+  if pieces == [word] { pieces } else { pieces.filter(piece => piece.size > "nd".size) }
+}
+
+// A line that's no style of comment has none. The word in "[comment]:" is part of its sign.
+fn Wording.comment_words(self) -> [Word] {
+  if @is_comment { return @words }
+  lower = unicode.trim(@line).lower_ascii()
+  sign = link_comment_signs.first_where(one => lower.starts_with(one)) else return @words[..0]
+  @words[split_words(sign).size..]
+}
+
+fn Wording.is_two_word_comment(self) -> Bool { @is_comment and @words.size == 2 }
+
+fn Wording.marker_at(self, pair: Size) -> Marker? {
+  marker_named(@words[pair].text, @words[pair + 1].text)
+}
+
+fn Wording.is_quoted(self, pair: Size) -> Bool {
+  first = @words[pair]
+  second = @words[pair + 1]
+  words = Span { start: first.span.start, end: second.span.end }
+  around = Span { start: words.start - first.before.size, end: words.end + second.after.size }
+  @quotations.hold(words, around)
+}
+
+fn marker_named(first: Str, second: Str) -> Marker? {
+  if first.equals_no_case_ascii("begin") { return :begin(try kind_named(second)) }
+  if first.equals_no_case_ascii("end") { return :end(try kind_named(second)) }
+  none
+}
+
+// A marker's line is removed whole, which would lose the brace in "/* END SOLUTION */ }".
+fn goes_past_comment(line: Str) -> Bool {
+  block_comments.any(((opening, closing)) => {
+    unicode.trim(line).strip_prefix(opening) is some(comment)
+      and comment.cut_text(closing).1 is some(rest)
+      and not rest.is_blank()
+  })
 }
 
 // A word or a number, with the spaces and signs on each side of it.
@@ -124,79 +244,3 @@ fn split_first_word(text: Str) -> (Str, Str) {
 }
 
 fn is_word_char(c: Char) -> Bool { unicode.is_letter(c) or unicode.is_digit(c) }
-
-fn marker_named(first: Str, second: Str) -> Marker? {
-  if first.equals_no_case_ascii("begin") { return :begin(try kind_named(second)) }
-  if first.equals_no_case_ascii("end") { return :end(try kind_named(second)) }
-  none
-}
-
-fn starts_with_comment(line: Str) -> Bool {
-  comment_signs.any(sign => unicode.trim(line).starts_with(sign))
-}
-
-// A marker's line is removed whole, which would lose the brace in "/* END SOLUTION */ }".
-fn goes_past_comment(line: Str) -> Bool {
-  block_comments.any(((opening, closing)) => {
-    unicode.trim(line).strip_prefix(opening) is some(comment)
-      and comment.cut_text(closing).1 is some(rest)
-      and not rest.is_blank()
-  })
-}
-
-fn is_quoted(first: Word, second: Word, quotations: Quotations) -> Bool {
-  words = Span { start: first.span.start, end: second.span.end }
-  around = Span { start: words.start - first.before.size, end: words.end + second.after.size }
-  quotations.hold(words, around)
-}
-
-// Decides about a marker's two words in a line that isn't a marker. In lower case they're often
-// plain English, as in "# end optional arguments", so only a solution's are held against the line.
-fn is_meant_as_marker(first: Word, second: Word) -> Bool {
-  is_in_capitals = [first.text, second.text].all(text => text == text.upper_ascii())
-  starts_comment = comment_signs.any(sign => first.before.contains(sign))
-  is_in_capitals or (starts_comment and kind_named(second.text) == :solution)
-}
-
-// A label may touch a BEGIN's words, as in "# Q1BEGIN SOLUTION". That doesn't go for an END, which
-// would catch "BACKEND SOLUTION".
-fn refuse_beginning(first: Word, second: Word) {
-  verb = first.text.last_bytes("begin".size)
-  if not (verb.equals_no_case_ascii("begin") and first.has_only_spaces_after()) { return }
-  for kind in Kind.all {
-    is_in_capitals = verb == "BEGIN" and second.text.starts_with(kind.marker_word())
-    is_solution = kind == :solution and second.text.lower_ascii().starts_with(kind.name)
-    if is_in_capitals or is_solution { fail Malformed { meant: :begin(kind) } }
-  }
-}
-
-// "**End solution 2**" needs no comment sign or capitals to be meant as a marker. But a sentence
-// may finish with "end solution".
-fn announces_end(marker: Marker, words: [Word], first: Size) -> Bool {
-  marker == :end(:solution)
-    and first == 0
-    and words[0].has_only_spaces_after()
-    and words[2..].all(word => word.text[0].is_digit())
-}
-
-table Verb | meant: Marker {
-  begin    | :begin(:solution)
-  start    | :begin(:solution)
-  end      | :end(:solution)
-  stop     | :end(:solution)
-}
-
-// `words` are those of a comment that isn't a marker. Like a marker's, the two may be joined.
-fn refuse_misremembered(words: [Word]) {
-  phrase = words.flat_map(word => without_numbers(word.text)).join(" ").lower_ascii()
-  for verb in Verb.all {
-    noun = phrase.strip_prefix(verb.name) else phrase.strip_suffix(verb.name) else continue
-    if kind_named(noun) == :solution { fail Misremembered { meant: verb.meant } }
-  }
-}
-
-// A number's suffix goes with it, as in 1a and 2nd, but a word that's joined to it stays.
-fn without_numbers(word: Str) -> List<Str> {
-  pieces = unicode.split_where(word, unicode.is_digit)
-  if pieces == [word] { pieces } else { pieces.filter(piece => piece.size > "nd".size) }
-}

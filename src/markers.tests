@@ -1,5 +1,7 @@
 import ./samples { Spelling }
 
+fn not_alone(meant: Marker) -> Meaning { :slip(Slip { meant, fault: :not_alone }) }
+
 test "a marker can be in any style of comment" {
   line = each(
     "# BEGIN SOLUTION",
@@ -17,10 +19,12 @@ test "a marker can be in any style of comment" {
     "#=== BEGIN SOLUTION ===#",
     "\u{a0}# BEGIN\u{a0}SOLUTION",
   )
-  expect parse(line) == :begin(:solution)
+  expect parse(line) == :marker(:begin(:solution))
 }
 
-test "every marker reads back" (marker: Marker) { expect parse("# {marker.spelling()}") == marker }
+test "every marker reads back" (marker: Marker) {
+  expect parse("# {marker.spelling()}") == :marker(marker)
+}
 
 test "a line that's nearly a marker is refused" {
   line = each(
@@ -35,14 +39,21 @@ test "a line that's nearly a marker is refused" {
     `"Q1BEGIN SOLUTION"`,
     "`BEGIN SOLUTION` Q1BEGIN SOLUTION",
   )
-  expect parse(line) fails Malformed { meant: :begin(:solution) }
+  expect parse(line) == not_alone(:begin(:solution))
 }
 
-expect parse("f()  # END HINT") fails Malformed { meant: :end(:hint) }
+expect parse("f()  # END HINT") == not_alone(:end(:hint))
 
 test "signs after a marker's comment are refused, and not removed with it" {
   line = each("/* END HINT */ }", "  (* end hint *);;", "<!-- END HINT -->$$", "<!--END HINT--> ✅")
-  expect parse(line) fails Malformed { meant: :end(:hint) }
+  expect parse(line) == not_alone(:end(:hint))
+}
+
+test "a slip with both faults has the one that its author has to mend" {
+  meant = Marker.begin(:solution)
+  expect parse(each("# BEGIN SOLUTION 2", "[//]: # (BEGIN SOLUTION here)")) == not_alone(meant)
+  expect parse(each("[//]: # (BEGIN SOLUTION)", " [Comment]: <> (BEGIN SOLUTION 2)"))
+    == :slip(Slip { meant, fault: :misremembered })
 }
 
 test "ordinary text isn't a marker" {
@@ -62,10 +73,8 @@ test "ordinary text isn't a marker" {
     "# END2END SOLUTION",
     "-- BEGIN TRANSACTION",
     "# APPEND SOLUTION",
-    "Write `# BEGIN SOLUTION` above it.",
-    `print("# BEGIN SOLUTION")`,
   )
-  expect parse(line) is none
+  expect parse(line) == :text
 }
 
 test "a marker between two quotations isn't inside one" {
@@ -81,22 +90,24 @@ test "a marker between two quotations isn't inside one" {
     "b)` <!-- BEGIN SOLUTION -->`(b)`<!-- END SOLUTION --> `()`",
     "b)` <!-- BEGIN SOLUTION -->`c`<!-- END SOLUTION --> `(d,",
   )
-  expect parse(line) fails Malformed { meant: :begin(:solution) }
+  expect parse(line) == not_alone(:begin(:solution))
 }
 
-test "a quoted marker is plain text, whatever else is quoted" {
+test "a quoted marker is a mention, whatever else is quoted" {
   line = each(
+    "Write `# BEGIN SOLUTION` above it.",
+    `print("# BEGIN SOLUTION")`,
     "Put `# BEGIN SOLUTION` above `x`, and `# END SOLUTION` below.",
     "| `` <!-- BEGIN SOLUTION --> `` | `\\` | 5\" |",
     "\"\"\"Looks for `# BEGIN SOLUTION`.",
     `pair = (r"    # BEGIN SOLUTION", "\"", "# END SOLUTION")`,
     "写`# BEGIN SOLUTION`即可",
   )
-  expect parse(line) is none
+  expect parse(line) == :mention
 }
 
 test "every spelling of a marker is read" (marker: Marker, spelling: Spelling) {
-  expect parse(each("", "  ", "\t") + spelling.write(marker)) == marker
+  expect parse(each("", "  ", "\t") + spelling.write(marker)) == :marker(marker)
 }
 
 // What an instructor might put around a marker's words, other than a bare comment.
@@ -111,14 +122,12 @@ table Setting | opening: Str | closing: Str {
   labeled     | "# Q1: "     | ""
 }
 
-fn is_plain_text(line: Str) -> Bool {
-  (parse(line) is none) catch _ { false }
-}
+fn is_passed_on(line: Str) -> Bool { parse(line) is :text | :mention }
 
 test "a numbered marker is never plain text" (spelling: Spelling, number: u8) {
   noun = spelling.noun("solution")
   numbered = "{noun}{each("", " ", "_")}{number}{each("", "a")}"
-  expect not is_plain_text(spelling.write(:begin(:solution)).replace(noun, numbered))
+  expect not is_passed_on(spelling.write(:begin(:solution)).replace(noun, numbered))
 }
 
 test "a line that says a solution begins is never plain text" (
@@ -128,7 +137,7 @@ test "a line that says a solution begins is never plain text" (
 ) {
   noun = spelling.noun("solution")
   words = "{each("begin", "Begin", "BEGIN")} {noun}{each("", " {number}")}"
-  expect not is_plain_text("{setting.opening}{words}{setting.closing}")
+  expect not is_passed_on("{setting.opening}{words}{setting.closing}")
 }
 
 // Whatever a label or the rest of a line might be made of, apart from quotes.
@@ -167,7 +176,7 @@ fn labeled(before: Label, words: Str, after: Label) -> Text {
 
 // A line that's taken for another marker would publish what's below it too.
 fn begins_or_refuses(line: Str, kind: Kind) -> Bool {
-  (parse(line) == :begin(kind)) catch _ { true }
+  parse(line) == :marker(:begin(kind)) or parse(line) is :slip(_)
 }
 
 test "whatever is around them, the words begin solution begin one or are refused" (
@@ -194,7 +203,7 @@ test "whatever is around it, a BEGIN in capitals begins its region or is refused
   expect begins_or_refuses(labeled(before, "BEGIN{space.text}{kind.marker_word()}", after), kind)
 }
 
-test "whatever is around its quotes, a marker that's mentioned is plain text" (
+test "whatever is around its quotes, a quoted marker is a mention" (
   before: Label,
   marker: Marker,
   spelling: Spelling,
@@ -203,7 +212,7 @@ test "whatever is around its quotes, a marker that's mentioned is plain text" (
   quote = each("`", "``", "\"")
   words = spelling.in_case(marker.spelling().lower_ascii())
     + if spelling.is_plural { "s" } else { "" }
-  expect is_plain_text(labeled(before, "see {quote}{words}{quote} ", after))
+  expect parse(labeled(before, "see {quote}{words}{quote} ", after)) == :mention
 }
 
 test "words that are quoted, or whose comment has code after it, are never a marker" (
@@ -212,11 +221,11 @@ test "words that are quoted, or whose comment has code after it, are never a mar
 ) {
   quote = each("`", "``", "\"")
   quoted = "{comment.opening}{quote}{marker.spelling()}{quote}{comment.closing}"
-  expect parse(quoted) fails Malformed { .. }
+  expect parse(quoted) == not_alone(marker)
 
   if not comment.closing.is_empty() and comment is not (:banner | :equals) {
     followed = "{comment.opening}{marker.spelling()}{comment.closing}{each(")", " ]", ";")}"
-    expect parse(followed) fails Malformed { .. }
+    expect parse(followed) == not_alone(marker)
   }
 }
 
@@ -245,13 +254,13 @@ test "a solution's marker among other text is refused, unless it's quoted itself
 ) {
   for meant in [Marker.begin(:solution), :end(:solution)] {
     comment = spelling.write(meant)
-    expect parse(among(before, "{comment} ", after)) fails Malformed { .. }
+    expect parse(among(before, "{comment} ", after)) == not_alone(meant)
     for quote in ["`", "``", "\""] {
       line = among(before, " {quote}{comment}{quote} ", after)
       if comment.has('|') {
-        expect parse(line) fails Malformed { .. }  // The quotes could be in two cells of a table.
+        expect parse(line) == not_alone(meant)  // The quotes could be in two cells of a table.
       } else {
-        expect parse(line) is none
+        expect parse(line) == :mention
       }
     }
   }
