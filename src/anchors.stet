@@ -1,10 +1,10 @@
 // Works out where each #fragment leads in one version of a notebook.
 import html
-import ./headings { Heading }
+import ./markdown/headings { Heading }
 import ./lesson { Lesson, Place }
-import ./link_syntax
-import ./markdown { Span }
+import ./markdown/link_syntax
 import ./notebook { Cell }
+import ./spans { Span }
 
 // A cell, with the positions that it and each of its lines have in the instructor's notebook.
 pub data TracedCell { cell: Cell, index: Size, origins: List<Size> }
@@ -88,7 +88,7 @@ fn Anchors.add_slugs(edit self, all_headings: [(Heading, Target)]) {
 
 // The names from HTML such as <a id="name">.
 fn element_anchors(traced: TracedCell, text: Str) -> List<Anchor> {
-  lines = markdown.line_spans(text)
+  lines = spans.line_spans(text)
   var found = List<Anchor>()
   for tag in link_syntax.Markup(text).tags {
     if tag.name.starts_with("/") { continue }

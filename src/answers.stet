@@ -1,5 +1,5 @@
 // Finds the solutions that are written answers: they begin in Markdown, and reach no code cell.
-import ./blocks { Fence }
+import ./markdown/blocks { Fence }
 import ./lesson { LabeledCell, Place }
 
 // Any other is an explanation, which leaves learners nothing to write.

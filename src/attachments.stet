@@ -1,5 +1,5 @@
 // Finds the pasted pictures that a cell's text refers to.
-import ./link_syntax
+import ./markdown/link_syntax
 
 // Returns those of the names that the source uses, with or without escapes.
 pub fn used_in(source: Str, names: [Text]) -> Set<Text> {

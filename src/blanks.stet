@@ -1,5 +1,5 @@
 // Words the line that stands in for a solution, in the language of its cell or its code fence.
-import ./blocks
+import ./markdown/blocks
 import ./comments
 import ./lesson { LabeledCell, Line }
 import ./selection { Fate }

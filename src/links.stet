@@ -1,11 +1,11 @@
 // Repairs the links inside an edition, and reports those that it can't.
 import ./anchors { Anchors, TracedCell }
 import ./folders
-import ./headings
+import ./markdown/headings
 import ./lesson { Place }
-import ./link_syntax { Link, decoded, encoded }
-import ./markdown { Span }
+import ./markdown/link_syntax { Link, decoded, encoded }
 import ./notebook { Cell }
+import ./spans { Span }
 
 pub table Trouble    | message: Str {
   target_removed     | "leads to a removed section, so it's now plain text"
@@ -97,7 +97,7 @@ fn repair_cell(
   found = link_syntax.find_links(text)
   if found.is_empty() { return [] }
 
-  lines = markdown.line_spans(text)
+  lines = spans.line_spans(text)
   inner = found.filter_map(link => InnerLink {
     link,
     destination: destination_of(link, text),
@@ -253,7 +253,7 @@ data TracedLink { destination: Text, written_at: Position, pieces: List<Position
 
 fn trace_links(traced: TracedCell) -> List<TracedLink> {
   text = traced.cell.source()
-  lines = markdown.line_spans(text)
+  lines = spans.line_spans(text)
   link_syntax.find_links(text).map(link => TracedLink {
     destination: destination_of(link, text),
     written_at: position_of(link.destination, traced, lines),

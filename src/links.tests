@@ -1,5 +1,5 @@
 import ./edition
-import ./headings
+import ./markdown/headings
 import ./samples { Sample, code, lesson_of, prose }
 
 // The learner edition's first cell, followed by the reports.

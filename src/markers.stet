@@ -1,7 +1,7 @@
 // Recognizes the tags and the marker comments that an instructor writes.
 import unicode
-import ./markdown { Span }
 import ./quotes { Quotations }
+import ./spans { Span }
 
 pub type Kind = solution | hint | optional | starter
 

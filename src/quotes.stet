@@ -1,6 +1,7 @@
 // Tells whether some words of a line are directly inside backticks or double quotes. When in doubt
 // they aren't, since a marker that's wrongly taken for a quotation publishes its solution.
-import ./markdown { Span }
+import ./markdown/masks
+import ./spans { Span }
 
 // Each span is what one pair of quotes holds.
 pub type Quotations { line: Str, spans: Set<Span> }
@@ -30,7 +31,7 @@ fn pair_up(line: [u8], quote: u8) -> List<Span> {
       continue
     }
 
-    size = if quote == '`' { markdown.run_size(line[at..], quote) } else { 1 }
+    size = if quote == '`' { masks.run_size(line[at..], quote) } else { 1 }
     if open is none {
       open = Span { start: at, end: at + size }
     } else if open is some(opening) and opening.end - opening.start == size {

@@ -1,9 +1,9 @@
 // Nests pieces of Markdown at random, and checks that just the right links and headings are found.
 // By the rules of CommonMark and GitHub's tables, a viewer shows every link to #live and every
 // heading called Live, and no other.
-import ./blocks
-import ./headings
-import ./link_syntax
+import ./markdown/blocks
+import ./markdown/headings
+import ./markdown/link_syntax
 
 table Piece    | text: Str {
   paragraph    | "a [b\nc](#live)"

@@ -1,9 +1,6 @@
 // Tells Markdown's syntax from its code, comments and escapes, where a # or a [ means nothing.
 import ./blocks { Block }
 
-// The bytes from `start` up to `end`.
-pub data Span { start: Size, end: Size }
-
 // What `mask` puts in place of a byte that's shown as it is, and of one that isn't shown at all.
 pub const literal: u8 = 'x'
 pub const unseen: u8 = 0
@@ -100,14 +97,4 @@ pub fn cover(edit bytes: [u8], filler: u8) {
   for edit byte in bytes {
     if byte != '\n' { byte = filler }
   }
-}
-
-pub fn line_spans(bytes: [u8]) -> List<Span> {
-  var spans = List<Span>(), start = 0
-  for line in bytes.split('\n') {
-    spans.push(Span { start, end: start + line.size })
-    start += line.size + 1
-  }
-
-  spans
 }

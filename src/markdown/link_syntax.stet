@@ -2,8 +2,9 @@
 import html
 import unicode
 import ./blocks { Block }
-import ./markdown { Span }
-import ./tags { Tag }
+import ./masks
+import ./html_tags { Tag }
+import ../spans { Span }
 
 // Deleting the syntax leaves the link's words. It's the `brackets` on each side of them, and any
 // `declarations`, which are an href or the lines that define a reference.
@@ -25,7 +26,7 @@ pub fn find_links(text: Str) -> List<Link> { Markup(text).links }
 
 pub fn Markup.new(text: Str) -> Markup {
   found = blocks.find_blocks(text)
-  var markup = Markup { blocks: found, masked: markdown.mask(text, found) }
+  var markup = Markup { blocks: found, masked: masks.mask(text, found) }
   var definitions = take_definitions(edit markup.masked, text, found)
   for block in found { markup.read_block(block, text, edit definitions) }
   markup.links.append(definitions.values())
@@ -39,7 +40,7 @@ pub fn Markup.tags_in(self, span: Span) -> [Tag] {
 
 // Undoes the escapes of Markdown, HTML and URLs in a part of a destination.
 pub fn decoded(part: Str) -> Text {
-  html.unescape(markdown.unescape(part)).percent_decode_lenient().utf8_lossy()
+  html.unescape(masks.unescape(part)).percent_decode_lenient().utf8_lossy()
 }
 
 // Escapes a name's ASCII signs, so that it can go in any kind of destination.
@@ -65,7 +66,7 @@ fn take_definitions(edit masked: [u8], text: Str, found: [Block]) -> Map<Text, L
       key = label_key(text[label.start..label.end])
       edit link = definitions.get_or_insert(key, Link { destination })
       link.declarations.push(Span { start, end })
-      markdown.cover(edit masked[start..end], ' ')
+      masks.cover(edit masked[start..end], ' ')
       start = masked[..span.end].skip(end, spaces)
     }
   }
@@ -134,13 +135,13 @@ fn Markup.read_block(edit self, block: Block, text: Str, edit definitions: Map<T
 
 // Reads the tag or the address at `start`, if there's one, and returns where it ends.
 fn Markup.read_angle_brackets(edit self, start: Size, limit: Size, is_in_html: Bool) -> Size? {
-  if not is_in_html and tags.read_address(@masked[..limit], start) is some(end) {
-    markdown.cover(edit @masked[start..end], markdown.unseen)
-    markdown.cover(edit @masked[start + 1..end - 1], markdown.literal)
+  if not is_in_html and html_tags.read_address(@masked[..limit], start) is some(end) {
+    masks.cover(edit @masked[start..end], masks.unseen)
+    masks.cover(edit @masked[start + 1..end - 1], masks.literal)
     return end
   }
 
-  tag = try tags.read_tag(@masked[..limit], start)
+  tag = try html_tags.read_tag(@masked[..limit], start)
   if not (is_in_html or tag.is_well_formed) { return none }
   if tag.attributes.first_where(attribute => attribute.name == "href") is some(href) {
     @links.push(Link { destination: href.value, declarations: [href.span] })

@@ -5,7 +5,7 @@ fn destinations(text: Str) -> List<Text> {
 fn without_syntax(text: Str) -> Text {
   var bytes = copy text.bytes
   for link in find_links(text) {
-    for span in link.syntax() { markdown.cover(edit bytes[span.start..span.end], 0) }
+    for span in link.syntax() { masks.cover(edit bytes[span.start..span.end], 0) }
   }
 
   bytes.filter(byte => byte != 0).utf8_lossy()

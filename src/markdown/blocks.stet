@@ -1,6 +1,7 @@
 // Divides one cell's Markdown into blocks, by the rules of CommonMark and GitHub's tables.
-import ./markdown { Span, run_size }
-import ./tags
+import ./masks { run_size }
+import ./html_tags
+import ../spans { Span }
 
 pub type Kind = paragraph | heading | underlined_heading | table_cell | html
 
@@ -21,7 +22,7 @@ pub fn find_fences(text: Str) -> List<Fence> { read_all(text).fences }
 
 fn read_all(text: Str) -> Reader {
   var reader = Reader {}
-  for line in markdown.line_spans(text) {
+  for line in spans.line_spans(text) {
     reader.line_count += 1
     reader.read_line(text, line)
   }
@@ -291,7 +292,7 @@ fn html_opening(line: [u8], is_in_paragraph: Bool) -> Opening {
   }
 
   is_lone_tag =
-    tags.read_tag(line, 0) is some(tag) and tag.is_well_formed and tag.span.end == line.size
+    html_tags.read_tag(line, 0) is some(tag) and tag.is_well_formed and tag.span.end == line.size
   if block_elements.words().has(name) or (is_lone_tag and not is_in_paragraph) {
     :html(none)
   } else {

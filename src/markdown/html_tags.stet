@@ -1,6 +1,6 @@
-// Reads what's in angle brackets in Markdown.
+// Reads what's in angle brackets in Markdown: HTML's tags, and web addresses.
 import html/scan
-import ./markdown { Span }
+import ../spans { Span }
 
 // An end tag's name begins with a slash. Outside a block of HTML, a tag that isn't well formed is
 // just text.

@@ -1,3 +1,5 @@
+import ../spans
+
 fn sketch(text: Str) -> Text {
   mask(text, blocks.find_blocks(text))
     .map(byte => if byte == unseen { '.' } else { byte })
@@ -30,5 +32,5 @@ test "an indented line in a paragraph or a list is prose" {
 test "a mask has the same lines as its text" (pieces: List<u8>) {
   signs = ["`", "```", "\\", "<!--", "-->", "\n", "    ", "- ", "#", "é"]
   text = pieces.map(piece => signs[Int(piece) % signs.size]).join("")
-  expect line_spans(mask(text, blocks.find_blocks(text))) == line_spans(text)
+  expect spans.line_spans(mask(text, blocks.find_blocks(text))) == spans.line_spans(text)
 }

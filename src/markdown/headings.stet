@@ -3,8 +3,9 @@ import html
 import unicode
 import ./blocks
 import ./link_syntax
-import ./markdown { Span }
-import ./tags { Tag }
+import ./masks
+import ./html_tags { Tag }
+import ../spans { Span }
 
 // `title` is what a reader sees. It begins at the byte `start`, and ends on `line`, counting from 0
 // within the text.
@@ -15,10 +16,10 @@ pub fn find_headings(text: Str) -> List<Heading> {
   var masked = copy markup.masked
   hidden = markup.links.flat_map(link => link.syntax()) + markup.tags.map(tag => tag.span)
   for span in hidden + markup.pictures {
-    markdown.cover(edit masked[span.start..span.end], markdown.unseen)
+    masks.cover(edit masked[span.start..span.end], masks.unseen)
   }
 
-  lines = markdown.line_spans(text)
+  lines = spans.line_spans(text)
   has_html_heading = markup.tags.any(tag => opens_heading(tag))
   if has_html_heading {
     comments = long_comments(markup.blocks, masked, text)
@@ -94,8 +95,8 @@ fn plain_text(source: Str, take given_mask: List<u8>, kind: blocks.Kind) -> Text
 
   var seen = List<u8>()
   for at in masked.size - masked.trim_start().size..masked.trim_end().size {
-    if masked[at] == markdown.unseen { continue }
-    seen.push(if masked[at] == markdown.literal { source[at] } else { masked[at] })
+    if masked[at] == masks.unseen { continue }
+    seen.push(if masked[at] == masks.literal { source[at] } else { masked[at] })
   }
 
   html.unescape(seen.utf8_lossy())
@@ -106,12 +107,12 @@ fn cover_emphasis(edit masked: [u8], sign: u8) {
   var open = List<Span>(), at = 0
   while masked[at..].find(sign) is some(distance) {
     start = at + distance
-    at = start + markdown.run_size(masked[start..], sign)
+    at = start + masks.run_size(masked[start..], sign)
     before = masked.get(start - 1) else ' '
     after = masked.get(at) else ' '
     if can_emphasize(before, after, sign) and open.pop() is some(opening) {
-      markdown.cover(edit masked[opening.start..opening.end], markdown.unseen)
-      markdown.cover(edit masked[start..at], markdown.unseen)
+      masks.cover(edit masked[opening.start..opening.end], masks.unseen)
+      masks.cover(edit masked[start..at], masks.unseen)
     } else if can_emphasize(after, before, sign) {
       open.push(Span { start, end: at })
     }
