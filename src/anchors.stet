@@ -2,9 +2,8 @@
 import html
 import ./markdown/headings { Heading }
 import ./lesson { Lesson, Place }
-import ./markdown/link_syntax
+import ./markdown/markup { Markup }
 import ./notebook { Cell }
-import ./spans { Span }
 
 // A cell, with the positions that it and each of its lines have in the instructor's notebook.
 pub data TracedCell { cell: Cell, index: Size, origins: List<Size> }
@@ -16,9 +15,9 @@ pub fn trace_lesson(source: Lesson) -> List<TracedCell> {
   })
 }
 
-// Finds the place in the instructor's notebook that a byte of the cell's text came from.
-pub fn TracedCell.place_of(self, lines: [Span], offset: Size) -> Place {
-  Place { cell: @index, line: @origins[lines.partition_point(line => line.end < offset)] }
+// Finds the place in the instructor's notebook that one of the cell's lines came from.
+pub fn TracedCell.place_of(self, line: Size) -> Place {
+  Place { cell: @index, line: @origins[line] }
 }
 
 // A target is the same in every edition, though its name may not be. HTML can put several headings
@@ -44,10 +43,11 @@ pub fn Anchors.new(cells: [TracedCell]) -> Anchors {
 
     if traced.cell.cell_type != :markdown { continue }
     text = traced.cell.source()
-    var found = element_anchors(traced, text)
-    for row in headings.find_headings(text).chunks_by(heading => heading.line) {
+    markup = Markup(text)
+    var found = element_anchors(traced, markup)
+    for row in headings.find_headings(markup).chunks_by(heading => heading.line) {
       for nth, heading in row {
-        target = Target.line(Place { cell: traced.index, line: traced.origins[heading.line] }, nth)
+        target = Target.line(traced.place_of(heading.line), nth)
         found.push(Anchor { start: heading.start, name: heading.jupyter_name(), target })
         all_headings.push((heading, target))
       }
@@ -87,17 +87,16 @@ fn Anchors.add_slugs(edit self, all_headings: [(Heading, Target)]) {
 }
 
 // The names from HTML such as <a id="name">.
-fn element_anchors(traced: TracedCell, text: Str) -> List<Anchor> {
-  lines = spans.line_spans(text)
+fn element_anchors(traced: TracedCell, markup: Markup) -> List<Anchor> {
   var found = List<Anchor>()
-  for tag in link_syntax.Markup(text).tags {
+  for tag in markup.tags {
     if tag.name.starts_with("/") { continue }
     for attribute in tag.attributes {
       if attribute.name == "id" or (attribute.name == "name" and tag.name == "a") {
         found.push(Anchor {
           start: tag.span.start,
-          name: html.unescape(text[attribute.value.start..attribute.value.end]),
-          target: :line(traced.place_of(lines, tag.span.start), 0),
+          name: html.unescape(markup.text[attribute.value.start..attribute.value.end]),
+          target: :line(traced.place_of(markup.line_at(tag.span.start)), 0),
         })
       }
     }

@@ -1,6 +1,7 @@
 // Finds the solutions that are written answers: they begin in Markdown, and reach no code cell.
-import ./markdown/blocks { Fence }
+import ./markdown/blocks
 import ./lesson { LabeledCell, Place }
+import ./spans { Span }
 
 // Any other is an explanation, which leaves learners nothing to write.
 pub type Answer = in_fence | to_question
@@ -14,7 +15,7 @@ pub fn find(cells: [LabeledCell]) -> Map<Place, Answer> {
     for at, line in cell.lines {
       if is_markdown and line.starts_solution and not reaches_code(cells[index..], at) {
         place = Place { cell: index, line: at }
-        if is_fenced(at, fences) {
+        if spans.is_inside(at, fences) {
           found[place] = :in_fence
         } else if is_below_question {
           found[place] = :to_question
@@ -31,10 +32,10 @@ pub fn find(cells: [LabeledCell]) -> Map<Place, Answer> {
 }
 
 // Most cells needn't be read, since no solution begins below their first line.
-fn fences_around_solutions(cell: LabeledCell) -> List<Fence> {
+fn fences_around_solutions(cell: LabeledCell) -> List<Span> {
   last_start = cell.lines.find_last_where(line => line.starts_solution)
   if cell.original.cell_type != :markdown or last_start is none | some(0) { return [] }
-  blocks.find_fences(cell.original.source())
+  blocks.find_fences(cell.original.source()).map(fence => fence.lines)
 }
 
 // The solution begins at line `start` of the first cell.
@@ -50,9 +51,4 @@ fn reaches_code(cells: [LabeledCell], start: Size) -> Bool {
   }
 
   false
-}
-
-fn is_fenced(line: Size, fences: [Fence]) -> Bool {
-  fences.get(fences.partition_point(fence => fence.end <= line)) is some(next)
-    and next.start <= line
 }

@@ -102,8 +102,8 @@ pub fn read_cell(cell: LabeledCell, fates: [Fate], notebook_language: Str?) -> L
   var readings = List.filled(cell.lines.size, Reading { style: :markup, is_code: false })
   for fence in blocks.find_fences(cell.original.source()) {
     style = fence_style(fence.info, notebook_language)
-    for at, reading in read_code(cell, fence.start, fence.end, style) {
-      readings[fence.start + at] = reading
+    for at, reading in read_code(cell, fence.lines.start, fence.lines.end, style) {
+      readings[fence.lines.start + at] = reading
     }
   }
 

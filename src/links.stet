@@ -4,6 +4,7 @@ import ./folders
 import ./markdown/headings
 import ./lesson { Place }
 import ./markdown/link_syntax { Link, decoded, encoded }
+import ./markdown/markup { Markup }
 import ./notebook { Cell }
 import ./spans { Span }
 
@@ -55,7 +56,7 @@ pub spec fn is_relinked(cell: Cell, earlier: Cell) -> Bool {
 }
 
 pub fn has_links(cell: Cell) -> Bool {
-  cell.cell_type == :markdown and link_syntax.find_links(cell.source()).size > 0
+  cell.cell_type == :markdown and Markup(cell.source()).links.size > 0
 }
 
 type Repair = keep | rename(Text) | unlink | nameless | already_broken
@@ -94,19 +95,18 @@ fn repair_cell(
   claim has_own_text(traced.cell.lines, old traced.cell, after)
 
   text = traced.cell.source()
-  found = link_syntax.find_links(text)
-  if found.is_empty() { return [] }
+  markup = Markup(text)
+  if markup.links.is_empty() { return [] }
 
-  lines = spans.line_spans(text)
-  inner = found.filter_map(link => InnerLink {
+  inner = markup.links.filter_map(link => InnerLink {
     link,
     destination: destination_of(link, text),
     name: try fragment_name(destination_of(link, text), own_paths),
-    place: traced.place_of(lines, link.destination.start),
+    place: traced.place_of(markup.line_at(link.destination.start)),
   })
 
   plan = plan_repairs(inner, before, after)
-  edits = pad_if_needed(plan.edits.sorted_by(change => change.span.start), text, found)
+  edits = pad_if_needed(plan.edits.sorted_by(change => change.span.start), text, markup.links)
 
   prove every change in edits { adds_nothing_new(change, text, after) }
   repaired = apply(text, edits)
@@ -142,9 +142,9 @@ fn pad_if_needed(take edits: List<Edit>, text: Str, links: [Link]) -> List<Edit>
 data Outline { titles: List<Text>, links: List<(Text, Int)>, attribute_count: Int }
 
 fn outline(text: Str) -> Outline {
-  markup = link_syntax.Markup(text)
+  markup = Markup(text)
   Outline {
-    titles: headings.find_headings(text).map(heading => heading.title),
+    titles: headings.find_headings(markup).map(heading => heading.title),
     links: markup.links.map(link => (copy destination_of(link, text), link.brackets.size)),
     attribute_count: markup.tags.sum(tag => tag.attributes.size),
   }
@@ -253,17 +253,17 @@ data TracedLink { destination: Text, written_at: Position, pieces: List<Position
 
 fn trace_links(traced: TracedCell) -> List<TracedLink> {
   text = traced.cell.source()
-  lines = spans.line_spans(text)
-  link_syntax.find_links(text).map(link => TracedLink {
+  markup = Markup(text)
+  markup.links.map(link => TracedLink {
     destination: destination_of(link, text),
-    written_at: position_of(link.destination, traced, lines),
-    pieces: (link.syntax() + [link.destination]).map(span => position_of(span, traced, lines)),
+    written_at: position_of(link.destination, traced, markup),
+    pieces: (link.syntax() + [link.destination]).map(span => position_of(span, traced, markup)),
   })
 }
 
-fn position_of(span: Span, traced: TracedCell, lines: [Span]) -> Position {
-  own_line = lines[lines.partition_point(line => line.end < span.start)]
-  Position { place: traced.place_of(lines, span.start), column: span.start - own_line.start }
+fn position_of(span: Span, traced: TracedCell, markup: Markup) -> Position {
+  line = markup.line_at(span.start)
+  Position { place: traced.place_of(line), column: span.start - markup.lines[line].start }
 }
 
 spec fn has_own_text(lines: [Text], earlier: Cell, edition: Anchors) -> Bool {

@@ -1,5 +1,5 @@
 import ./edition
-import ./markdown/headings
+import ./markdown/markup { destinations }
 import ./samples { Sample, code, lesson_of, prose }
 
 // The learner edition's first cell, followed by the reports.
@@ -124,10 +124,6 @@ test "a link that's broken by removing the lines near it is reported" {
   ]
 }
 
-fn destinations(text: Str) -> List<Text> {
-  link_syntax.find_links(text).map(link => copy destination_of(link, text))
-}
-
 test "whichever lines are removed, a link that's left still works or is reported" (
   lines: List<(u8, Bool)>,
 ) {
@@ -156,7 +152,7 @@ test "a dead link's words don't become a heading" {
 }
 
 fn heading_lines(text: Str) -> List<(Size, Text)> {
-  headings.find_headings(text).map(heading => (heading.line, copy heading.title))
+  headings.find_headings(Markup(text)).map(heading => (heading.line, copy heading.title))
 }
 
 test "whatever a dead link's words are, the cell keeps its headings and other links" (

@@ -2,8 +2,7 @@
 // By the rules of CommonMark and GitHub's tables, a viewer shows every link to #live and every
 // heading called Live, and no other.
 import ./markdown/blocks
-import ./markdown/headings
-import ./markdown/link_syntax
+import ./markdown/markup { Markup, destinations, titles }
 
 table Piece    | text: Str {
   paragraph    | "a [b\nc](#live)"
@@ -50,13 +49,9 @@ fn nested(piece: Piece, levels: [Nesting?]) -> Text {
 }
 
 fn check_links(text: Str) {
-  destinations = link_syntax.find_links(text)
-    .map(link => copy text[link.destination.start..link.destination.end])
-  expect destinations.filter(destination => destination != "b.png")
+  expect destinations(text).filter(destination => destination != "b.png")
     == List.filled(text.count("#live"), "#live")
 }
-
-fn titles(text: Str) -> List<Text> { headings.find_headings(text).map(heading => heading.title) }
 
 test "the links and headings that are found are those that a viewer shows" (
   pieces: List<(Piece, [Nesting?; 3])>,
@@ -117,5 +112,5 @@ test "what's below a web address is read as it is below any prose" (
   plain = "{"a".repeat(address.size)}\n{piece.text}"
   expect blocks.find_blocks(text) == blocks.find_blocks(plain)
   expect blocks.find_fences(text) == blocks.find_fences(plain)
-  expect link_syntax.find_links(text) == link_syntax.find_links(plain)
+  expect Markup(text).links == Markup(plain).links
 }

@@ -15,8 +15,8 @@ pub fn Block.span(self) -> Span {
 // Code and horizontal rules aren't returned, since they hold no syntax.
 pub fn find_blocks(text: Str) -> List<Block> { read_all(text).blocks }
 
-// `info` is what follows its opening signs. Its code is on the lines from `start` up to `end`.
-pub data Fence { info: Text, start: Size, end: Size }
+// `info` is what follows its opening signs. `lines` spans the lines of its code.
+pub data Fence { info: Text, lines: Span }
 
 pub fn find_fences(text: Str) -> List<Fence> { read_all(text).fences }
 
@@ -78,7 +78,7 @@ fn Reader.continue_leaf(edit self, text: [u8], line: Cursor) -> Bool {
     :fence(sign, size) => if signs.size >= size and is_run_of(signs, sign) {
       @leaf = :nothing
     } else {
-      @fences[@fences.size - 1].end = @line_count
+      @fences[@fences.size - 1].lines.end = @line_count
     }
     :html(none) if line.rest.is_empty() => return false
     :html(closing) => {
@@ -102,8 +102,7 @@ fn Reader.start_leaf(edit self, opening: Opening, line: Cursor) {
     :fence(sign, size) => {
       @fences.push(Fence {
         info: line.rest[size..].utf8_lossy(),
-        start: @line_count,
-        end: @line_count,
+        lines: Span { start: @line_count, end: @line_count },
       })
 
       :fence(sign, size)

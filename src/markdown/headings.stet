@@ -2,7 +2,7 @@
 import html
 import unicode
 import ./blocks
-import ./link_syntax
+import ./markup { Markup }
 import ./masks
 import ./html_tags { Tag }
 import ../spans { Span }
@@ -11,29 +11,29 @@ import ../spans { Span }
 // within the text.
 pub data Heading { start: Size, line: Size, title: Text }
 
-pub fn find_headings(text: Str) -> List<Heading> {
-  var markup = link_syntax.Markup(text)
+pub fn find_headings(markup: Markup) -> List<Heading> {
+  text = markup.text
   var masked = copy markup.masked
   hidden = markup.links.flat_map(link => link.syntax()) + markup.tags.map(tag => tag.span)
   for span in hidden + markup.pictures {
     masks.cover(edit masked[span.start..span.end], masks.unseen)
   }
 
-  lines = spans.line_spans(text)
   has_html_heading = markup.tags.any(tag => opens_heading(tag))
-  if has_html_heading {
-    comments = long_comments(markup.blocks, masked, text)
-    markup.tags.retain(tag => not is_inside(tag.span.start, comments))
+  comments: List<Span> = if has_html_heading {
+    long_comments(markup.blocks, masked, text)
+  } else {
+    []
   }
 
   markup.blocks.flat_map(block => {
     is_heading = block.kind is :heading | :underlined_heading
     if not (is_heading or has_html_heading) { return [] }
-    var spans = html_titles(markup.tags_in(block.span()), text)
+    var spans = html_titles(markup.tags_in(block.span()), comments, text)
     if is_heading { spans.insert(0, block.span()) }
     var found = spans.map(span => Heading {
       start: span.start,
-      line: lines.partition_point(line => line.end < span.end),
+      line: markup.line_at(span.end),
       title: plain_text(text[span.start..span.end], copy masked[span.start..span.end], block.kind),
     })
 
@@ -60,17 +60,13 @@ fn long_comments(found: [blocks.Block], masked: [u8], text: [u8]) -> List<Span> 
   comments
 }
 
-fn is_inside(offset: Size, spans: [Span]) -> Bool {
-  spans.get(spans.partition_point(span => span.end <= offset)) is some(next)
-    and next.start <= offset
-}
-
 fn opens_heading(tag: Tag) -> Bool { tag.name.bytes is ['h', '1'..='6'] }
 
 // What's inside each of <h1> to <h6> that opens and closes on one line, given one block's tags.
-fn html_titles(found: [Tag], text: Str) -> List<Span> {
+fn html_titles(found: [Tag], comments: [Span], text: Str) -> List<Span> {
   var titles = List<Span>(), open: Span? = none, code_end: Text? = none
   for tag in found {
+    if spans.is_inside(tag.span.start, comments) { continue }
     if code_end is some(name) {
       if tag.name == name { code_end = none }
     } else if tag.name is "script" | "style" | "textarea" {

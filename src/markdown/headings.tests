@@ -1,7 +1,7 @@
-fn titles(text: Str) -> List<Text> { find_headings(text).map(heading => heading.title) }
+import ./markup { titles }
 
 test "both kinds of heading are found" {
-  expect find_headings("# One #\ntext\n\nTwo\n===\n> ## C#") == [
+  expect find_headings(Markup("# One #\ntext\n\nTwo\n===\n> ## C#")) == [
     Heading { start: 1, line: 0, title: "One" },
     Heading { start: 14, line: 3, title: "Two" },
     Heading { start: 26, line: 5, title: "C#" },

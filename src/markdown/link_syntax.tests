@@ -1,10 +1,8 @@
-fn destinations(text: Str) -> List<Text> {
-  find_links(text).map(link => copy text[link.destination.start..link.destination.end])
-}
+import ./markup { Markup, destinations }
 
 fn without_syntax(text: Str) -> Text {
   var bytes = copy text.bytes
-  for link in find_links(text) {
+  for link in Markup(text).links {
     for span in link.syntax() { masks.cover(edit bytes[span.start..span.end], 0) }
   }
 
@@ -57,7 +55,7 @@ test "links never overlap, whatever the text" (pieces: List<u8>) {
     "`", "é",
   ]
   text = pieces.map(piece => signs[Int(piece) % signs.size]).join("")
-  links = find_links(text)
+  links = Markup(text).links
   spans = links.flat_map(link => link.syntax()).sorted_by(span => span.start)
   for at in 1..spans.size { expect spans[at - 1].end <= spans[at].start }
   for span in spans + links.map(link => link.destination) {
