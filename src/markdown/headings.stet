@@ -2,9 +2,9 @@
 import html
 import unicode
 import ./blocks
+import ./html_headings
 import ./markup { Markup }
 import ./masks
-import ./html_tags { Tag }
 import ../spans { Span }
 
 // `title` is what a reader sees. It begins at the byte `start`, and ends on `line`, counting from 0
@@ -12,75 +12,50 @@ import ../spans { Span }
 pub data Heading { start: Size, line: Size, title: Text }
 
 pub fn find_headings(markup: Markup) -> List<Heading> {
-  text = markup.text
+  shown = mask_of_words(markup)
+  html_titles = html_headings.titles_by_block(markup, shown)
+  var found = List<Heading>()
+  for at, block in markup.blocks {
+    var in_html = List<Heading>()
+    if html_titles.get(at) is some(titles) {
+      in_html = titles.map(title => read_heading(title, block.kind, markup, shown))
+    }
+
+    if block.kind is :heading | :underlined_heading {
+      own = read_heading(block.span(), block.kind, markup, shown)
+
+      // "# <h1>Title</h1>" shows one heading.
+      if in_html is [inner] and inner.title == own.title { in_html.clear() }
+      found.push(own)
+    }
+
+    found.append(in_html)
+  }
+
+  found
+}
+
+// The cell's mask, with the syntax of its links, its tags and its pictures hidden too.
+fn mask_of_words(markup: Markup) -> List<u8> {
   var masked = copy markup.masked
   hidden = markup.links.flat_map(link => link.syntax()) + markup.tags.map(tag => tag.span)
   for span in hidden + markup.pictures {
     masks.cover(edit masked[span.start..span.end], masks.unseen)
   }
 
-  has_html_heading = markup.tags.any(tag => opens_heading(tag))
-  comments: List<Span> = if has_html_heading {
-    long_comments(markup.blocks, masked, text)
-  } else {
-    []
-  }
-
-  markup.blocks.flat_map(block => {
-    is_heading = block.kind is :heading | :underlined_heading
-    if not (is_heading or has_html_heading) { return [] }
-    var spans = html_titles(markup.tags_in(block.span()), comments, text)
-    if is_heading { spans.insert(0, block.span()) }
-    var found = spans.map(span => Heading {
-      start: span.start,
-      line: markup.line_at(span.end),
-      title: plain_text(text[span.start..span.end], copy masked[span.start..span.end], block.kind),
-    })
-
-    // "# <h1>Title</h1>" shows one heading.
-    if is_heading and found is [outer, inner] and outer.title == inner.title { found.truncate(1) }
-    found
-  })
+  masked
 }
 
-// The mask hides a comment that ends in its own block. One that HTML leaves open goes on past it.
-fn long_comments(found: [blocks.Block], masked: [u8], text: [u8]) -> List<Span> {
-  var comments = List<Span>(), at = 0
-  for block in found {
-    if block.kind != :html { continue }
-    at = max(at, block.span().start)
-    while at < block.span().end
-        and masked[at..block.span().end].find_bytes("<!--") is some(distance) {
-      start = at + distance
-      at = start + (text[start..].find_bytes("-->") else text.size - start)
-      comments.push(Span { start, end: at })
-    }
+fn read_heading(title: Span, kind: blocks.Kind, markup: Markup, shown: [u8]) -> Heading {
+  Heading {
+    start: title.start,
+    line: markup.line_at(title.end),
+    title: plain_text(
+      markup.text[title.start..title.end],
+      copy shown[title.start..title.end],
+      kind,
+    ),
   }
-
-  comments
-}
-
-fn opens_heading(tag: Tag) -> Bool { tag.name.bytes is ['h', '1'..='6'] }
-
-// What's inside each of <h1> to <h6> that opens and closes on one line, given one block's tags.
-fn html_titles(found: [Tag], comments: [Span], text: Str) -> List<Span> {
-  var titles = List<Span>(), open: Span? = none, code_end: Text? = none
-  for tag in found {
-    if spans.is_inside(tag.span.start, comments) { continue }
-    if code_end is some(name) {
-      if tag.name == name { code_end = none }
-    } else if tag.name is "script" | "style" | "textarea" {
-      code_end = "/{tag.name}"
-    } else if opens_heading(tag) {
-      open = tag.span
-    } else if tag.name.bytes is ['/', 'h', '1'..='6']
-        and open.take() is some(opening)
-        and not text[opening.start..tag.span.end].has('\n') {
-      titles.push(Span { start: opening.end, end: tag.span.start })
-    }
-  }
-
-  titles
 }
 
 fn plain_text(source: Str, take given_mask: List<u8>, kind: blocks.Kind) -> Text {

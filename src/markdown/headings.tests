@@ -32,6 +32,7 @@ test "a heading in HTML doesn't count in a comment that has an empty line, or no
   expect titles("Type <!-- first\n\n<h2>a</h2>") == ["a"]
 }
 
+expect titles("<div title='<!--'><h2>a</h2>") == ["a"]
 expect titles("<h2>__init__ and `x`</h2>") == ["__init__ and `x`"]
 
 test "viewers name a heading differently" {
