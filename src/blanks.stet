@@ -1,94 +1,24 @@
 // Words the line that stands in for a solution, in the language of its cell or its code fence.
-import ./markdown/blocks
 import ./comments
+import ./languages { Language, Style, indentation }
 import ./lesson { LabeledCell, Line }
+import ./markdown/blocks
 import ./selection { Fate }
-
-// Python's blank is a statement, so that a function whose whole body is a solution still parses.
-pub table Style | comment: Str | closing: Str | blank: Str {
-  python        | "#"          | ""           | "...  # YOUR CODE HERE"
-  hash          | "#"          | ""           | "# YOUR CODE HERE"
-  slashes       | "//"         | ""           | "// YOUR CODE HERE"
-  nesting       | "//"         | ""           | "// YOUR CODE HERE"  // Like slashes, but /* */ comments nest.
-  dashes        | "--"         | ""           | "-- YOUR CODE HERE"
-  percent       | "%"          | ""           | "% YOUR CODE HERE"
-  semicolons    | ";"          | ""           | ";; YOUR CODE HERE"
-  exclamation   | "!"          | ""           | "! YOUR CODE HERE"
-  parentheses   | "(*"         | "*)"         | "(* YOUR CODE HERE *)"
-  markup        | "<!--"       | "-->"        | "<!-- YOUR CODE HERE -->"
-}
-
-// A name may end in a version, as python3 and C++17 do.
-fn style_of(language: Str) -> Style? {
-  match language.lower_ascii().trim_end_chars(version_chars) {
-    "python" | "ipython" => :python
-    "bash" | "sh" | "r" | "julia" | "ruby" | "perl" => :hash
-    "c" | "c++" | "cpp" | "c#" | "csharp" | "f#" | "fsharp" | "go" => :slashes
-    "java" | "groovy" | "javascript" | "js" | "typescript" => :slashes
-    "rust" | "swift" | "kotlin" | "scala" => :nesting
-    "sql" | "haskell" | "lua" => :dashes
-    "matlab" | "octave" | "prolog" | "erlang" | "latex" => :percent
-    "clojure" | "scheme" | "racket" | "lisp" | "common-lisp" => :semicolons
-    "fortran" => :exclamation
-    "ocaml" | "wolfram language" => :parentheses
-    "html" => :markup
-    else => none
-  }
-}
-
-const version_chars = ascii_set("0123456789.")
+import ./spans { Span }
 
 // A magic only counts if it's the first thing in the cell that the learner gets.
-fn cell_style(cell: LabeledCell, fates: [Fate], notebook_language: Str?) -> Style {
+fn cell_language(cell: LabeledCell, fates: [Fate], notebook_language: Str?) -> Language {
   for at, fate in fates {
     if fate == :blank { break }
     if selection.text_of(cell, at, fate) is some(text) and not text.trim().is_empty() {
-      return style_below(text, notebook_language)
+      return languages.of_cell(text, notebook_language)
     }
   }
 
-  style_below("", notebook_language)
+  languages.of_notebook(notebook_language)
 }
 
-// The style of a cell from which nothing but markers has been removed.
-pub fn written_style(lines: [Line], notebook_language: Str?) -> Style {
-  first = lines.first_where(line => line.marker is none and not line.text.is_blank())
-  style_below(first?.text else "", notebook_language)
-}
-
-// A cell magic such as %%sql overrides the notebook's language.
-fn style_below(first_line: Str, notebook_language: Str?) -> Style {
-  magic_style(first_line) else style_of(notebook_language else "python") else :hash
-}
-
-fn magic_style(line: Str) -> Style? {
-  word = try line.words().first()
-  style_of(try word.strip_prefix("%%"))
-}
-
-// A fence may name its language as in "sql", "{r, echo=FALSE}" or "rust,ignore".
-fn fence_style(info: Str, notebook_language: Str?) -> Style {
-  name = info.split_in(name_stops).first_where(piece => not piece.is_empty())
-    else return style_below("", notebook_language)
-  style_of(full_name(name.lower_ascii().trim_prefix("."))) else :hash
-}
-
-const name_stops = ascii_set(" \t\{},:")
-
-fn full_name(name: Str) -> Str {
-  match name {
-    "py" => "python"
-    "ts" => "typescript"
-    "rs" => "rust"
-    "cs" => "csharp"
-    "kt" => "kotlin"
-    "hs" => "haskell"
-    "tex" => "latex"
-    else => name
-  }
-}
-
-// The language of a line, and whether it's a line of code.
+// The style of a line's language, and whether it's a line of code.
 pub data Reading { style: Style, is_code: Bool }
 
 // In Markdown, each fence is read by itself, and nothing else is code.
@@ -96,13 +26,14 @@ pub fn read_cell(cell: LabeledCell, fates: [Fate], notebook_language: Str?) -> L
   claim result.size == cell.lines.size
 
   if cell.original.cell_type == :code {
-    return read_code(cell, 0, cell.lines.size, cell_style(cell, fates, notebook_language))
+    whole = Span { start: 0, end: cell.lines.size }
+    return read_code(cell, whole, cell_language(cell, fates, notebook_language))
   }
 
   var readings = List.filled(cell.lines.size, Reading { style: :markup, is_code: false })
   for fence in blocks.find_fences(cell.original.source()) {
-    style = fence_style(fence.info, notebook_language)
-    for at, reading in read_code(cell, fence.lines.start, fence.lines.end, style) {
+    language = languages.of_fence(fence.info, notebook_language)
+    for at, reading in read_code(cell, fence.lines, language) {
       readings[fence.lines.start + at] = reading
     }
   }
@@ -110,10 +41,11 @@ pub fn read_cell(cell: LabeledCell, fates: [Fate], notebook_language: Str?) -> L
   readings
 }
 
-fn read_code(cell: LabeledCell, start: Size, end: Size, style: Style) -> List<Reading> {
-  lines = cell.lines[start..end]
-  is_comment = if style is :slashes | :nesting {
-    comments.comment_lines(cell.original.lines[start..end], can_nest: style == :nesting)
+fn read_code(cell: LabeledCell, span: Span, language: Language) -> List<Reading> {
+  style = language.style
+  lines = cell.lines[span.start..span.end]
+  is_comment = if style == :slashes {
+    comments.comment_lines(cell.original.lines[span.start..span.end], language.comments_nest)
   } else {
     List.filled(lines.size, false)
   }
@@ -144,12 +76,6 @@ pub fn answer_space(first: Line, is_tagged: Bool) -> Text {
 fn looks_like_code(line: Line, style: Style) -> Bool {
   line.marker is none
     and not (line.text.is_blank() or line.text.trim_start().starts_with(style.comment))
-}
-
-pub fn indentation(text: Str) -> Str {
-  claim every byte in result.bytes { byte.is_space() }
-
-  text[..text.size - text.trim_start().size]
 }
 
 // A blank is white space and then fixed words, so it has no room for any of a solution.

@@ -3,6 +3,7 @@ part secrecy
 
 import ./anchors { TracedCell }
 import ./blanks
+import ./languages { Style }
 import ./lesson { LabeledCell, Lesson, Line }
 import ./links
 import ./notebook { Cell, Notebook }
@@ -224,7 +225,7 @@ spec fn has_chosen_lines(lines: [Text], source: LabeledCell, fates: [Fate]) -> B
   }
 }
 
-spec fn stands_for(text: Str, line: Line, fate: Fate, style: blanks.Style) -> Bool {
+spec fn stands_for(text: Str, line: Line, fate: Fate, style: Style) -> Bool {
   match fate {
     :shown => text == line.text
     :uncommented => text == starters.uncomment(line.text, style)

@@ -1,6 +1,6 @@
 // A notebook whose markers are in order, with every line labeled by the tags and regions it's in.
 import json
-import ./blanks { Style }
+import ./languages { Style }
 import ./markers { Kind, Marker }
 import ./notebook { Cell, Notebook }
 import ./regions
@@ -145,7 +145,7 @@ fn label_cells(
     }
 
     lines = label_lines(cell, found[start..end], depths[start..end])
-    style = blanks.written_style(lines, language)
+    style = written_style(lines, language)
     cells.push(LabeledCell { original: cell, lines, style })
     start = end
   }
@@ -183,6 +183,12 @@ fn label_lines(cell: Cell, found: [Marker?], depths: [regions.Depths]) -> List<L
       tagged.has(:solution) and depths[at].solution == 0
     },
   })
+}
+
+// The style of a cell from which nothing but markers has been removed.
+fn written_style(lines: [Line], notebook_language: Str?) -> Style {
+  first = lines.first_where(line => line.marker is none and not line.text.is_blank())
+  languages.of_cell(first?.text else "", notebook_language).style
 }
 
 pub fn line_places(cells: [Cell]) -> List<Place> {

@@ -62,7 +62,7 @@ spec fn is_unmarked_line(text: Str, given: [Cell], index: Int) -> Bool {
     not lesson.is_marked(given, index, at, :solution)
       and (text == line
         or (lesson.is_marked(given, index, at, :starter)
-          and any style: blanks.Style { text == starters.uncomment(line, style) }))
+          and any style: Style { text == starters.uncomment(line, style) }))
   }
 }
 

@@ -1,5 +1,5 @@
 // Checks that each starter is in one piece and has a solution of its own, and uncomments its code.
-import ./blanks { Style }
+import ./languages { Style }
 import ./lesson { LabeledCell, Line, Mistake, MistakePlace, Place }
 
 pub fn check(cells: [LabeledCell]) {
@@ -44,11 +44,14 @@ fn is_commented_out(text: Str, style: Style) -> Bool {
 
 pub fn uncomment(text: Str, style: Style) -> Text {
   if text.is_blank() { return text }
-
-  // One semicolon makes a comment, but a blank has two, as is usual.
   comment = text.trim_start()
-  sign = if style == :semicolons and comment.starts_with(";;") { ";;" } else { style.comment }
-  blanks.indentation(text) + without_closing(comment.trim_prefix(sign).trim_prefix(" "), style)
+  sign = if style.long_comment is some(long) and comment.starts_with(long) {
+    long
+  } else {
+    style.comment
+  }
+
+  languages.indentation(text) + without_closing(comment.trim_prefix(sign).trim_prefix(" "), style)
 }
 
 fn without_closing(text: Str, style: Style) -> Text {
