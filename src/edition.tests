@@ -1,14 +1,10 @@
 import json
 import ./markers { Kind }
-import ./samples { Region, Sample, code, lesson_of, prose }
+import ./samples {
+  Region, Sample, code, learner_code, lesson_of, outline, prose, sources, written_in,
+}
 
 const learner = Audience.learner([])
-
-// Each cell of the edition, as its id and its source.
-fn outline(cells: [Sample], audience: Audience) -> List<Text> {
-  build(lesson_of(cells), audience).notebook.cells
-    .map(cell => { "{cell.members.at("id").text()}: {cell.lines.join("\n")}" })
-}
 
 fn formatted(cells: [Sample], audience: Audience) -> Text {
   build(lesson_of(cells), audience).notebook.format()
@@ -21,20 +17,19 @@ test "a solution is removed, with all that's nested in it" {
     prose("secret\n<!-- END SOLUTION -->\nb"),
     prose("secret", ["solution"]),
   ]
-  expect outline(cells, learner)
-    == ["c1: a\n\n*Your answer here.*", "c3: b", "c4: *Your answer here.*"]
+  expect outline(cells) == ["c1: a\n\n*Your answer here.*", "c3: b", "c4: *Your answer here.*"]
 }
 
 test "hints and optional sections stay unless they're left out" {
   cells = [code("a\n# BEGIN HINT\nhint\n# END HINT"), prose("extra", ["optional"])]
-  expect outline(cells, learner) == ["c1: a\nhint", "c2: extra"]
-  expect outline(cells, :learner([:hint])) == ["c1: a", "c2: extra"]
-  expect outline(cells, :learner([:optional, :hint])) == ["c1: a"]
+  expect outline(cells) == ["c1: a\nhint", "c2: extra"]
+  expect outline(cells, [:hint]) == ["c1: a", "c2: extra"]
+  expect outline(cells, [:optional, :hint]) == ["c1: a"]
 }
 
 test "a cell that's emptied is removed, but one that was empty stays" {
   cells = [prose("\n<!-- BEGIN HINT -->\n "), code(""), prose("<!-- END HINT -->")]
-  expect outline(cells, learner) == ["c2: "]
+  expect outline(cells) == ["c2: "]
 }
 
 test "the instructor gets everything" {
@@ -98,10 +93,6 @@ test "a solution's cell that has no metadata isn't given any" {
     == given.cells[0].original.members.get("metadata")
 }
 
-fn learner_code(source: Str, metadata: Str = `{}`) -> Text {
-  build(lesson_of([code(source)], metadata), learner).notebook.cells[0].lines.join("\n")
-}
-
 test "a blank is indented like the code that it replaces" {
   expect learner_code("def f():\n# BEGIN SOLUTION\n\n# why\n\treturn 1\n# END SOLUTION\nf()")
     == "def f():\n\t...  # YOUR CODE HERE\nf()"
@@ -136,10 +127,6 @@ table Statement | text: Str {
   lifetime      | "a: &'b c; /* d\ne */"
 }
 
-fn learner_code_in(language: Str, source: Str) -> Text {
-  learner_code(source, `{"kernelspec":{"language":` + json.quote(language) + "}}")
-}
-
 test "a // blank is indented like the first line that has more than comments" (
   given: List<Statement>,
   remarks: List<Remark>,
@@ -154,7 +141,8 @@ test "a // blank is indented like the first line that has more than comments" (
   above = given.map(line => "{line.text}\n").join("")
   opening = remarks.map(line => "{line.text}\n").join("")
   source = "{above}{begin}\n{opening}    {first.text}\n\tlater();\n// END SOLUTION"
-  expect learner_code_in(each("c", "rust"), source).lines().last() == "    // YOUR CODE HERE"
+  expect learner_code(source, written_in(each("c", "rust"))).lines().last()
+    == "    // YOUR CODE HERE"
 }
 
 test "what's a comment depends on the language" {
@@ -163,11 +151,12 @@ test "what's a comment depends on the language" {
     ("rust", "/* a /* b */\nc */", "  // YOUR CODE HERE"),
     ("bash", "/* a */", "# YOUR CODE HERE"),
   )
-  expect learner_code_in(language, "# BEGIN SOLUTION\n{opening}\n  x\n# END SOLUTION") == blank
+  expect learner_code("# BEGIN SOLUTION\n{opening}\n  x\n# END SOLUTION", written_in(language))
+    == blank
 }
 
 test "a /* that's never closed opens no comment" {
-  expect learner_code_in("js", "!ls src/*\n// BEGIN SOLUTION\n  x\n// END SOLUTION")
+  expect learner_code("!ls src/*\n// BEGIN SOLUTION\n  x\n// END SOLUTION", written_in("js"))
     == "!ls src/*\n  // YOUR CODE HERE"
 }
 
@@ -190,7 +179,7 @@ test "a solution that spans cells gets one blank, in its first code cell" {
     code("secret\n# END SOLUTION\ncheck()"),
     code("secret", ["solution"]),
   ]
-  expect outline(cells, learner)
+  expect outline(cells)
     == ["c1: task", "c2: ...  # YOUR CODE HERE", "c4: check()", "c5: ...  # YOUR CODE HERE"]
 }
 
@@ -203,7 +192,7 @@ test "a solution that runs from a question into code leaves one blank, and no ou
     code("# BEGIN SOLUTION\nm = t / 2\n# END SOLUTION", ["optional"]),
     prose("Well done."),
   ]
-  expect outline(cells, :learner([:optional])) == [
+  expect outline(cells, [:optional]) == [
     "c1: v = [1, 2]\nprint(v)",
     "c2: Sum them.",
     "c3: ...  # YOUR CODE HERE",
@@ -221,12 +210,12 @@ test "a tagged cell inside a solution is part of that solution" {
     each(prose("secret", ["solution"]), code("secret", ["solution"])),
     code("# END SOLUTION\ncheck()"),
   ]
-  expect outline(cells, learner) == ["c1: ...  # YOUR CODE HERE", "c3: check()"]
+  expect outline(cells) == ["c1: ...  # YOUR CODE HERE", "c3: check()"]
 }
 
 test "a solution in a section that's left out gets no blank" {
   cells = [code("# BEGIN SOLUTION\nsecret\n# END SOLUTION", ["optional"]), code("a")]
-  expect outline(cells, :learner([:optional])) == ["c2: a"]
+  expect outline(cells, [:optional]) == ["c2: a"]
 }
 
 test "a starter takes the place of the next solution's blank, even if it's empty" {
@@ -237,20 +226,20 @@ test "a starter takes the place of the next solution's blank, even if it's empty
     (code("", ["starter"]), "c1: "),
   )
   cells = [starter, code("# BEGIN SOLUTION"), code("# END SOLUTION"), code("secret", ["solution"])]
-  expect outline(cells, learner) == [given, "c4: ...  # YOUR CODE HERE"]
+  expect outline(cells) == [given, "c4: ...  # YOUR CODE HERE"]
 }
 
 test "a solution whose starter is left out gets its blank" {
   kind = each(Kind.hint, :optional)
   marked = "# BEGIN {kind.name}\n# BEGIN STARTER\na\n# END STARTER\n# END {kind.name}"
   cells = [each(prose(marked), prose("a", ["starter", kind.name])), code("secret", ["solution"])]
-  expect outline(cells, learner) == ["c1: a"]
-  expect outline(cells, :learner([kind])) == ["c2: ...  # YOUR CODE HERE"]
+  expect outline(cells) == ["c1: a"]
+  expect outline(cells, [kind]) == ["c2: ...  # YOUR CODE HERE"]
 }
 
 test "a starter whose solution is left out doesn't pass to the next one" {
   cells = [prose("a", ["starter"]), code("b", ["solution", "optional"]), code("c", ["solution"])]
-  expect outline(cells, :learner([:optional])) == ["c1: a", "c3: ...  # YOUR CODE HERE"]
+  expect outline(cells, [:optional]) == ["c1: a", "c3: ...  # YOUR CODE HERE"]
 }
 
 test "a cell that held a starter loses its outputs, but not its metadata" {
@@ -264,11 +253,11 @@ test "a cell that held a starter loses its outputs, but not its metadata" {
 
 test "a starter is commented out in the language of its cell as it was written" {
   solution = "# BEGIN SOLUTION\n# END SOLUTION"
-  expect learner_code_in("c", "# BEGIN STARTER\n // a\n# END STARTER\n{solution}") == " a"
+  expect learner_code("# BEGIN STARTER\n // a\n# END STARTER\n{solution}", written_in("c")) == " a"
 
   cell = code("# BEGIN HINT\n%%sql\n# END HINT\n# BEGIN STARTER\n-- a\n# END STARTER\n{solution}")
-  expect outline([cell], learner) == ["c1: %%sql\na"]
-  expect outline([cell], :learner([:hint])) == ["c1: a"]
+  expect outline([cell]) == ["c1: %%sql\na"]
+  expect outline([cell], [:hint]) == ["c1: a"]
 }
 
 test "a starter's magic sets the language of a later blank, but not of a later starter" {
@@ -279,12 +268,12 @@ test "a starter's magic sets the language of a later blank, but not of a later s
 
 test "a cell is removed if its starter comes to nothing but white space" {
   cells = [code("# BEGIN STARTER\n#\n# END STARTER"), code("secret", ["solution"])]
-  expect outline(cells, learner) == []
+  expect outline(cells) == []
 }
 
 test "a blank is a comment in the cell's language" {
   solution = "// BEGIN SOLUTION\n// END SOLUTION"
-  expect learner_code(solution, `{"kernelspec":{"language":"C++17"}}`) == "// YOUR CODE HERE"
+  expect learner_code(solution, written_in("C++17")) == "// YOUR CODE HERE"
   expect learner_code(solution, `{"language_info":{"name":"octave"}}`) == "% YOUR CODE HERE"
   expect learner_code(solution, `{"language_info":{"name":"new"}}`) == "# YOUR CODE HERE"
   expect learner_code("%%sql db\n{solution}") == "%%sql db\n-- YOUR CODE HERE"
@@ -292,7 +281,7 @@ test "a blank is a comment in the cell's language" {
 }
 
 test "a blank isn't in the language of a magic that's removed" {
-  expect outline([code("%%sql\nselect 1", ["solution"])], learner) == ["c1: ...  # YOUR CODE HERE"]
+  expect outline([code("%%sql\nselect 1", ["solution"])]) == ["c1: ...  # YOUR CODE HERE"]
 }
 
 test "a blank suits the cell that the learner runs" (top: [(Region?, u8); 3], without: List<Kind>) {
@@ -306,7 +295,7 @@ test "a blank suits the cell that the learner runs" (top: [(Region?, u8); 3], wi
   })
 
   source = lines.join("\n") + "\ngiven\n# BEGIN SOLUTION\n# END SOLUTION"
-  seen = build(lesson_of([code(source)]), :learner(without)).notebook.cells[0].source()
+  seen = sources([code(source)], without)[0]
   is_sql = seen.trim_start().starts_with("%%sql")
   expect seen.count("YOUR CODE") == seen.count(if is_sql { "-- YOUR" } else { "...  # YOUR" })
 }
@@ -370,7 +359,7 @@ test "a question keeps its picture, and its answer's goes" {
   question = "Sketch the trend of ![data](attachment:plot%202.png)."
   source = with_solution(question, "![key](attachment:plot.png)")
   expect learner_attachments(source, ["plot 2.png", "plot.png"]) == ["plot 2.png"]
-  expect outline([prose(source)], learner) == ["c1: {question}\n\n*Your answer here.*"]
+  expect outline([prose(source)]) == ["c1: {question}\n\n*Your answer here.*"]
 }
 
 test "a solution's picture is removed though another's name begins with its own" {

@@ -1,10 +1,9 @@
-import ./edition
 import ./markdown/markup { destinations }
-import ./samples { Sample, code, lesson_of, prose }
+import ./samples { Sample, code, learner_edition, prose }
 
 // The learner edition's first cell, followed by the reports.
 fn repaired(cells: [Sample]) -> List<Text> {
-  built = edition.build(lesson_of(cells), :learner([]))
+  built = learner_edition(cells)
   [built.notebook.cells[0].source()] + built.reports.map(report => "{report}")
 }
 
@@ -134,7 +133,7 @@ test "whichever lines are removed, a link that's left still works or is reported
     text += if is_hidden { "// BEGIN SOLUTION\n{line}\n// END SOLUTION\n" } else { "{line}\n" }
   }
 
-  built = edition.build(lesson_of([prose("{text}end")]), :learner([]))
+  built = learner_edition([prose("{text}end")])
   left = built.notebook.cells[0].source()
   accounted_for = destinations(left) + built.reports.map(report => report.destination)
   for destination in destinations(text) {

@@ -4,7 +4,7 @@ import server/scenarios {
   CommandResult, check_all_or_nothing, check_concurrent, main_host, read_file, run_command,
   start_command, write_file,
 }
-import ./samples { code, notebook_json, prose }
+import ./samples { code, notebook_json, prose, written_in }
 
 fn with_tool(scene: fn()) {
   scenarios.run(main, autostart: false, () => {
@@ -174,7 +174,7 @@ test "a solution's result isn't published in its cell's metadata" with scenarios
 
 test "a blank in C is indented like the code below an opening comment" with scenarios {
   with_tool(() => {
-    in_c = `{"kernelspec":{"language":"c"}}`
+    in_c = written_in("c")
     solution = "  // BEGIN SOLUTION\n/* Why this\n * works. */\n    return 1;\n  // END SOLUTION"
     write_file("x", notebook_json([code("int f() \{\n{solution}\n}")], in_c))
     stdout = samples.printed([code("int f() \{\n    // YOUR CODE HERE\n}")], in_c)
@@ -227,7 +227,7 @@ test "learners get a starter for one solution, and a blank for the next" with sc
 test "a Lisp notebook's starters and blanks are in Lisp, and its fences' in their own languages"
     with scenarios {
   with_tool(() => {
-    in_clojure = `{"kernelspec":{"language":"clojure"}}`
+    in_clojure = written_in("clojure")
     starter = ";; BEGIN STARTER\n;; (def a ____)\n; (def b ____)\n;; END STARTER"
     cells = [
       code("{starter}\n;; BEGIN SOLUTION\n(def a 1)\n;; END SOLUTION"),
@@ -268,7 +268,7 @@ test "a starter's cell can be linked to, and its solution's can't" with scenario
 
 test "a starter in a hint goes with the hints" with scenarios {
   with_tool(() => {
-    in_cpp = `{"kernelspec":{"language":"C++17"}}`
+    in_cpp = written_in("C++17")
     hint = "    // BEGIN HINT\n    // BEGIN STARTER\n    // return ____;\n    // END STARTER\n    // END HINT"
     solution = "    // BEGIN SOLUTION\n    return 1;\n    // END SOLUTION"
     starter = "// BEGIN STARTER\n// #include <____>\n// END STARTER"

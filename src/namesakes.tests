@@ -1,7 +1,6 @@
 // Draws headings and anchors whose names clash, and follows each link before and after the split.
 // It reads no Markdown, and works only from the list of what was written.
-import ./edition
-import ./samples { Sample, lesson_of, prose }
+import ./samples { Sample, learner_edition, prose }
 
 table Word | text: Str  | slug: Str {
   title    | "Notes"    | "notes"
@@ -59,7 +58,7 @@ test "a link leads where it did or is reported, and only goes if its target does
     cells[cells.size - 1].source += spot.source()
   }
 
-  built = edition.build(lesson_of(cells), :learner([:hint]))
+  built = learner_edition(cells, [:hint])
   for at, name in names {
     target = before[name]
     line = built.notebook.cells[0].lines[at]

@@ -1,5 +1,6 @@
-// Builds notebooks for tests.
+// Builds notebooks and their learner editions for tests.
 import json { Tree }
+import ./edition { Edition }
 import ./lesson { Lesson }
 import ./markers { Kind, Marker }
 import ./notebook
@@ -49,6 +50,31 @@ pub fn printed(cells: [Sample], metadata: Str = `{}`) -> Text {
 
 pub fn lesson_of(cells: [Sample], metadata: Str = `{}`) -> Lesson {
   Lesson(notebook.parse(notebook_json(cells, metadata)))
+}
+
+pub fn learner_edition(cells: [Sample], without: List<Kind> = [], metadata: Str = `{}`) -> Edition {
+  edition.build(lesson_of(cells, metadata), :learner(without))
+}
+
+// The source of each cell of the learner edition.
+pub fn sources(cells: [Sample], without: List<Kind> = [], metadata: Str = `{}`) -> List<Text> {
+  learner_edition(cells, without, metadata).notebook.cells.map(cell => cell.source())
+}
+
+// The same, with each cell's id before it.
+pub fn outline(cells: [Sample], without: List<Kind> = []) -> List<Text> {
+  learner_edition(cells, without).notebook.cells
+    .map(cell => "{cell.members.at("id").text()}: {cell.source()}")
+}
+
+// What learners get of one code cell.
+pub fn learner_code(source: Str, metadata: Str = `{}`) -> Text {
+  sources([code(source)], metadata: metadata)[0]
+}
+
+// The metadata of a notebook in that language.
+pub fn written_in(language: Str) -> Text {
+  `{"kernelspec":{"language":` + json.quote(language) + "}}"
 }
 
 pub fn mistake_in(cells: [Sample]) -> Text {
