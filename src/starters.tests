@@ -1,4 +1,5 @@
-import ./samples { Sample, Spelling, code, mistake_in, prose }
+import ./markers { Kind }
+import ./samples { Sample, Spelling, code, learner_code, mistake_in, outline, prose, written_in }
 
 const starter = "# BEGIN STARTER\n# y = ____\n# END STARTER"
 const solution = "# BEGIN SOLUTION\ny = 42\n# END SOLUTION"
@@ -80,6 +81,50 @@ test "a starter's line of code that isn't commented out is refused" {
   )
   expect mistake_in([cell, code(solution)])
     == "cell 1, line 3: this line of a starter has to be commented out with {sign}"
+}
+
+test "a starter takes the place of the next solution's blank, even if it's empty" {
+  (first, given) = each(
+    (prose("a\n<!-- BEGIN STARTER -->\n# b\n<!-- END STARTER -->"), "c1: a\n# b"),
+    (prose("# b", ["starter"]), "c1: # b"),
+    (code("a\n# BEGIN STARTER\n# END STARTER"), "c1: a"),
+    (code("", ["starter"]), "c1: "),
+  )
+  cells = [first, code("# BEGIN SOLUTION"), code("# END SOLUTION"), code("secret", ["solution"])]
+  expect outline(cells) == [given, "c4: ...  # YOUR CODE HERE"]
+}
+
+test "a solution whose starter is left out gets its blank" {
+  kind = each(Kind.hint, :optional)
+  marked = "# BEGIN {kind.name}\n# BEGIN STARTER\na\n# END STARTER\n# END {kind.name}"
+  cells = [each(prose(marked), prose("a", ["starter", kind.name])), code("secret", ["solution"])]
+  expect outline(cells) == ["c1: a"]
+  expect outline(cells, [kind]) == ["c2: ...  # YOUR CODE HERE"]
+}
+
+test "a starter whose solution is left out doesn't pass to the next one" {
+  cells = [prose("a", ["starter"]), code("b", ["solution", "optional"]), code("c", ["solution"])]
+  expect outline(cells, [:optional]) == ["c1: a", "c3: ...  # YOUR CODE HERE"]
+}
+
+test "a starter is commented out in the language of its cell as it was written" {
+  empty = "# BEGIN SOLUTION\n# END SOLUTION"
+  expect learner_code("# BEGIN STARTER\n // a\n# END STARTER\n{empty}", written_in("c")) == " a"
+
+  cell = code("# BEGIN HINT\n%%sql\n# END HINT\n# BEGIN STARTER\n-- a\n# END STARTER\n{empty}")
+  expect outline([cell]) == ["c1: %%sql\na"]
+  expect outline([cell], [:hint]) == ["c1: a"]
+}
+
+test "a starter's magic sets the language of a later blank, but not of a later starter" {
+  empty = "# BEGIN SOLUTION\n# END SOLUTION"
+  exercises = ["%%sql", "a"].map(line => "# BEGIN STARTER\n# {line}\n# END STARTER\n{empty}\n")
+  expect learner_code(exercises.join("") + empty) == "%%sql\na\n-- YOUR CODE HERE"
+}
+
+test "a cell is removed if its starter comes to nothing but white space" {
+  cells = [code("# BEGIN STARTER\n#\n# END STARTER"), code("secret", ["solution"])]
+  expect outline(cells) == []
 }
 
 test "a line loses one sign, and at most one space beside it" {
