@@ -6,7 +6,7 @@ import server/scenarios {
 }
 import ./samples { code, notebook_json, prose, written_in }
 
-fn with_tool(scene: fn()) {
+pub fn with_tool(scene: fn()) {
   scenarios.run(main, autostart: false, () => {
     write_file("empty.ipynb", `{"cells":[]}`)
     write_file("good.ipynb", notebook_json([
@@ -16,6 +16,11 @@ fn with_tool(scene: fn()) {
     write_file("bad.ipynb", notebook_json([code("# BEGIN SOLUTION\nsecret")]))
     scene()
   })
+}
+
+pub fn make_link(link: Path, target: Path) {
+  write_file("{link.display().cut_last('/').0}/other", "")  // This makes the link's folder.
+  main_host().run_function(() => file_details.make_symlink(target, link))
 }
 
 test "a notebook is printed" with scenarios {
@@ -54,372 +59,6 @@ test "nothing is printed for a notebook with a bad marker" with scenarios {
     stderr = "nbsplit: bad.ipynb: cell 1, line 1: BEGIN SOLUTION is never closed\n"
     expect run_command("bad.ipynb --for {each("learner", "instructor")}")
       == CommandResult { exit_code: 1, stderr }
-  })
-}
-
-test "a solution that's marked inside a table's row isn't published" with scenarios {
-  with_tool(() => {
-    row = "| `f(2)` | <!-- BEGIN SOLUTION -->`4`<!-- END SOLUTION --> | `int` |"
-    write_file("x", notebook_json([prose(row)]))
-    stderr =
-      "nbsplit: x: cell 1, line 1: BEGIN SOLUTION has to be alone in a comment on its own line\n"
-    expect run_command("x") == CommandResult { exit_code: 1, stderr }
-  })
-}
-
-test "a solution whose two markers have the same slip isn't published" with scenarios {
-  with_tool(() => {
-    (begin, end, exit_code) = each(
-      ("# BeginSolution", "# EndSolution", 0),
-      ("# BEGIN SOLUTION1", "# END SOLUTION1", 1),
-      (`"""BEGIN SOLUTION"""`, `"""END SOLUTION"""`, 1),
-      ("**Begin Solution**", "**End Solution**", 1),
-      ("# Q1: begin solution", "# Q1: end solution", 1),
-    )
-    write_file("x", notebook_json([code("{begin}\nsecret\n{end}")]))
-    result = run_command("x")
-    expect result.exit_code == exit_code and not result.stdout.contains("secret")
-  })
-}
-
-test "a solution under a labeled marker isn't published" with scenarios {
-  with_tool(() => {
-    (begin, end) = each(
-      ("# Q1BEGIN SOLUTION", "# Q1END SOLUTION"),
-      ("    # ここからBEGIN SOLUTION", "    # ここまでEND SOLUTION"),
-      ("# Q1: Begin Solution (5 points)", "# Q1: End Solution (5 points)"),
-      ("**Begin solution (part a)**", "**End solution (part a)**"),
-    )
-    write_file("x", notebook_json([prose("# Sums"), code("def f():\n{begin}\nsecret\n{end}")]))
-    stderr =
-      "nbsplit: x: cell 2, line 2: BEGIN SOLUTION has to be alone in a comment on its own line\n"
-    expect run_command("x") == CommandResult { exit_code: 1, stderr }
-  })
-}
-
-test "prose that resembles a marker, or quotes one, is passed on" with scenarios {
-  with_tool(() => {
-    text = prose(
-      "## BACKEND SOLUTION\nWe want an end-to-end solution. Now begin optional work.\n\n"
-        + "Write `# BEGIN SOLUTION` above an answer."
-    )
-    write_file("x", notebook_json([text, code("# Begin Solution\nx = 42\n# End Solution")]))
-    expect run_command("x")
-      == CommandResult { stdout: samples.printed([text, code("...  # YOUR CODE HERE")]) }
-  })
-}
-
-test "quotes that hold other words too don't make a marker's words plain text" with scenarios {
-  with_tool(() => {
-    write_file("x", notebook_json([
-      code("print(\"begin solution\")\nprint(\"now begin solution 2\")"),
-    ]))
-    stderr =
-      "nbsplit: x: cell 1, line 2: BEGIN SOLUTION has to be alone in a comment on its own line\n"
-    expect run_command("x") == CommandResult { exit_code: 1, stderr }
-  })
-}
-
-test "a solution under a misremembered marker isn't published" with scenarios {
-  with_tool(() => {
-    (cell, line) = each(
-      (code("x = 1\n# SOLUTION START\ny = 42\n# SOLUTION END"), 2),
-      (code("# START SOLUTION\ny = 42\n# STOP SOLUTION"), 1),
-      (prose("Why?\n\n[//]: # \"BEGIN SOLUTION\"\n\nIt is even.\n\n[//]: # \"END SOLUTION\""), 3),
-    )
-    write_file("x", notebook_json([cell]))
-    stderr = "nbsplit: x: cell 1, line {line}: this isn't a marker: write BEGIN SOLUTION instead, "
-      + "alone in a comment (in Markdown, <!-- BEGIN SOLUTION -->)\n"
-    expect run_command("x") == CommandResult { exit_code: 1, stderr }
-  })
-}
-
-test "a solution whose tag runs into another isn't published" with scenarios {
-  with_tool(() => {
-    write_file("x", notebook_json([code("y = 42", ["solution, hint"])]))
-    stderr = `nbsplit: x: cell 1: the tag "solution, hint" marks nothing: `
-      + "write \"solution\" as a tag of its own instead\n"
-    expect run_command("x") == CommandResult { exit_code: 1, stderr }
-  })
-}
-
-test "other words mark nothing, and aren't refused" with scenarios {
-  with_tool(() => {
-    cell = code("# start from the last solution\nstart = solution[0]\nsolution.end()", ["answer"])
-    write_file("x", notebook_json([cell]))
-    expect run_command("x") == CommandResult { stdout: samples.printed([cell]) }
-  })
-}
-
-test "a solution's result isn't published in its cell's metadata" with scenarios {
-  with_tool(() => {
-    given = code("v = [40, 44]", metadata: `{"id":"k1","colab":{"height":35}}`)
-    settings = `{"id":"k2","slideshow":{"slide_type":"slide"}`
-    resources = `,"colab":{"resources":{"result.txt":{"data":"NDI="}}},"outputId":"o2"}`
-    answer = "<!-- BEGIN SOLUTION -->\nIt is \{eval}`sum(v) / len(v)`.\n<!-- END SOLUTION -->"
-    expressions = `{"user_expressions":[{"expression":"sum(v) / len(v)","result":{"data":{"text/plain":"42"}}}]}`
-    write_file("x", notebook_json([
-      given,
-      code("sum(v) / len(v)", ["solution"], settings + resources),
-      prose("What is the mean?\n{answer}", metadata: expressions),
-    ]))
-    stdout = samples.printed([
-      given,
-      code("...  # YOUR CODE HERE", ["solution"], settings + "}"),
-      prose("What is the mean?\n\n*Your answer here.*"),
-    ])
-    expect run_command("x") == CommandResult { stdout }
-  })
-}
-
-test "a blank in C is indented like the code below an opening comment" with scenarios {
-  with_tool(() => {
-    in_c = written_in("c")
-    solution = "  // BEGIN SOLUTION\n/* Why this\n * works. */\n    return 1;\n  // END SOLUTION"
-    write_file("x", notebook_json([code("int f() \{\n{solution}\n}")], in_c))
-    stdout = samples.printed([code("int f() \{\n    // YOUR CODE HERE\n}")], in_c)
-    expect run_command("x") == CommandResult { stdout }
-  })
-}
-
-test "learners get a starter for one solution, and a blank for the next" with scenarios {
-  with_tool(() => {
-    source = """
-      def total(v):
-          # BEGIN STARTER
-          # # Add them up.
-          # t = ____
-
-          # for x in v:
-          #     t += ____
-          #return t
-          # END STARTER
-          # BEGIN HINT
-          # Start from nothing.
-          # END HINT
-          # BEGIN SOLUTION
-          return sum(v)
-          # END SOLUTION
-
-      def mean(v):
-          # BEGIN SOLUTION
-          return total(v) / len(v)
-          # END SOLUTION
-      """
-    given = """
-      def total(v):
-          # Add them up.
-          t = ____
-
-          for x in v:
-              t += ____
-          return t
-          # Start from nothing.
-
-      def mean(v):
-          ...  # YOUR CODE HERE
-      """
-    write_file("x", notebook_json([code(source)]))
-    expect run_command("x") == CommandResult { stdout: samples.printed([code(given)]) }
-  })
-}
-
-test "a Lisp notebook's starters and blanks are in Lisp, and its fences' in their own languages"
-    with scenarios {
-  with_tool(() => {
-    in_clojure = written_in("clojure")
-    starter = ";; BEGIN STARTER\n;; (def a ____)\n; (def b ____)\n;; END STARTER"
-    cells = [
-      code("{starter}\n;; BEGIN SOLUTION\n(def a 1)\n;; END SOLUTION"),
-      code("(defn f []\n;; BEGIN SOLUTION\n; Why.\n  42\n;; END SOLUTION\n)"),
-      prose("```rs\n// BEGIN SOLUTION\n/* a /* b */\n  c */\n    f()\n// END SOLUTION\n```"),
-      prose("```c\n// BEGIN SOLUTION\n/* a /* b */\n  f();\n/* c */\n// END SOLUTION\n```"),
-    ]
-    write_file("x", notebook_json(cells, in_clojure))
-    given = [
-      code("(def a ____)\n(def b ____)"),
-      code("(defn f []\n  ;; YOUR CODE HERE\n)"),
-      prose("```rs\n    // YOUR CODE HERE\n```"),
-      prose("```c\n  // YOUR CODE HERE\n```"),
-    ]
-    expect run_command("x") == CommandResult { stdout: samples.printed(given, in_clojure) }
-  })
-}
-
-test "a starter's cell can be linked to, and its solution's can't" with scenarios {
-  with_tool(() => {
-    tags: List<Text> = ["Starter", "keep-output"]
-    hint = prose("Use COUNT.", ["hint"])
-    write_file("x", notebook_json([
-      prose("Write [the query](#cell-id=c2), then see [mine](#cell-id=c4)."),
-      code("# %%sql\n# SELECT ____ FROM birds", tags, `{"scrolled":true}`),
-      hint,
-      code("%%sql\nSELECT COUNT(*) FROM birds", ["solution"]),
-    ]))
-    result = run_command("x")
-    expect result.exit_code == 0 and result.stderr.contains("#cell-id=c4 leads to a removed")
-    expect result.stdout == samples.printed([
-      prose("Write [the query](#cell-id=c2), then see mine."),
-      code("%%sql\nSELECT ____ FROM birds", tags, `{"scrolled":true}`),
-      hint,
-    ])
-  })
-}
-
-test "a starter in a hint goes with the hints" with scenarios {
-  with_tool(() => {
-    in_cpp = written_in("C++17")
-    hint = "    // BEGIN HINT\n    // BEGIN STARTER\n    // return ____;\n    // END STARTER\n    // END HINT"
-    solution = "    // BEGIN SOLUTION\n    return 1;\n    // END SOLUTION"
-    starter = "// BEGIN STARTER\n// #include <____>\n// END STARTER"
-    cells = [
-      code("int f() \{\n{hint}\n{solution}\n}"),
-      code("{starter}\n// BEGIN SOLUTION\n#include <cmath>\n// END SOLUTION"),
-    ]
-    write_file("x", notebook_json(cells, in_cpp))
-    given = [code("int f() \{\n    // YOUR CODE HERE\n}"), code("#include <____>")]
-    expect run_command("x --without hints")
-      == CommandResult { stdout: samples.printed(given, in_cpp) }
-  })
-}
-
-test "a bad starter refuses the notebook, whichever edition is asked for" with scenarios {
-  with_tool(() => {
-    opening = "# BEGIN STARTER\n# y = ____"
-    (cells, line): (List<samples.Sample>, Int) = each(
-      ([code("{opening}\n# END STARTER\ny = 42"), code("z = 7", ["solution"])], 1),
-      ([code("{opening}\nprint(y)\n# END STARTER\n# BEGIN SOLUTION\ny = 42\n# END SOLUTION")], 3),
-      ([code("# BEGIN SOLUTION\n{opening}\n# END STARTER\ny = 42\n# END SOLUTION")], 2),
-    )
-    write_file("x", notebook_json(cells))
-    result = run_command(each("x", "x --for instructor", "x --out o"))
-    expect result.exit_code == 1 and result.stdout == "" and read_file("o/instructor/x") is none
-    expect result.stderr.starts_with("nbsplit: x: cell 1, line {line}: ")
-  })
-}
-
-test "Markdown gets blanks in its fences, and its starters as written" with scenarios {
-  with_tool(() => {
-    query = "  -- BEGIN SOLUTION\n  FROM birds\n  -- END SOLUTION"
-    body = "    # BEGIN SOLUTION\n    return 1\n    # END SOLUTION"
-    outline = "# Result\nThe mean is ____."
-    check = "That is all. Check your [result](#Result)."
-    between = "<!-- END STARTER -->\n<!-- BEGIN SOLUTION -->"
-    write_file("x", notebook_json([
-      prose("```sql\nSELECT name\n{query}\n```\n\n```\ndef f():\n{body}\n```"),
-      prose(
-        "Report it.\n<!-- BEGIN STARTER -->\n{outline}\n{between}\nThe mean is 42.\n<!-- END SOLUTION -->"
-      ),
-      prose(
-        "{check}\n<!-- BEGIN STARTER -->\n{between}\nMost people get 42.\n<!-- END SOLUTION -->"
-      ),
-    ]))
-    stdout = samples.printed([
-      prose(
-        "```sql\nSELECT name\n  -- YOUR CODE HERE\n```\n\n```\ndef f():\n    ...  # YOUR CODE HERE\n```"
-      ),
-      prose("Report it.\n{outline}"),
-      prose(check),
-    ])
-    expect run_command("x") == CommandResult { stdout }
-  })
-}
-
-test "questions get answer spaces, and explanations don't" with scenarios {
-  with_tool(() => {
-    first = "   <!-- BEGIN SOLUTION -->\n   It has adults.\n   <!-- END SOLUTION -->"
-    second = "   <!-- BEGIN SOLUTION -->\n   No.\n   <!-- END SOLUTION -->"
-    write_file("x", notebook_json([
-      prose("1. Why is B heavier?\n{first}\n2. Is the mean fair?\n\n{second}"),
-      prose("What does NaN do? See [the answer](#Answer) in [its cell](#cell-id=c3)."),
-      prose("## Answer\nIt is skipped.", ["solution"]),
-      prose("And it is not counted.", ["solution"]),
-      code("print(v)"),
-      prose("This prints a list.", ["solution"]),
-    ]))
-    space = "*Your answer here.*"
-    expected = samples.printed([
-      prose("1. Why is B heavier?\n\n   {space}\n\n2. Is the mean fair?\n\n   {space}"),
-      prose("What does NaN do? See the answer in [its cell](#cell-id=c3)."),
-      prose(space, ["solution"]),
-      code("print(v)"),
-    ])
-    result = run_command("x")
-    expect result.exit_code == 0 and result.stderr.contains("#Answer leads to a removed")
-    expect result.stdout == expected.replace(`"c4"`, `"c5"`)
-  })
-}
-
-test "a link to a removed section is reported, and the edition is still made" with scenarios {
-  with_tool(() => {
-    write_file("x", notebook_json([prose("[a](#Key)"), prose("# Key", ["solution"])]))
-    result = run_command("x")
-    expect result.exit_code == 0 and not result.stdout.contains("Key")
-    expect result.stderr
-      == "nbsplit: x (learner edition): cell 1, line 1: the link to #Key leads to a removed section, so it's now plain text\n"
-    expect run_command("x --for instructor").stderr == ""
-  })
-}
-
-test "each link of a cell is renamed, removed or left alone by itself" with scenarios {
-  with_tool(() => {
-    targets = prose("<a id=\"fx\"></a>\n# F(x)\n<a id=\"x\"></a>\n# x")
-    write_file("x", notebook_json([
-      prose("[a](#fx-1) [b](#x-1) [c](#Typo) <a href=\"#Key\">d</a> [e][k]\n\n[k]: #Key"),
-      prose("# F(x)\n# x\n# Key", ["hint"]),
-      targets,
-    ]))
-    expected =
-      samples.printed([prose("[a](#F%28x%29) [b](#x-1) [c](#Typo) <a>d</a> e\n\n"), targets])
-    result = run_command("x --without hints")
-    expect result.exit_code == 0 and result.stderr.contains("#x-1 no longer leads to its section")
-    expect result.stdout == expected.replace(`"c2"`, `"c3"`)
-  })
-}
-
-test "a link that names its own notebook is repaired too" with scenarios {
-  with_tool(() => {
-    links =
-      "[a](caf%C3%A9.ipynb#key) [b](./café.ipynb#key-1) [c](../café.ipynb#key) [d](café.ipynb)"
-    write_file("in/café.ipynb", notebook_json([
-      prose(links),
-      prose("# Key", ["solution"]),
-      prose("# Key"),
-    ]))
-    result = run_command("in/café.ipynb")
-    expect result.stdout.contains(
-      `"a [b](./café.ipynb#key) [c](../café.ipynb#key) [d](café.ipynb)"`
-    )
-    expect result.stderr.lines().size == 1
-      and result.stderr.contains("to caf%C3%A9.ipynb#key leads to a removed")
-  })
-}
-
-test "a link that comes back to its own notebook through a folder is repaired" with scenarios {
-  with_tool(() => {
-    links =
-      "[key](../day1/ex.ipynb#Key) [more](../day1/ex.ipynb#notes-1) [next](../day2/ex.ipynb#Key)"
-    write_file("day1/ex.ipynb", notebook_json([
-      prose(links),
-      prose("## Key\n## Notes", ["hint"]),
-      prose("## Notes"),
-    ]))
-    result = run_command("day1/ex.ipynb --without hints")
-    expect result.stdout.contains(
-      `"key [more](../day1/ex.ipynb#notes) [next](../day2/ex.ipynb#Key)"`
-    )
-    expect result.exit_code == 0 and result.stderr.lines().size == 1
-    expect result.stderr.contains("to ../day1/ex.ipynb#Key leads to a removed section")
-  })
-}
-
-test "a link may name a folder that the command line doesn't, or that's a symbolic link"
-    with scenarios {
-  with_tool(() => {
-    (given, path) = each(("store/x", "../../here/store/x"), ("w/day1/x", "../day1/x"))
-    write_file("store/x", notebook_json([prose("[a]({path}#Key)"), prose("# Key", ["hint"])]))
-    make_link("w/day1", "../store")
-    expect run_command("{given} --without hints").stdout == samples.printed([prose("a")])
   })
 }
 
@@ -795,11 +434,6 @@ test "two runs at once can make the same folders" with scenarios {
     command = "day2/exercises.ipynb --out ed --keep-folders"
     check_concurrent(command, "{command} --without hints")
   })
-}
-
-fn make_link(link: Path, target: Path) {
-  write_file("{link.display().cut_last('/').0}/other", "")  // This makes the link's folder.
-  main_host().run_function(() => file_details.make_symlink(target, link))
 }
 
 test "a kept folder doesn't take an instructor edition to the learners" with scenarios {
