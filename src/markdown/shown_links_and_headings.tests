@@ -1,8 +1,8 @@
 // Nests pieces of Markdown at random, and checks that just the right links and headings are found.
 // By the rules of CommonMark and GitHub's tables, a viewer shows every link to #live and every
 // heading called Live, and no other.
-import ./markdown/blocks
-import ./markdown/markup { Markup, destinations, titles }
+import ./blocks
+import ./markup { Markup, destinations, titles }
 
 table Piece    | text: Str {
   paragraph    | "a [b\nc](#live)"
