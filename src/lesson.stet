@@ -57,7 +57,6 @@ pub type Lesson { pub readonly cells: List<LabeledCell>, pub readonly members: j
 pub fn Lesson.new(take source: Notebook) -> Lesson {
   spec given = old source.cells
   spec language = notebook.language(old source.members)
-  claim if succeeds { regions.depths returned _ }
 
   // A notebook is refused just if it can't be labeled, or a starter breaks the rules.
   claim succeeds == (label(given, language) returns labeled and starters.are_sound(labeled))

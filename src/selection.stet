@@ -35,9 +35,9 @@ pub fn select(cells: [LabeledCell], audience: Audience) -> List<Selected> {
     every cell in result { hides_solutions(cell, cells[cell.index]) }
   }
 
-  // A blank or an answer space only ever takes the place of a solution's first line in Markdown,
-  // apart from a blank for a line of a solution in a code cell.
-  claim every cell in result { blanks_only_solutions(cell, cells[cell.index]) }
+  // A blank takes the place of a solution's line in a code cell. In Markdown, a blank or an answer
+  // space takes that of a solution's first line. Neither goes anywhere else.
+  claim every cell in result { blanks_only_solutions(cell.fates, cells[cell.index]) }
 
   // The cells stay in order, and none is repeated.
   claim every at in 1..result.size { result[at - 1].index < result[at].index }
@@ -68,7 +68,9 @@ pub fn select(cells: [LabeledCell], audience: Audience) -> List<Selected> {
 
 fn decide_all(cells: [LabeledCell], audience: Audience) -> List<List<Fate>> {
   claim result.size == cells.size
-  claim every index, fates in result { are_fair(fates, cells[index], audience) }
+  claim every index, fates in result {
+    shows_right_lines(fates, cells[index], audience) and blanks_only_solutions(fates, cells[index])
+  }
 
   // A blank or an answer space is for a later solution than any starter, blank or space above it.
   claim every index, fates in result {
@@ -115,7 +117,7 @@ fn decide_fates(
 ) -> List<Fate> {
   proved require 0 <= progress.served <= progress.begun + 1 and progress.begun >= 0
   spec before = old progress
-  claim are_fair(result, cell, audience)
+  claim shows_right_lines(result, cell, audience) and blanks_only_solutions(result, cell)
   claim progress.begun == before.begun + starts_in(cell.lines)
   claim before.served <= progress.served <= progress.begun + 1
   claim serves_after(result, cell, before.begun, before.served)
@@ -222,7 +224,8 @@ fn is_emptied(cell: LabeledCell, fates: [Fate]) -> Bool {
   fates.has(:hidden)
 }
 
-// The claims' own wording of the rules, which shares nothing with the code above.
+// The claims' own wording of the rules. It takes `starters.uncomment` as given, which the code
+// above calls too, so a slip in that would change both.
 
 spec fn is_for(audience: Audience, line: Line) -> Bool {
   :learner(without) = audience else return true
@@ -249,15 +252,19 @@ spec fn has_no_solution(source: LabeledCell) -> Bool {
 }
 
 pub spec fn follows_rules(cell: Selected, source: LabeledCell, audience: Audience) -> Bool {
-  cell.fates.size == source.lines.size
+  shows_right_lines(cell.fates, source, audience)
     and cell.keeps_outputs == has_outputs_for(audience, source)
     and cell.keeps_metadata == has_metadata_for(audience, source)
-    and every at in 0..source.lines.size {
-      line = source.lines[at]
-      (cell.fates[at] is :shown | :uncommented) == is_for(audience, line)
-        and (cell.fates[at] == :uncommented)
-          == (is_for(audience, line) and is_starter_code(audience, source, line))
-    }
+}
+
+// The audience gets just the lines that are for it, and just a starter's code is uncommented.
+spec fn shows_right_lines(fates: [Fate], source: LabeledCell, audience: Audience) -> Bool {
+  fates.size == source.lines.size and every at in 0..source.lines.size {
+    line = source.lines[at]
+    (fates[at] is :shown | :uncommented) == is_for(audience, line)
+      and (fates[at] == :uncommented)
+        == (is_for(audience, line) and is_starter_code(audience, source, line))
+  }
 }
 
 spec fn is_starter_code(audience: Audience, source: LabeledCell, line: Line) -> Bool {
@@ -274,11 +281,9 @@ pub spec fn hides_solutions(cell: Selected, source: LabeledCell) -> Bool {
     }
 }
 
-spec fn blanks_only_solutions(cell: Selected, source: LabeledCell) -> Bool {
-  cell.fates.size == source.lines.size and every at in 0..source.lines.size {
-    if cell.fates[at] is :blank | :answer_space {
-      may_stand_in(cell.fates[at], source, source.lines[at])
-    }
+spec fn blanks_only_solutions(fates: [Fate], source: LabeledCell) -> Bool {
+  fates.size == source.lines.size and every at in 0..source.lines.size {
+    if fates[at] is :blank | :answer_space { may_stand_in(fates[at], source, source.lines[at]) }
   }
 }
 
@@ -288,16 +293,6 @@ spec fn may_stand_in(fate: Fate, source: LabeledCell, line: Line) -> Bool {
     :markdown => fate is :blank | :answer_space and line.starts_solution
     :raw => false
   }
-}
-
-spec fn are_fair(fates: [Fate], source: LabeledCell, audience: Audience) -> Bool {
-  fates.size == source.lines.size
-    and every at, fate in fates { is_fair(fate, source, source.lines[at], audience) }
-}
-
-spec fn is_fair(fate: Fate, source: LabeledCell, line: Line, audience: Audience) -> Bool {
-  if not is_for(audience, line) { return fate == :hidden or may_stand_in(fate, source, line) }
-  fate == if is_starter_code(audience, source, line) { :uncommented } else { :shown }
 }
 
 spec fn leaves_nothing(fate: Fate, source: LabeledCell, line: Line) -> Bool {
