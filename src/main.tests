@@ -72,6 +72,20 @@ test "the example lesson is split" with scenarios {
   })
 }
 
+test "README.md's examples run as shown" with scenarios {
+  with_tool(() => {
+    (option, folder) = each(("", ""), ("--keep-folders", "examples/"))
+    write_file("examples/averages.ipynb", example)
+    stderr = "nbsplit: examples/averages.ipynb (learner edition): cell 1, line 3: "
+      + "the link to #Why-it-works leads to a removed section, so it's now plain text\n"
+    expect run_command("examples/averages.ipynb --out tmp/editions {option}")
+      == CommandResult { stderr }
+    for reader in Reader.all {
+      expect read_file("tmp/editions/{reader.name}/{folder}averages.ipynb") is not none
+    }
+  })
+}
+
 test "the options choose the edition, which is the learner's by default" with scenarios {
   with_tool(() => {
     learner = run_command("good.ipynb").stdout
