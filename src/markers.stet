@@ -66,25 +66,26 @@ pub fn parse(line: Str) -> Meaning {
 }
 
 // A line, taken apart. A pair is two neighboring words, and goes by the position of the first.
-data Wording { line: Str, words: List<Word>, quotations: Quotations, is_comment: Bool }
+data Wording { trimmed: Str, words: List<Word>, quotations: Quotations, is_comment: Bool }
 
 fn Wording.new(line: Str) -> Wording {
+  trimmed = unicode.trim(line)
   Wording {
-    line,
+    trimmed,
     words: split_words(line),
     quotations: Quotations(line),
-    is_comment: comment_signs.any(sign => unicode.trim(line).starts_with(sign)),
+    is_comment: comment_signs.any(sign => trimmed.starts_with(sign)),
   }
 }
 
 fn Wording.marker(self) -> Marker? {
-  if not @is_two_word_comment() or @is_quoted(0) or goes_past_comment(@line) { return none }
+  if not @is_two_word_comment() or @is_quoted(0) or goes_past_comment(@trimmed) { return none }
   @marker_at(0)
 }
 
 fn Wording.slip(self) -> Slip? {
   stray = @stray_marker()
-  misremembered = misremembered_marker(@comment_words())
+  misremembered = @misremembered_marker()
 
   // A line can be both. "# BEGIN SOLUTION 2" only has to lose its number, but
   // "[//]: # (BEGIN SOLUTION)" needs another style of comment.
@@ -153,8 +154,9 @@ table Verb | meant: Marker {
   stop     | :end(:solution)
 }
 
-// `words` are those of a comment. Like a marker's, the two may be joined.
-fn misremembered_marker(words: [Word]) -> Marker? {
+// The marker that a comment's words are near to. Like a marker's, the two may be joined.
+fn Wording.misremembered_marker(self) -> Marker? {
+  words = try @comment_words()
   phrase = words.flat_map(word => without_numbers(word.text)).join(" ").lower_ascii()
   for verb in Verb.all {
     noun = phrase.strip_prefix(verb.name) else phrase.strip_suffix(verb.name) else continue
@@ -170,12 +172,16 @@ fn without_numbers(word: Str) -> List<Str> {
   if pieces == [word] { pieces } else { pieces.filter(piece => piece.size > "nd".size) }
 }
 
-// A line that's no style of comment has none. The word in "[comment]:" is part of its sign.
-fn Wording.comment_words(self) -> [Word] {
+// The word in "[comment]:" is part of its sign.
+fn Wording.comment_words(self) -> [Word]? {
   if @is_comment { return @words }
-  lower = unicode.trim(@line).lower_ascii()
-  sign = link_comment_signs.first_where(one => lower.starts_with(one)) else return @words[..0]
-  @words[split_words(sign).size..]
+  for sign in link_comment_signs {
+    if @trimmed.first_bytes(sign.size).equals_no_case_ascii(sign) {
+      return @words[split_words(sign).size..]
+    }
+  }
+
+  none
 }
 
 fn Wording.is_two_word_comment(self) -> Bool { @is_comment and @words.size == 2 }
@@ -199,9 +205,9 @@ fn marker_named(first: Str, second: Str) -> Marker? {
 }
 
 // A marker's line is removed whole, which would lose the brace in "/* END SOLUTION */ }".
-fn goes_past_comment(line: Str) -> Bool {
+fn goes_past_comment(trimmed: Str) -> Bool {
   block_comments.any(((opening, closing)) => {
-    unicode.trim(line).strip_prefix(opening) is some(comment)
+    trimmed.strip_prefix(opening) is some(comment)
       and comment.cut_text(closing).1 is some(rest)
       and not rest.is_blank()
   })

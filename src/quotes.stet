@@ -23,6 +23,8 @@ pub fn Quotations.hold(self, words: Span, around: Span) -> Bool {
 
 // If a quote is left over, there's no telling which ones open, so this returns no spans.
 fn pair_up(line: [u8], quote: u8) -> List<Span> {
+  if not line.has(quote) { return [] }  // This is quicker than the loop, and true of most lines.
+
   var spans = List<Span>(), open: Span? = none, at = 0
   while at < line.size {
     if line[at] != quote {
